@@ -1,0 +1,93 @@
+// The parts of a station that never change: its walls, handrails, hatchways and fittings.
+import ./grid { Area, Cell, Side, Spot, cell_count }
+
+// A floor has the number of its module, and a hatchway has the number of its hatch.
+pub type Tile = space | hull | floor(Size) | hatchway(Size)
+
+// One piece of wall, named by the floor cell in front of it and the side that it's on.
+pub data Panel { spot: Spot, side: Side }
+
+pub fn Panel.wall(self) -> Spot { @spot.next(@side) }
+
+// A handrail runs around the edge of `floor`, and another from `hub` to each hatch.
+pub data Module { name: Text, floor: Area, hub: Spot, fan: Panel, vent: Panel }
+
+// While both modules' fans run, the draft in the hatch blows from `upwind` to `downwind`.
+pub data Hatch { spot: Spot, upwind: Size, downwind: Size }
+
+pub fn Hatch.joins(self, module_id: Size) -> Bool { @upwind == module_id or @downwind == module_id }
+
+// Two neighboring cells with no wall between them. `to` is on that `side` of `from`.
+pub data Opening { from: Cell, to: Cell, side: Side }
+
+// The reserve tanks feed this module, and the mechanic starts in it.
+pub const tank_module = 0
+
+pub type Layout {
+  pub readonly tiles: [Tile; cell_count],
+  pub readonly modules: List<Module>,
+  pub readonly hatches: List<Hatch>,
+  pub readonly openings: List<Opening>,
+  pub readonly tank_outlet: Panel,
+  rails: Set<Spot>,
+}
+  where openings.all(opening => is_airtight(tiles[opening.from], tiles[opening.to], hatches))
+    and (every id, each in modules {
+      is_in(tiles, each.fan.spot, id) and is_in(tiles, each.vent.spot, id)
+    })
+    and is_in(tiles, tank_outlet.spot, tank_module)
+
+// A module's floor may only meet more of its floor, or one of its own hatches.
+fn is_airtight(a: Tile, b: Tile, hatches: [Hatch]) -> Bool {
+  match (a, b) {
+    (:floor(first), :floor(second)) => first == second
+    (:floor(id), :hatchway(hatch)) | (:hatchway(hatch), :floor(id)) =>
+      hatch < hatches.size and hatches[hatch].joins(id)
+    else => false
+  }
+}
+
+fn is_in(tiles: [Tile; cell_count], spot: Spot, module_id: Size) -> Bool {
+  spot.is_on_grid() and tiles[spot.cell()] == :floor(module_id)
+}
+
+pub fn Tile.is_inside(self) -> Bool { self is :floor(_) | :hatchway(_) }
+
+// Lays each module's floor and a tunnel to each of its hatches, and wraps it all in a hull. A hatch
+// has to be in line with the hubs of both its modules.
+pub fn Layout.new(
+  take modules: List<Module>,
+  take hatches: List<Hatch>,
+  tank_outlet: Panel,
+) -> Layout {
+  var tiles = [Tile.space; cell_count], rails = Set<Spot>()
+  for id, room in modules {
+    tunnels = hatches
+      .filter(hatch => hatch.joins(id))
+      .flat_map(hatch => Area.between(room.hub, hatch.spot).spots())
+    for spot in room.floor.spots() + tunnels { tiles[spot.cell()] = :floor(id) }
+    rails.extend(room.floor.edge() + tunnels)
+  }
+
+  for id, hatch in hatches { tiles[hatch.spot.cell()] = :hatchway(id) }
+
+  var openings = List<Opening>()
+  for spot in grid.whole.spots().filter(each => tiles[each.cell()].is_inside()) {
+    for near in Area.around(spot).spots() {
+      if tiles[near.cell()] is :space { tiles[near.cell()] = :hull }
+    }
+
+    for side in [Side.east, Side.south] {
+      to = spot.next(side).cell()
+      if tiles[to].is_inside() { openings.push(Opening { from: spot.cell(), to, side }) }
+    }
+  }
+
+  Layout { tiles, modules, hatches, openings, tank_outlet, rails }
+}
+
+pub fn Layout.tile(self, spot: Spot) -> Tile {
+  if spot.is_on_grid() { @tiles[spot.cell()] } else { :space }
+}
+
+pub fn Layout.has_rail(self, spot: Spot) -> Bool { @rails.has(spot) }

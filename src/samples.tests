@@ -1,0 +1,22 @@
+// A small station that the tests share. layout.tests has a picture of it.
+import ./grid { Area, Side, Spot }
+import ./layout { Hatch, Layout, Module, Panel }
+
+pub fn at(x: Int, y: Int) -> Spot { Spot { x, y } }
+
+pub fn panel(x: Int, y: Int, side: Side) -> Panel { Panel { spot: at(x, y), side } }
+
+fn room(name: Str, left: Int) -> Module {
+  Module {
+    name,
+    floor: Area { left, top: 1, right: left + 6, bottom: 7 },
+    hub: at(left + 3, 4),
+    fan: panel(left, 2, :west),
+    vent: panel(left + 5, 7, :south),
+  }
+}
+
+pub fn two_modules() -> Layout {
+  hatch = Hatch { spot: at(9, 4), upwind: 0, downwind: 1 }
+  Layout.new([room("TANKS", 1), room("LAB", 11)], [hatch], panel(1, 6, :west))
+}
