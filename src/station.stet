@@ -1,0 +1,80 @@
+// A station as it is now: which hatches are shut, which fans are stopped and which holes still
+// leak.
+import ./grid { Spot }
+import ./layout { Layout, Panel, Tile }
+
+// `rate` is how much of the air in front of it a hole takes in one pass, in parts per million.
+pub table HoleKind | rate: Size {
+  pinhole          | 300
+  crack            | 800
+  puncture         | 2000
+}
+
+pub data Hole { panel: Panel, kind: HoleKind }
+
+pub type Station {
+  pub readonly layout: Layout,
+  pub readonly leaks: List<Hole>,
+  pub readonly patched: List<Hole> = [],
+  pub readonly shut_hatches: Set<Size> = Set(),
+  pub readonly stopped_fans: Set<Size> = Set(),
+}
+
+// Every hatch starts open, and every fan running.
+pub fn Station.new(take plan: Layout, take leaks: List<Hole>) -> Station {
+  Station { layout: plan, leaks }
+}
+
+pub fn Station.is_shut(self, hatch_id: Size) -> Bool { @shut_hatches.has(hatch_id) }
+
+pub fn Station.is_fan_on(self, module_id: Size) -> Bool { not @stopped_fans.has(module_id) }
+
+// Whether air, crumbs and the mechanic can enter such a tile.
+pub fn Station.lets_through(self, tile: Tile) -> Bool {
+  match tile {
+    :floor(_) => true
+    :hatchway(id) => not @is_shut(id)
+    :hull | :space => false
+  }
+}
+
+pub fn Station.is_open(self, spot: Spot) -> Bool {
+  claim result
+    == (@layout.tile(spot) is :floor(_)
+      or (@layout.tile(spot) is :hatchway(id) and not @shut_hatches.has(id)))
+
+  @lets_through(@layout.tile(spot))
+}
+
+// Whether all of a module's hatches are shut.
+pub fn Station.is_sealed(self, module_id: Size) -> Bool {
+  claim result == every id, hatch in @layout.hatches {
+    if hatch.upwind == module_id or hatch.downwind == module_id { @shut_hatches.has(id) }
+  }
+
+  for id, hatch in @layout.hatches {
+    if hatch.joins(module_id) and not @is_shut(id) { return false }
+  }
+
+  true
+}
+
+fn toggle(edit ids: Set<Size>, id: Size) {
+  if ids.has(id) { _ = ids.swap_remove(id) } else { ids.add(id) }
+}
+
+pub fn Station.toggle_hatch(edit self, hatch_id: Size) { toggle(edit @shut_hatches, hatch_id) }
+
+pub fn Station.toggle_fan(edit self, module_id: Size) { toggle(edit @stopped_fans, module_id) }
+
+// Patches the hole in the wall beside a floor cell, if there is one.
+pub fn Station.patch(edit self, spot: Spot) -> Hole? {
+  claim (result is none) == (old @leaks).all(hole => hole.panel.spot != spot)
+  claim every hole in old @leaks { hole.panel.spot == spot or @leaks.has(hole) }
+  claim @leaks.size == old @leaks.size - if result is none { 0 } else { 1 }
+
+  index = try @leaks.find_where(hole => hole.panel.spot == spot)
+  found = @leaks.remove(index)
+  @patched.push(found)
+  found
+}
