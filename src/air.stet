@@ -30,6 +30,12 @@ pub spec fn Air.in_module(self, plan: Layout, module_id: Size) -> Int {
 
 // Moves as much of `wanted` as there is, and returns how much that was. So do `leak` and `refill`.
 pub fn Air.move(edit self, from: Cell, to: Cell, wanted: Size) -> Size {
+  claim every plan: Layout, id: Size {
+    if (plan.tiles[from] == :floor(id)) == (plan.tiles[to] == :floor(id)) {
+      @in_module(plan, id) == (old self).in_module(plan, id)
+    }
+  }
+
   moved = min(wanted, @units[from])
   @units[from] -= moved
   @units[to] += moved

@@ -1,0 +1,149 @@
+// Works out how air flows through a station's openings, ducts and holes.
+//
+// A difference in pressure speeds up the flow between two cells, and friction slows it. Fans, holes
+// and the tanks only add or remove air at one cell each, and every current follows from that.
+import ./air { Air, full_cell }
+import ./grid { Cell, Side, cell_count }
+import ./layout { Panel, tank_module }
+import ./station { Station }
+
+// Pressure travels less than a cell in a pass, so it takes this many for currents to settle soon
+// after a switch.
+const passes_per_tick = 16
+
+// What a fan draws in one pass, in parts per million of the air at a vent. It draws from its own
+// module's vent, and from each neighbor's by a duct that runs through the hatch and shuts with it.
+const own_duct_rate = 6_000
+const upwind_duct_rate = 11_000
+const downwind_duct_rate = 5_000
+
+// The units that left each cell by each side in the last pass. Air that came in is negative.
+pub type Currents { outflow: [[Int; 4]; cell_count] }
+
+pub fn Currents.still() -> Currents { Currents { outflow: [[0; 4]; cell_count] } }
+
+pub fn Currents.leaving(self, cell: Cell, side: Side) -> Int { @outflow[cell][Int(side)] }
+
+fn Currents.record(edit self, cell: Cell, side: Side, units: Int) {
+  @outflow[cell][Int(side)] += units
+}
+
+// Whether a module has all its hatches shut, and no hole that still leaks.
+pub spec fn is_tight(station: Station, module_id: Size) -> Bool {
+  (every id, hatch in station.layout.hatches {
+    if hatch.upwind == module_id or hatch.downwind == module_id { station.shut_hatches.has(id) }
+  }) and every hole in station.leaks { station.layout.tile(hole.panel.spot) != :floor(module_id) }
+}
+
+pub spec fn tight_modules_keep_air(station: Station, before: Air, after: Air) -> Bool {
+  every id: Size {
+    if is_tight(station, id) {
+      after.in_module(station.layout, id) == before.in_module(station.layout, id)
+    }
+  }
+}
+
+// Lets the air flow for one tick.
+pub fn advance(station: Station, edit air: Air, edit currents: Currents) {
+  claim tight_modules_keep_air(station, old air, air)
+
+  for _ in 0..passes_per_tick {
+    invariant tight_modules_keep_air(station, old air, air)
+
+    previous = replace(edit currents, Currents.still())
+    flow_through_openings(station, previous, edit air, edit currents)
+    run_fans(station, edit air, edit currents)
+    leak(station, edit air, edit currents)
+    top_up(station, edit air, edit currents)
+  }
+}
+
+// The flow keeps most of its speed. Adding over half of the difference would make it unstable.
+fn next_flow(flow: Int, pressure_difference: Int) -> Int {
+  (31 * flow + 12 * pressure_difference) / 32
+}
+
+fn share(units: Size, parts_per_million: Size) -> Size { units * parts_per_million / 1_000_000 }
+
+fn flow_through_openings(
+  station: Station,
+  previous: Currents,
+  edit air: Air,
+  edit currents: Currents,
+) {
+  claim tight_modules_keep_air(station, old air, air)
+
+  // Every flow follows from the pressures at the start of the pass. Fresher ones make it unstable.
+  pressure = air.units
+  tiles = station.layout.tiles
+  for opening in station.layout.openings {
+    invariant tight_modules_keep_air(station, old air, air)
+
+    (from, to) = (opening.from, opening.to)
+    if not station.lets_through(tiles[from]) or not station.lets_through(tiles[to]) { continue }
+
+    wanted = next_flow(previous.leaving(from, opening.side), pressure[from] - pressure[to])
+    moved: Int = if wanted >= 0 { air.move(from, to, wanted) } else { -air.move(to, from, -wanted) }
+    currents.record(from, opening.side, moved)
+    currents.record(to, opening.side.opposite(), -moved)
+  }
+}
+
+fn run_fans(station: Station, edit air: Air, edit currents: Currents) {
+  claim tight_modules_keep_air(station, old air, air)
+
+  for id in 0..station.layout.modules.size {
+    invariant tight_modules_keep_air(station, old air, air)
+
+    pump(station, Duct { from: id, to: id, rate: own_duct_rate }, edit air, edit currents)
+  }
+
+  for id, hatch in station.layout.hatches {
+    invariant tight_modules_keep_air(station, old air, air)
+
+    if station.is_shut(id) { continue }
+    (up, down) = (hatch.upwind, hatch.downwind)
+    pump(station, Duct { from: down, to: up, rate: upwind_duct_rate }, edit air, edit currents)
+    pump(station, Duct { from: up, to: down, rate: downwind_duct_rate }, edit air, edit currents)
+  }
+}
+
+// Runs from one module's vent to the fan of the same module, or of a neighbor.
+data Duct { from: Size, to: Size, rate: Size }
+
+fn pump(station: Station, duct: Duct, edit air: Air, edit currents: Currents) {
+  proved require duct.from == duct.to
+    or not (is_tight(station, duct.from) or is_tight(station, duct.to))
+  claim tight_modules_keep_air(station, old air, air)
+
+  if not station.is_fan_on(duct.to) { return }
+  vent = station.layout.modules[duct.from].vent
+  fan = station.layout.modules[duct.to].fan
+  (from, to) = (vent.spot.cell(), fan.spot.cell())
+  moved = air.move(from, to, share(air.units[from], duct.rate))
+  currents.record(from, vent.side, moved)
+  currents.record(to, fan.side, -moved)
+}
+
+fn leak(station: Station, edit air: Air, edit currents: Currents) {
+  claim tight_modules_keep_air(station, old air, air)
+
+  for hole in station.leaks {
+    invariant tight_modules_keep_air(station, old air, air)
+
+    cell = hole.panel.spot.cell()
+    currents.record(cell, hole.panel.side, air.leak(cell, share(air.units[cell], hole.kind.rate)))
+  }
+}
+
+// The tanks make up a part of any shortfall at their outlet. Their valve shuts if its module is
+// sealed.
+fn top_up(station: Station, edit air: Air, edit currents: Currents) {
+  claim tight_modules_keep_air(station, old air, air)
+
+  outlet = station.layout.tank_outlet
+  cell = outlet.spot.cell()
+  shortfall = full_cell - air.units[cell]
+  if shortfall <= 0 or station.is_sealed(tank_module) { return }
+  currents.record(cell, outlet.side, -air.refill(cell, shortfall / 2))
+}

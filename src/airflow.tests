@@ -1,0 +1,74 @@
+import ./samples { at, panel, two_modules }
+import ./station { Hole }
+
+const lab_crack = Hole { panel: panel(15, 1, :north), kind: :crack }
+const tanks = 100 * full_cell
+
+data Rig { station: Station, air: Air, currents: Currents }
+
+fn Rig.new(take holes: List<Hole>) -> Rig {
+  plan = two_modules()
+  Rig { air: Air.new(plan, tanks), station: Station.new(plan, holes), currents: Currents.still() }
+}
+
+fn Rig.run(edit self, ticks: Int) {
+  for _ in 0..ticks { advance(@station, edit @air, edit @currents) }
+}
+
+fn Rig.air_in(self, module_id: Size) -> Int {
+  floor = grid.whole.spots().filter(spot => @station.layout.tile(spot) == :floor(module_id))
+  floor.sum(spot => @air.units[spot.cell()])
+}
+
+fn Rig.draft_into_lab(self) -> Int { @currents.leaving(at(9, 4).cell(), :east) }
+
+test "the draft in a hatch turns around when the upwind fan stops, and ends when it shuts" {
+  var rig = Rig.new([])
+  rig.run(60)
+  expect rig.draft_into_lab() > 50_000
+  rig.station.toggle_fan(0)
+  rig.run(60)
+  expect rig.draft_into_lab() < -40_000
+  rig.station.toggle_hatch(0)
+  rig.run(1)
+  expect rig.draft_into_lab() == 0
+}
+
+test "with the fans stopped, what a hole takes comes from the tanks through the hatch" {
+  var rig = Rig.new([lab_crack])
+  for id in 0..2 { rig.station.toggle_fan(id) }
+  rig.run(200)
+  leaking = rig.currents.leaving(at(15, 1).cell(), :north)
+  expect 7_900 < leaking <= 8_000
+  expect (rig.draft_into_lab() - leaking).abs() < leaking / 100
+  expect (rig.currents.leaving(at(1, 6).cell(), :west) + leaking).abs() < leaking / 100
+}
+
+test "a sealed module with a hole loses just what leaks out" {
+  var rig = Rig.new([lab_crack])
+  rig.station.toggle_hatch(0)
+  before = rig.air_in(1)
+  rig.run(40)
+  expect rig.air.lost > 0 and rig.air_in(1) == before - rig.air.lost and rig.air.reserve == tanks
+}
+
+test "a sealed module with no hole keeps its air, even beside the tanks' outlet" {
+  var rig = Rig.new([lab_crack])
+  rig.run(each(1, 7, 50))
+  rig.station.toggle_hatch(0)
+  if each(true, false) { rig.station.toggle_fan(0) }
+  before = rig.air_in(0)
+  rig.run(100)
+  expect rig.air_in(0) == before
+}
+
+test "air settles within three seconds of the fan stopping" {
+  var rig = Rig.new([])
+  rig.run(40)
+  rig.station.toggle_hatch(0)
+  rig.station.toggle_fan(1)
+  rig.run(60)
+  for spot in rig.station.layout.modules[1].floor.spots() {
+    for side in Side.all { expect rig.currents.leaving(spot.cell(), side) == 0 }
+  }
+}
