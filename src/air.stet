@@ -8,18 +8,27 @@ pub const full_cell = 10_000_000
 
 pub type Air {
   pub readonly units: List<Size>,
+  // How many of each cell's units are stale.
+  pub readonly stale: List<Size>,
   pub readonly reserve: Size,
   pub readonly lost: Size,
   pub readonly at_start: Size,
 }
-  claim @units.size == cell_count
+  claim @units.size == cell_count and @stale.size == cell_count
+  claim every cell in 0..cell_count { @stale[cell] <= @units[cell] }
   // No air appears or vanishes.
   claim @units.sum() + @reserve + @lost == @at_start
 
-// Fills a station to normal pressure.
+// Fills a station with fresh air at normal pressure.
 pub fn Air.new(plan: Layout, reserve: Size) -> Air {
   units: List<Size> = plan.tiles.map(tile => if tile.is_inside() { full_cell } else { 0 })
-  Air { at_start: units.sum() + reserve, units, reserve, lost: 0 }
+  Air {
+    at_start: units.sum() + reserve,
+    units,
+    stale: List.filled(cell_count, Size(0)),
+    reserve,
+    lost: 0,
+  }
 }
 
 // The air in one module. A hatchway belongs to neither of its modules.
@@ -29,7 +38,8 @@ pub spec fn Air.in_module(self, plan: Layout, module_id: Size) -> Int {
 }
 
 // Moves as much of `wanted` as there is, and returns how much that was. So do `leak` and `refill`.
-pub fn Air.move(edit self, from: Cell, to: Cell, wanted: Size) -> Size {
+// Air that's scrubbed on the way arrives fresh.
+pub fn Air.move(edit self, from: Cell, to: Cell, wanted: Size, is_scrubbed: Bool = false) -> Size {
   claim every plan: Layout, id: Size {
     if (plan.tiles[from] == :floor(id)) == (plan.tiles[to] == :floor(id)) {
       @in_module(plan, id) == (old self).in_module(plan, id)
@@ -37,13 +47,17 @@ pub fn Air.move(edit self, from: Cell, to: Cell, wanted: Size) -> Size {
   }
 
   moved = min(wanted, @units[from])
+  stale = @stale_part(from, moved)
   @units[from] -= moved
+  @stale[from] -= stale
   @units[to] += moved
+  if not is_scrubbed { @stale[to] += stale }
   moved
 }
 
 pub fn Air.leak(edit self, from: Cell, wanted: Size) -> Size {
   moved = min(wanted, @units[from])
+  @stale[from] -= @stale_part(from, moved)
   @units[from] -= moved
   @lost += moved
   moved
@@ -54,4 +68,26 @@ pub fn Air.refill(edit self, to: Cell, wanted: Size) -> Size {
   @reserve -= moved
   @units[to] += moved
   moved
+}
+
+// How many units are stale in a sample of a cell's air.
+pub fn Air.stale_part(self, cell: Cell, sample: Size) -> Size {
+  claim if sample <= @units[cell] {
+    result <= min(sample, @stale[cell]) and sample - result <= @units[cell] - @stale[cell]
+  }
+
+  if @units[cell] == 0 { 0 } else { sample * @stale[cell] / @units[cell] }
+}
+
+fn Air.fresh(self, cell: Cell) -> Size { @units[cell] - @stale[cell] }
+
+// Turns fresh air stale, as far as there is any.
+pub fn Air.spoil(edit self, cell: Cell, wanted: Size) { @stale[cell] += min(wanted, @fresh(cell)) }
+
+// Trades stale air for fresh between two cells, so that it spreads even where nothing flows.
+pub fn Air.mingle(edit self, a: Cell, b: Cell) {
+  (from, to) = if @stale[a] >= @stale[b] { (a, b) } else { (b, a) }
+  traded = min((@stale[from] - @stale[to]) / 6, @fresh(to))
+  @stale[from] -= traded
+  @stale[to] += traded
 }

@@ -17,6 +17,9 @@ const own_duct_rate = 6_000
 const upwind_duct_rate = 11_000
 const downwind_duct_rate = 5_000
 
+// The units in each cell that go stale in a tick, even with nobody there.
+const fumes = 300
+
 // The units that left each cell by each side in the last pass. Air that came in is negative.
 pub type Currents { outflow: [[Int; 4]; cell_count] }
 
@@ -56,6 +59,8 @@ pub fn advance(station: Station, edit air: Air, edit currents: Currents) {
     leak(station, edit air, edit currents)
     top_up(station, edit air, edit currents)
   }
+
+  go_stale(station, edit air)
 }
 
 // The flow keeps most of its speed. Adding over half of the difference would make it unstable.
@@ -75,13 +80,12 @@ fn flow_through_openings(
 
   // Every flow follows from the pressures at the start of the pass. Fresher ones make it unstable.
   pressure = air.units
-  tiles = station.layout.tiles
   for opening in station.layout.openings {
     invariant tight_modules_keep_air(station, old air, air)
 
-    (from, to) = (opening.from, opening.to)
-    if not station.lets_through(tiles[from]) or not station.lets_through(tiles[to]) { continue }
+    if station.blocks(opening) { continue }
 
+    (from, to) = (opening.from, opening.to)
     wanted = next_flow(previous.leaving(from, opening.side), pressure[from] - pressure[to])
     moved: Int = if wanted >= 0 { air.move(from, to, wanted) } else { -air.move(to, from, -wanted) }
     currents.record(from, opening.side, moved)
@@ -108,7 +112,8 @@ fn run_fans(station: Station, edit air: Air, edit currents: Currents) {
   }
 }
 
-// Runs from one module's vent to the fan of the same module, or of a neighbor.
+// Runs from one module's vent to the fan of the same module, or of a neighbor. Only a duct
+// between two modules has a scrubber, so a sealed module's fan just stirs its stale air.
 data Duct { from: Size, to: Size, rate: Size }
 
 fn pump(station: Station, duct: Duct, edit air: Air, edit currents: Currents) {
@@ -120,7 +125,7 @@ fn pump(station: Station, duct: Duct, edit air: Air, edit currents: Currents) {
   vent = station.layout.modules[duct.from].vent
   fan = station.layout.modules[duct.to].fan
   (from, to) = (vent.spot.cell(), fan.spot.cell())
-  moved = air.move(from, to, share(air.units[from], duct.rate))
+  moved = air.move(from, to, share(air.units[from], duct.rate), is_scrubbed: duct.from != duct.to)
   currents.record(from, vent.side, moved)
   currents.record(to, fan.side, -moved)
 }
@@ -146,4 +151,13 @@ fn top_up(station: Station, edit air: Air, edit currents: Currents) {
   shortfall = full_cell - air.units[cell]
   if shortfall <= 0 or station.is_sealed(tank_module) { return }
   currents.record(cell, outlet.side, -air.refill(cell, shortfall / 2))
+}
+
+fn go_stale(station: Station, edit air: Air) {
+  claim air.units == old air.units
+
+  for cell in 0..cell_count { air.spoil(cell, fumes) }
+  for opening in station.layout.openings {
+    if not station.blocks(opening) { air.mingle(opening.from, opening.to) }
+  }
 }

@@ -72,3 +72,25 @@ test "air settles within three seconds of the fan stopping" {
     for side in Side.all { expect rig.currents.leaving(spot.cell(), side) == 0 }
   }
 }
+
+// In parts per thousand.
+fn Rig.lab_staleness(self) -> Int { @air.stale_part(at(14, 4).cell(), 1000) }
+
+test "stale air collects behind a shut hatch, and clears when it opens" {
+  var rig = Rig.new([])
+  rig.run(1200)
+  expect rig.lab_staleness() < 20
+  rig.station.toggle_hatch(0)
+  rig.run(1200)
+  expect rig.lab_staleness() > 45
+  rig.station.toggle_hatch(0)
+  rig.run(1200)
+  expect rig.lab_staleness() < 20
+}
+
+test "stale air collects when the fans stop" {
+  var rig = Rig.new([])
+  for id in 0..2 { rig.station.toggle_fan(id) }
+  rig.run(1200)
+  expect rig.lab_staleness() == 36
+}

@@ -1,7 +1,7 @@
 // A station as it is now: which hatches are shut, which fans are stopped and which holes still
 // leak.
 import ./grid { Spot }
-import ./layout { Layout, Panel, Tile }
+import ./layout { Layout, Opening, Panel, Tile }
 
 // `rate` is how much of the air in front of it a hole takes in one pass, in parts per million.
 pub table HoleKind | rate: Size {
@@ -30,7 +30,7 @@ pub fn Station.is_shut(self, hatch_id: Size) -> Bool { @shut_hatches.has(hatch_i
 pub fn Station.is_fan_on(self, module_id: Size) -> Bool { not @stopped_fans.has(module_id) }
 
 // Whether air, crumbs and the mechanic can enter such a tile.
-pub fn Station.lets_through(self, tile: Tile) -> Bool {
+fn Station.lets_through(self, tile: Tile) -> Bool {
   match tile {
     :floor(_) => true
     :hatchway(id) => not @is_shut(id)
@@ -44,6 +44,10 @@ pub fn Station.is_open(self, spot: Spot) -> Bool {
       or (@layout.tile(spot) is :hatchway(id) and not @shut_hatches.has(id)))
 
   @lets_through(@layout.tile(spot))
+}
+
+pub fn Station.blocks(self, opening: Opening) -> Bool {
+  not (@lets_through(@layout.tiles[opening.from]) and @lets_through(@layout.tiles[opening.to]))
 }
 
 // Whether all of a module's hatches are shut.
