@@ -55,6 +55,10 @@ pub fn Area.around(spot: Spot) -> Area {
   Area { left: spot.x - 1, top: spot.y - 1, right: spot.x + 1, bottom: spot.y + 1 }
 }
 
+pub fn Area.has(self, spot: Spot) -> Bool {
+  @left <= spot.x <= @right and @top <= spot.y <= @bottom
+}
+
 pub fn Area.spots(self) -> List<Spot> {
   var spots = List<Spot>()
   for y in @top..=@bottom {
