@@ -1,0 +1,100 @@
+// A crumb, and how the air carries it.
+import random { Rng }
+import ./airflow { Currents }
+import ./grid { Side, Spot }
+import ./station { Station }
+
+// A crumb's position is counted in this many steps to a cell.
+pub const scale = 4096
+
+// In steps for each tick. It's less than a cell, so that a crumb can't jump over a hatch.
+const max_speed = scale - 1
+const toss_speed = 1000
+
+pub type Speed = Int where -max_speed <= it <= max_speed
+pub data Crumb { x: Size, y: Size, dx: Speed = 0, dy: Speed = 0 }
+
+// A crumb that flies off the middle of a cell in a random direction.
+pub fn Crumb.tossed(edit rng: Rng, from: Spot) -> Crumb {
+  require from.is_on_grid()
+  claim result.spot() == from
+
+  Crumb {
+    x: from.x * scale + scale / 2,
+    y: from.y * scale + scale / 2,
+    dx: random_speed(edit rng),
+    dy: random_speed(edit rng),
+  }
+}
+
+// Adding two draws makes the cloud round.
+fn random_speed(edit rng: Rng) -> Speed {
+  rng.between(-toss_speed, toss_speed) + rng.between(-toss_speed, toss_speed)
+}
+
+pub fn Crumb.spot(self) -> Spot { Spot { x: @x / scale, y: @y / scale } }
+
+// Whether `to` is at most one step along a row and then one along a column, through open cells.
+pub spec fn is_clear_hop(station: Station, from: Spot, to: Spot) -> Bool {
+  -1 <= to.x - from.x <= 1
+    and -1 <= to.y - from.y <= 1
+    and station.is_open(Spot { x: to.x, y: from.y })
+    and station.is_open(to)
+}
+
+// Where a crumb is one tick later, or none if a vent's filter or a hole has taken it.
+pub fn Crumb.drifted(self, station: Station, currents: Currents) -> Crumb? {
+  claim if station.is_open(@spot()) and result is some(after) {
+    is_clear_hop(station, @spot(), after.spot())
+  }
+
+  (wind_x, wind_y) = @wind(currents)
+  var crumb = Crumb { ..self, dx: dragged(@dx, wind_x), dy: dragged(@dy, wind_y) }
+
+  if can_be_at(station, crumb.x + crumb.dx, crumb.y) {
+    crumb.x += crumb.dx
+  } else {
+    if crumb.is_sucked_out(currents, if crumb.dx > 0 { :east } else { :west }) { return none }
+    crumb.dx = -crumb.dx
+  }
+
+  if can_be_at(station, crumb.x, crumb.y + crumb.dy) {
+    crumb.y += crumb.dy
+  } else {
+    if crumb.is_sucked_out(currents, if crumb.dy > 0 { :south } else { :north }) { return none }
+    crumb.dy = -crumb.dy
+  }
+
+  crumb
+}
+
+fn can_be_at(station: Station, x: Int, y: Int) -> Bool {
+  station.is_open(Spot { x: x.floor_div(scale), y: y.floor_div(scale) })
+}
+
+// Whether air is leaving through the wall that the crumb has just hit.
+fn Crumb.is_sucked_out(self, currents: Currents, wall: Side) -> Bool {
+  currents.leaving(@spot().cell(), wall) > 0
+}
+
+fn dragged(speed: Speed, wind: Int) -> Speed {
+  ((3 * speed + wind) / 4).clamp(-max_speed, max_speed)
+}
+
+// The wind points the way that the air flows. Its speed is the square root of the flow, so that a
+// pinhole's draft and a fan's, which is seventy times stronger, can both be followed by eye.
+fn Crumb.wind(self, currents: Currents) -> (Int, Int) {
+  cell = @spot().cell()
+  east = blend(-currents.leaving(cell, :west), currents.leaving(cell, :east), @x % scale)
+  south = blend(-currents.leaving(cell, :north), currents.leaving(cell, :south), @y % scale)
+  flow = (east * east + south * south).isqrt()
+  if flow == 0 { return (0, 0) }
+
+  speed = (25 * flow).isqrt()
+  (east * speed / flow, south * speed / flow)
+}
+
+// The flow at `offset` steps across a cell, from the flows at its two sides.
+fn blend(near: Int, far: Int, offset: Int) -> Int {
+  (near * (scale - offset) + far * offset) / scale
+}
