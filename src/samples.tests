@@ -1,6 +1,10 @@
 // A small station that the tests share. layout.tests has a picture of it.
+import random
+import ./air { full_cell }
+import ./game { Game }
 import ./grid { Area, Side, Spot }
 import ./layout { Hatch, Layout, Module, Panel }
+import ./station { Hole, Station }
 
 pub fn at(x: Int, y: Int) -> Spot { Spot { x, y } }
 
@@ -19,4 +23,10 @@ fn room(name: Str, left: Int) -> Module {
 pub fn two_modules() -> Layout {
   hatch = Hatch { spot: at(9, 4), upwind: 0, downwind: 1 }
   Layout.new([room("TANKS", 1), room("LAB", 11)], [hatch], panel(1, 6, :west))
+}
+
+// The mechanic starts at (4, 4), and there's a crack in the lab's north wall, beside (11, 1).
+pub fn small_game(reserve_cells: Size = 100) -> Game {
+  crack = Hole { panel: panel(11, 1, :north), kind: :crack }
+  Game.new(Station.new(two_modules(), [crack]), reserve_cells * full_cell, random.new(1))
 }

@@ -1,0 +1,178 @@
+// One search of one station: what the mechanic can do, and what happens as time passes.
+import random { Rng }
+import ./air { Air }
+import ./airflow { Currents, tight_modules_keep_air }
+import ./crumb { Crumb, is_clear_hop }
+import ./grid { Side, Spot }
+import ./layout { tank_module }
+import ./station { HoleKind, Station }
+
+pub const ticks_per_second = 20
+pub const crackers_in_packet = 12
+pub const patch_ticks = 4 * ticks_per_second
+const crumbs_in_cracker = 36
+
+// How many cells away the mechanic can work a hatch or a fan.
+const reach = 3
+
+pub type Action = move(Side) | crumble | work_hatch | work_fan | patch
+pub type Activity = free | patching(ticks_left: Size)
+pub type Outcome = won | lost
+
+// Something to tell the player.
+pub type Event =
+  | crumbled
+  | packet_empty
+  | hatch_shut
+  | hatch_opened
+  | in_hatchway
+  | no_hatch_in_reach
+  | fan_stopped
+  | fan_started
+  | no_fan_in_reach
+  | no_hull_in_reach
+  | patched(HoleKind)
+  | patch_missed
+
+pub type Game {
+  pub readonly station: Station,
+  pub readonly air: Air,
+  pub readonly mechanic: Spot,
+  pub readonly activity: Activity = :free,
+  pub readonly crackers: Size = crackers_in_packet,
+  pub readonly crumbs: List<Crumb> = [],
+  pub readonly ticks: Size = 0,
+  // The latest event, and the tick that it came at.
+  pub readonly news: (Event, Size)? = none,
+  currents: Currents,
+  rng: Rng,
+}
+  // The mechanic is on a handrail, and not in a shut hatch.
+  claim @station.layout.has_rail(@mechanic) and @station.is_open(@mechanic)
+  // No crumb is ever in a wall or a shut hatch.
+  claim every each in @crumbs { @station.is_open(each.spot()) }
+
+pub fn Game.new(take station: Station, reserve: Size, take rng: Rng) -> Game {
+  mechanic = station.layout.modules[tank_module].hub
+  if not (station.layout.has_rail(mechanic) and station.is_open(mechanic)) {
+    panic("every module has a hatch, and so a handrail to its hub")
+  }
+
+  Game { air: Air.new(station.layout, reserve), station, mechanic, currents: Currents.still(), rng }
+}
+
+pub fn Game.outcome(self) -> Outcome? {
+  claim (result == :won) == (@station.leaks.size == 0)
+  claim (result == :lost) == (@station.leaks.size > 0 and @air.reserve == 0)
+
+  if @station.leaks.is_empty() { :won } else if @air.reserve == 0 { :lost } else { none }
+}
+
+// This is none while the mechanic is in a hatchway.
+pub fn Game.current_module(self) -> Size? {
+  if @station.layout.tile(@mechanic) is :floor(id) { id } else { none }
+}
+
+pub fn Game.hatch_in_reach(self) -> Size? {
+  hatches = @station.layout.hatches
+  id = try hatches.find_min_by(hatch => hatch.spot.distance(@mechanic))
+  if hatches[id].spot.distance(@mechanic) <= reach { id } else { none }
+}
+
+pub fn Game.fan_in_reach(self) -> Size? {
+  id = try @current_module()
+  if @station.layout.modules[id].fan.wall().distance(@mechanic) <= reach { id } else { none }
+}
+
+pub fn Game.is_beside_hull(self) -> Bool {
+  Side.all.any(side => @station.layout.tile(@mechanic.next(side)) is :hull)
+}
+
+pub fn Game.act(edit self, action: Action) {
+  // Only time moves air or mends a hole.
+  claim @air == old @air and @station.leaks == old @station.leaks
+
+  if @outcome() is not none or @activity is not :free { return }
+  match action {
+    :move(side) => @move(side)
+    :crumble => @crumble()
+    :work_hatch => @work_hatch()
+    :work_fan => @work_fan()
+    :patch => @start_patch()
+  }
+}
+
+fn Game.report(edit self, event: Event) { @news = (event, @ticks) }
+
+fn Game.move(edit self, side: Side) {
+  ahead = @mechanic.next(side)
+  if @station.layout.has_rail(ahead) and @station.is_open(ahead) { @mechanic = ahead }
+}
+
+fn Game.crumble(edit self) {
+  if @crackers == 0 { return @report(:packet_empty) }
+  @crackers -= 1
+  for _ in 0..crumbs_in_cracker { @crumbs.push(Crumb.tossed(edit @rng, @mechanic)) }
+  @report(:crumbled)
+}
+
+fn Game.work_hatch(edit self) {
+  id = @hatch_in_reach() else return @report(:no_hatch_in_reach)
+  if @station.layout.tile(@mechanic) == :hatchway(id) { return @report(:in_hatchway) }
+
+  // A closing hatch crushes the crumbs that are in its way.
+  @crumbs.retain(each => @station.layout.tile(each.spot()) != :hatchway(id))
+  @station.toggle_hatch(id)
+  @report(if @station.is_shut(id) { :hatch_shut } else { :hatch_opened })
+}
+
+fn Game.work_fan(edit self) {
+  id = @fan_in_reach() else return @report(:no_fan_in_reach)
+  @station.toggle_fan(id)
+  @report(if @station.is_fan_on(id) { :fan_started } else { :fan_stopped })
+}
+
+fn Game.start_patch(edit self) {
+  if not @is_beside_hull() { return @report(:no_hull_in_reach) }
+  @activity = :patching(patch_ticks)
+}
+
+pub fn Game.tick(edit self) {
+  // A sealed module with no leak keeps exactly what it had.
+  claim tight_modules_keep_air(old @station, old @air, @air)
+
+  // Each crumb got where it is without crossing a wall or a shut hatch.
+  claim every after in @crumbs {
+    any before in old @crumbs { is_clear_hop(old @station, before.spot(), after.spot()) }
+  }
+
+  // A hole leaks until the mechanic patches it from beside it, with air still in the tanks.
+  claim every hole in old @station.leaks {
+    @station.leaks.has(hole)
+      or (old @activity is :patching(_) and hole.panel.spot == @mechanic and @air.reserve > 0)
+  }
+
+  claim if (old self).outcome() is not none { @outcome() == (old self).outcome() }
+
+  if @outcome() is not none { return }
+  @ticks += 1
+  airflow.advance(@station, edit @air, edit @currents)
+  @crumbs = @crumbs.filter_map(each => each.drifted(@station, @currents))
+
+  // A patch that would be done just as the tanks run out is too late.
+  if @outcome() is none { @carry_on() }
+}
+
+fn Game.carry_on(edit self) {
+  match @activity {
+    :free => {}
+    :patching(left) if left > 1 => @activity = :patching(left - 1)
+    :patching(_) => @finish_patch()
+  }
+}
+
+fn Game.finish_patch(edit self) {
+  @activity = :free
+  found = @station.patch(@mechanic)
+  @report(if found is some(hole) { :patched(hole.kind) } else { :patch_missed })
+}

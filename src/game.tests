@@ -1,0 +1,102 @@
+import ./samples { at, small_game }
+
+fn Game.go(edit self, side: Side, steps: Int) {
+  for _ in 0..steps { @act(:move(side)) }
+}
+
+fn Game.wait(edit self, seconds: Int) {
+  for _ in 0..seconds * ticks_per_second { @tick() }
+}
+
+fn Game.latest(self) -> Event? { @news.map(news => news.0) }
+
+fn Game.go_to_crack(edit self) {
+  @go(:east, 7)
+  @go(:north, 3)
+}
+
+test "the mechanic keeps to the handrails, and stops at a shut hatch" {
+  var game = small_game()
+  game.go(:north, 1)
+  expect game.mechanic == at(4, 4)
+  game.go(:east, 2)
+  game.act(:work_hatch)
+  game.go(:east, 9)
+  expect game.mechanic == at(8, 4)
+  game.act(:work_hatch)
+  game.go(:east, 9)
+  expect game.mechanic == at(14, 4) and game.current_module() == 1
+}
+
+test "a hatch can't be shut from too far away, or from inside it" {
+  var game = small_game()
+  game.go(:east, 1)
+  game.act(:work_hatch)
+  expect game.latest() == :no_hatch_in_reach
+  game.go(:east, 4)
+  game.act(:work_hatch)
+  expect game.latest() == :in_hatchway and not game.station.is_shut(0)
+}
+
+test "a fan can only be worked from nearby, in its own module" {
+  var game = small_game()
+  game.go(:east, 3)
+  game.go(:north, 2)
+  game.act(:work_fan)
+  expect game.latest() == :no_fan_in_reach
+  game.go(:south, 2)
+  game.go(:east, 4)
+  game.act(:work_fan)
+  expect game.latest() == :fan_stopped and game.station.stopped_fans.keys() == [1]
+}
+
+test "the packet runs out" {
+  var game = small_game()
+  for _ in 0..13 { game.act(:crumble) }
+  expect game.crumbs.size == 12 * crumbs_in_cracker and game.latest() == :packet_empty
+}
+
+test "a closing hatch crushes only the crumbs in its way" {
+  var game = small_game()
+  game.go(:east, 5)
+  game.act(:crumble)
+  game.go(:east, 1)
+  game.act(:crumble)
+  game.act(:work_hatch)
+  expect game.crumbs.size == crumbs_in_cracker
+  game.wait(1)
+  expect not game.crumbs.is_empty() and game.crumbs.all(each => each.spot().x > 9)
+}
+
+test "a patch needs a wall, and a wrong guess only costs time" {
+  var game = small_game()
+  game.act(:patch)
+  expect game.latest() == :no_hull_in_reach
+  game.go(:east, 4)
+  game.act(:patch)
+  game.go(:west, 1)
+  game.wait(4)
+  expect game.mechanic == at(8, 4) and game.latest() == :patch_missed and game.outcome() is none
+}
+
+test "patching the last hole wins, and stops the clock" {
+  var game = small_game()
+  game.go_to_crack()
+  game.act(:patch)
+  game.wait(9)
+  expect game.outcome() == :won and game.latest() == :patched(:crack) and game.ticks == patch_ticks
+}
+
+test "the last patch has to be done before the tanks run out" {
+  var idle = small_game(reserve_cells: 1)
+  idle.wait(9)
+  expect idle.outcome() == :lost and idle.air.reserve == 0
+
+  ticks_to_spare = each(0, 1)
+  var game = small_game(reserve_cells: 1)
+  game.go_to_crack()
+  for _ in 0..idle.ticks - patch_ticks - ticks_to_spare { game.tick() }
+  game.act(:patch)
+  game.wait(9)
+  expect game.outcome() == if ticks_to_spare > 0 { Outcome.won } else { Outcome.lost }
+}
