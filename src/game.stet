@@ -2,6 +2,7 @@
 import random { Rng }
 import ./air { Air }
 import ./airflow { Currents, tight_modules_keep_air }
+import ./breathing { Dizziness, max_dizziness }
 import ./crumb { Crumb, is_clear_hop }
 import ./grid { Side, Spot }
 import ./layout { tank_module }
@@ -10,13 +11,14 @@ import ./station { HoleKind, Station }
 pub const ticks_per_second = 20
 pub const crackers_in_packet = 12
 pub const patch_ticks = 4 * ticks_per_second
+const faint_ticks = 15 * ticks_per_second
 const crumbs_in_cracker = 36
 
 // How many cells away the mechanic can work a hatch or a fan.
 const reach = 3
 
 pub type Action = move(Side) | crumble | work_hatch | work_fan | patch
-pub type Activity = free | patching(ticks_left: Size)
+pub type Activity = free | patching(ticks_left: Size) | fainted(ticks_left: Size)
 pub type Outcome = won | lost
 
 // Something to tell the player.
@@ -33,12 +35,14 @@ pub type Event =
   | no_hull_in_reach
   | patched(HoleKind)
   | patch_missed
+  | woke
 
 pub type Game {
   pub readonly station: Station,
   pub readonly air: Air,
   pub readonly mechanic: Spot,
   pub readonly activity: Activity = :free,
+  pub readonly dizziness: Dizziness = 0,
   pub readonly crackers: Size = crackers_in_packet,
   pub readonly crumbs: List<Crumb> = [],
   pub readonly ticks: Size = 0,
@@ -160,7 +164,21 @@ pub fn Game.tick(edit self) {
   @crumbs = @crumbs.filter_map(each => each.drifted(@station, @currents))
 
   // A patch that would be done just as the tanks run out is too late.
-  if @outcome() is none { @carry_on() }
+  if @outcome() is not none { return }
+  @carry_on()
+  @breathe()
+}
+
+fn Game.breathe(edit self) {
+  @air.spoil(@mechanic.cell(), breathing.breath)
+  if @activity is :fainted(_) { return }
+  @dizziness = breathing.after_breath(@dizziness, breathing.sample(@air, @mechanic.cell()))
+
+  // Fainting spoils a patch that's under way, and sets off an alarm that airs the whole station.
+  if @dizziness == max_dizziness {
+    @activity = :fainted(faint_ticks)
+    @station.ventilate()
+  }
 }
 
 fn Game.carry_on(edit self) {
@@ -168,7 +186,15 @@ fn Game.carry_on(edit self) {
     :free => {}
     :patching(left) if left > 1 => @activity = :patching(left - 1)
     :patching(_) => @finish_patch()
+    :fainted(left) if left > 1 => @activity = :fainted(left - 1)
+    :fainted(_) => @wake()
   }
+}
+
+fn Game.wake(edit self) {
+  @activity = :free
+  @dizziness = 0
+  @report(:woke)
 }
 
 fn Game.finish_patch(edit self) {

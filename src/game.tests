@@ -100,3 +100,29 @@ test "the last patch has to be done before the tanks run out" {
   game.wait(9)
   expect game.outcome() == if ticks_to_spare > 0 { Outcome.won } else { Outcome.lost }
 }
+
+test "the mechanic's head stays clear while the air circulates" {
+  var game = small_game()
+  game.wait(120)
+  expect game.dizziness == 0
+}
+
+test "sealed in, she faints, and wakes with the hatches open and the fans running" {
+  var game = small_game()
+  game.go(:east, 7)
+  game.act(:work_fan)
+  game.go(:west, 4)
+  game.act(:work_hatch)
+  game.wait(25)
+  expect game.dizziness > 0 and game.activity is :free
+
+  game.wait(25)
+  game.go(:north, 1)
+  expect game.activity is :fainted(_) and game.mechanic == at(7, 4)
+  expect not game.station.is_shut(0) and game.station.is_fan_on(1)
+
+  game.wait(15)
+  expect game.activity is :free and game.latest() == :woke
+  game.wait(60)
+  expect game.dizziness == 0
+}

@@ -71,6 +71,12 @@ pub fn Station.toggle_hatch(edit self, hatch_id: Size) { toggle(edit @shut_hatch
 
 pub fn Station.toggle_fan(edit self, module_id: Size) { toggle(edit @stopped_fans, module_id) }
 
+// Opens every hatch and starts every fan.
+pub fn Station.ventilate(edit self) {
+  @shut_hatches = Set()
+  @stopped_fans = Set()
+}
+
 // Patches the hole in the wall beside a floor cell, if there is one.
 pub fn Station.patch(edit self, spot: Spot) -> Hole? {
   claim (result is none) == (old @leaks).all(hole => hole.panel.spot != spot)
