@@ -82,7 +82,7 @@ fn dragged(speed: Speed, wind: Int) -> Speed {
 }
 
 // The wind points the way that the air flows. Its speed is the square root of the flow, so that a
-// pinhole's draft and a fan's, which is seventy times stronger, can both be followed by eye.
+// pinhole's draft and a fan's, which is some forty times stronger, can both be followed by eye.
 fn Crumb.wind(self, currents: Currents) -> (Int, Int) {
   cell = @spot().cell()
   east = blend(-currents.leaving(cell, :west), currents.leaving(cell, :east), @x % scale)

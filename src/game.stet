@@ -9,7 +9,7 @@ import ./layout { tank_module }
 import ./station { HoleKind, Station }
 
 pub const ticks_per_second = 20
-pub const crackers_in_packet = 12
+pub const crackers_in_packet = 16
 pub const patch_ticks = 4 * ticks_per_second
 const faint_ticks = 15 * ticks_per_second
 const crumbs_in_cracker = 36

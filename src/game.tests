@@ -52,8 +52,8 @@ test "a fan can only be worked from nearby, in its own module" {
 
 test "the packet runs out" {
   var game = small_game()
-  for _ in 0..13 { game.act(:crumble) }
-  expect game.crumbs.size == 12 * crumbs_in_cracker and game.latest() == :packet_empty
+  for _ in 0..17 { game.act(:crumble) }
+  expect game.crumbs.size == 16 * crumbs_in_cracker and game.latest() == :packet_empty
 }
 
 test "a closing hatch crushes only the crumbs in its way" {

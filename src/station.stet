@@ -5,9 +5,9 @@ import ./layout { Layout, Opening, Panel, Tile }
 
 // `rate` is how much of the air in front of it a hole takes in one pass, in parts per million.
 pub table HoleKind | rate: Size {
-  pinhole          | 300
+  pinhole          | 500
   crack            | 800
-  puncture         | 2000
+  puncture         | 1400
 }
 
 pub data Hole { panel: Panel, kind: HoleKind }

@@ -1,0 +1,125 @@
+// A methodical player, who presses five keys a second and never looks at where the holes are.
+import ./game { Action, ticks_per_second }
+import ./grid { Side, Spot }
+import ./breathing
+
+fn wait(edit game: Game, ticks: Int) {
+  for _ in 0..ticks { game.tick() }
+}
+
+fn press(edit game: Game, action: Action) {
+  game.act(action)
+  wait(edit game, ticks_per_second / 5)
+  while game.activity is not :free and game.outcome() is none { game.tick() }
+}
+
+// The moves to each spot that she can get to, nearest first.
+fn routes(game: Game) -> Map<Spot, List<Side>> {
+  var found = Map<Spot, List<Side>>(), waiting = Deque<(Spot, List<Side>)>()
+  waiting.push_back((game.mechanic, []))
+  while waiting.pop_front() is some((spot, route)) {
+    if found.has(spot) or not game.station.layout.has_rail(spot) or not game.station.is_open(spot) {
+      continue
+    }
+
+    for side in Side.all { waiting.push_back((spot.next(side), route + [side])) }
+    found[spot] = route
+  }
+
+  found
+}
+
+// Goes to the spot in a module that's nearest to `goal`.
+fn approach(edit game: Game, module_id: Size, goal: Spot) {
+  options = routes(game)
+    .entry_list()
+    .filter(entry => game.station.layout.tile(entry.key) == :floor(module_id))
+  best = options.min_by(entry => entry.key.distance(goal)) else return
+  for side in best.value { press(edit game, :move(side)) }
+}
+
+fn set_stillness(edit game: Game, module_id: Size, is_still: Bool) {
+  plan = game.station.layout
+  approach(edit game, module_id, plan.modules[module_id].fan.spot)
+  if game.station.is_fan_on(module_id) == is_still { press(edit game, :work_fan) }
+  for id, hatch in plan.hatches {
+    if hatch.joins(module_id) and game.station.is_shut(id) != is_still {
+      approach(edit game, module_id, hatch.spot)
+      press(edit game, :work_hatch)
+    }
+  }
+}
+
+// Returns where a crumb vanishes, or none once they all hang still or the mechanic faints.
+fn watch(edit game: Game) -> Spot? {
+  while game.activity is :free {
+    before = game.crumbs
+    game.tick()
+    if game.crumbs == before { return none }
+    if game.crumbs.size == before.size { continue }
+    for index, each in before {
+      after = game.crumbs.get(index) else return each.spot()
+      if (after.x - each.x).abs() > after.dx.abs() or (after.y - each.y).abs() > after.dy.abs() {
+        return each.spot()
+      }
+    }
+  }
+
+  none
+}
+
+fn has_crumbs(game: Game, module_id: Size) -> Bool {
+  game.crumbs.any(each => game.station.layout.tile(each.spot()) == :floor(module_id))
+}
+
+// Returns false if it was cut short by dizziness.
+fn search(edit game: Game, module_id: Size) -> Bool {
+  set_stillness(edit game, module_id, true)
+  while game.station.is_sealed(module_id) and game.outcome() is none {
+    if not has_crumbs(game, module_id) {
+      approach(edit game, module_id, game.station.layout.modules[module_id].hub)
+      press(edit game, :crumble)
+    }
+
+    wait(edit game, 2 * ticks_per_second)
+    if not has_crumbs(game, module_id) { continue }
+    hole = watch(edit game) else return game.activity is :free
+    if game.dizziness > breathing.max_dizziness / 2 { return false }
+    approach(edit game, module_id, hole)
+    press(edit game, :patch)
+  }
+
+  false
+}
+
+fn play(level: Level, seed: Int) -> Game {
+  var game = start(level, seed), cleared = Set<Size>()
+  while game.outcome() is none {
+    nearest_first = routes(game)
+      .keys()
+      .filter_map(spot => if game.station.layout.tile(spot) is :floor(id) {
+        some(id)
+      } else {
+        none
+      })
+
+    next = nearest_first.first_where(id => not cleared.has(id)) else break
+    if search(edit game, next) { cleared.add(next) }
+    set_stillness(edit game, next, false)
+    while game.dizziness > 0 and game.outcome() is none { game.tick() }
+  }
+
+  game
+}
+
+test "every level can be won by following the crumbs" {
+  set_time_limit(120s)
+  expect play(each(1..=last), each(0..6)).outcome() == :won
+}
+
+test "a player who does nothing loses after about three minutes" {
+  set_time_limit(120s)
+  var game = start(each(1..=last), 1)
+  wait(edit game, 240 * ticks_per_second)
+  expect game.outcome() == :lost and game.ticks > 160 * ticks_per_second and game.dizziness == 0
+}
