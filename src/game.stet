@@ -40,6 +40,7 @@ pub type Event =
 pub type Game {
   pub readonly station: Station,
   pub readonly air: Air,
+  pub readonly full_tanks: Size,
   pub readonly mechanic: Spot,
   pub readonly activity: Activity = :free,
   pub readonly dizziness: Dizziness = 0,
@@ -62,7 +63,14 @@ pub fn Game.new(take station: Station, reserve: Size, take rng: Rng) -> Game {
     panic("every module has a hatch, and so a handrail to its hub")
   }
 
-  Game { air: Air.new(station.layout, reserve), station, mechanic, currents: Currents.still(), rng }
+  Game {
+    air: Air.new(station.layout, reserve),
+    station,
+    full_tanks: reserve,
+    mechanic,
+    currents: Currents.still(),
+    rng,
+  }
 }
 
 pub fn Game.outcome(self) -> Outcome? {

@@ -1,0 +1,87 @@
+// What the game says to the player.
+import ./breathing { max_dizziness }
+import ./game { Event, Game, ticks_per_second }
+
+const news_ticks = 4 * ticks_per_second
+
+pub type Tone = plain | good | urgent
+
+pub const briefing = """
+  The station is losing air through holes too small to see. You have a patch
+  kit and one packet of crackers. Patch every hole before the tanks run out.
+
+    Arrows or WASD   Move along the handrails.
+    Space            Crumble a cracker. The crumbs go where the air goes.
+    F                Stop or start a fan that's near you.
+    H                Shut or open a hatch that's near you.
+    P                Patch the wall right beside you. A miss wastes time.
+
+  Fans sweep crumbs into the vents. Stop a module's fan and shut its hatches,
+  and only a leak can move them: patch the spot where they vanish. If they
+  hang still, that module is sound.
+
+  Still air goes stale, so don't linger. If you faint, the alarm opens every
+  hatch and starts every fan, and the tanks drain while you're out.
+  """
+
+// The one thing that the player most needs to know now.
+pub fn status(game: Game) -> (Tone, Text) {
+  if game.outcome() is some(outcome) {
+    return match outcome {
+      :won => (
+        :good,
+        "Airtight in {clock(game.ticks)}, with {game.crackers.with_noun("cracker", "crackers")} left to eat! Enter: next station",
+      )
+      :lost =>
+        (:urgent, "The tanks are empty. !! marks what you missed. Enter: try another station")
+    }
+  }
+
+  match game.activity {
+    :patching(left) => (:plain, "Patching... {left.ceil_div(ticks_per_second)}")
+    :fainted(left) => (
+      :urgent,
+      "You've fainted! The alarm opens the hatches and starts the fans... {left.ceil_div(ticks_per_second)}",
+    )
+    :free => if game.news is some((event, at)) and game.ticks - at < news_ticks {
+      describe(event)
+    } else {
+      warning(game)
+    }
+  }
+}
+
+fn warning(game: Game) -> (Tone, Text) {
+  inhaled = breathing.sample(game.air, game.mechanic.cell())
+  if not inhaled.is_thin() and not inhaled.is_stale() { return (:plain, "") }
+  if game.dizziness > max_dizziness / 2 {
+    return (:urgent, "Your head is swimming. Get to fresh air!")
+  }
+
+  (:plain, "The air here is getting {if inhaled.is_thin() { "thin" } else { "stale" }}.")
+}
+
+fn describe(event: Event) -> (Tone, Text) {
+  match event {
+    :crumbled => (:plain, "Crunch. Watch where the crumbs go.")
+    :packet_empty => (:urgent, "The packet is empty.")
+    :hatch_shut => (:plain, "The hatch clangs shut.")
+    :hatch_opened => (:plain, "The hatch swings open.")
+    :in_hatchway => (:plain, "Get out of the hatchway first.")
+    :no_hatch_in_reach => (:plain, "There's no hatch within reach.")
+    :fan_stopped => (:plain, "The fan winds down.")
+    :fan_started => (:plain, "The fan whirs up.")
+    :no_fan_in_reach => (:plain, "There's no fan within reach.")
+    :no_hull_in_reach => (:plain, "Move next to a wall to patch it.")
+    :patched(kind) => (:good, "The patch sucks tight over a {kind.name}!")
+    :patch_missed => (:urgent, "The patch floats off. There's no hole here.")
+    :woke => (:plain, "You come to, with a headache.")
+  }
+}
+
+fn clock(ticks: Size) -> Text {
+  seconds = ticks / ticks_per_second
+  "{seconds / 60}:{(seconds % 60).zero_pad(2)}"
+}
+
+expect clock(65 * ticks_per_second + 1) == "1:05"
