@@ -45,7 +45,9 @@ fn set_stillness(edit game: Game, module_id: Size, is_still: Bool) {
   for id, hatch in plan.hatches {
     if hatch.joins(module_id) and game.station.is_shut(id) != is_still {
       approach(edit game, module_id, hatch.spot)
-      press(edit game, :work_hatch)
+
+      // If she fainted on the way, the alarm has opened it.
+      if game.station.is_shut(id) != is_still { press(edit game, :work_hatch) }
     }
   }
 }
@@ -115,6 +117,12 @@ fn play(level: Level, seed: Int) -> Game {
 test "every level can be won by following the crumbs" {
   set_time_limit(120s)
   expect play(each(1..=last), each(0..6)).outcome() == :won
+}
+
+test "a game can still be won after fainting" { expect play(4, 157).outcome() == :won }
+
+test "a module whose crumbs have all gone isn't taken for a sound one" {
+  expect play(1, 59).outcome() == :won
 }
 
 test "a player who does nothing loses after about three minutes" {
