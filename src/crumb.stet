@@ -10,6 +10,7 @@ pub const scale = 4096
 // In steps for each tick. It's less than a cell, so that a crumb can't jump over a hatch.
 const max_speed = scale - 1
 const toss_speed = 1000
+const max_wind_speed = 800
 
 pub type Speed = Int where -max_speed <= it <= max_speed
 pub data Crumb { x: Size, y: Size, dx: Speed = 0, dy: Speed = 0 }
@@ -81,8 +82,7 @@ fn dragged(speed: Speed, wind: Int) -> Speed {
   ((3 * speed + wind) / 4).clamp(-max_speed, max_speed)
 }
 
-// The wind points the way that the air flows. Its speed is the square root of the flow, so that a
-// pinhole's draft and a fan's, which is some forty times stronger, can both be followed by eye.
+// The wind points the way that the air flows where the crumb is.
 fn Crumb.wind(self, currents: Currents) -> (Int, Int) {
   cell = @spot().cell()
   east = blend(-currents.leaving(cell, :west), currents.leaving(cell, :east), @x % scale)
@@ -90,8 +90,15 @@ fn Crumb.wind(self, currents: Currents) -> (Int, Int) {
   flow = (east * east + south * south).isqrt()
   if flow == 0 { return (0, 0) }
 
-  speed = (25 * flow).isqrt()
+  speed = wind_speed(flow)
   (east * speed / flow, south * speed / flow)
+}
+
+// Grows with the square root of the flow and then levels off, so that a pinhole's draft and a
+// fan's, which is some forty times stronger, can both be followed by eye.
+fn wind_speed(flow: Size) -> Size {
+  root = (49 * flow).isqrt()
+  root * max_wind_speed / (root + max_wind_speed)
 }
 
 // The flow at `offset` steps across a cell, from the flows at its two sides.
