@@ -31,6 +31,8 @@ pub fn Air.new(plan: Layout, reserve: Size) -> Air {
   }
 }
 
+pub spec fn Air.total(self) -> Int { @units.sum() + @reserve + @lost }
+
 // The air in one module. A hatchway belongs to neither of its modules.
 pub spec fn Air.in_module(self, plan: Layout, module_id: Size) -> Int {
   range_list(0, cell_count)

@@ -104,6 +104,9 @@ pub fn Game.act(edit self, action: Action) {
   // Only time moves air or mends a hole.
   claim @air == old @air and @station.leaks == old @station.leaks
 
+  // No key moves a crumb, and new ones start in the mechanic's hand.
+  claim every each in @crumbs { (old @crumbs).has(each) or each.spot() == @mechanic }
+
   if @outcome() is not none or @activity is not :free { return }
   match action {
     :move(side) => @move(side)
@@ -150,6 +153,9 @@ fn Game.start_patch(edit self) {
 }
 
 pub fn Game.tick(edit self) {
+  // No air appears or vanishes.
+  claim @air.total() == (old @air).total()
+
   // A sealed module with no leak keeps exactly what it had.
   claim tight_modules_keep_air(old @station, old @air, @air)
 
