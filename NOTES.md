@@ -15,3 +15,20 @@
 5. The mechanic never leaves the handrails, and is never shut in a hatch.
 6. I win only by patching every hole, and lose only when the tanks run out.
 7. Every station can be won with its one packet of crackers.
+
+## Other rules
+- The tanks top up the station at one outlet, which shuts while their module is sealed, so that rule 2
+  holds there too. Sealing off the tanks or a leak saves the reserve only until the hatch opens.
+- A fan draws from its own module's vent, and from its neighbors' while the hatches to them are open.
+  Only air from a neighbor is scrubbed, so a sealed module goes stale even with its fan on.
+- Air goes stale slowly everywhere, and faster around the mechanic.
+- She gets dizzy in air that's over 3.5% stale or under 85% of normal pressure, and recovers in good air.
+- A faint lasts 15 seconds, spoils a patch that's under way, opens every hatch and starts every fan.
+- She reaches a hatch, or her module's fan, from three cells away, and can do nothing else while patching.
+- Crumbs go the way that the air does, but faint drafts are sped up so that they can be seen.
+- A crumb floats until a vent or a hole takes it, or a closing hatch crushes it.
+- Holes are in the modules' outer walls, never at a fitting, and over three cells apart.
+- A last patch that would be done at the very moment that the tanks run out is too late.
+- A win leads to the next level, as far as 5, and a loss to a new station at the same level. Each station
+  comes with full tanks and a full packet.
+- The game pauses while the terminal is too small.
