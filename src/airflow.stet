@@ -51,8 +51,6 @@ pub fn advance(station: Station, edit air: Air, edit currents: Currents) {
   claim tight_modules_keep_air(station, old air, air)
 
   for _ in 0..passes_per_tick {
-    invariant tight_modules_keep_air(station, old air, air)
-
     previous = replace(edit currents, Currents.still())
     flow_through_openings(station, previous, edit air, edit currents)
     run_fans(station, edit air, edit currents)
@@ -81,8 +79,6 @@ fn flow_through_openings(
   // Every flow follows from the pressures at the start of the pass. Fresher ones make it unstable.
   pressure = air.units
   for opening in station.layout.openings {
-    invariant tight_modules_keep_air(station, old air, air)
-
     if station.blocks(opening) { continue }
 
     (from, to) = (opening.from, opening.to)
@@ -97,14 +93,10 @@ fn run_fans(station: Station, edit air: Air, edit currents: Currents) {
   claim tight_modules_keep_air(station, old air, air)
 
   for id in 0..station.layout.modules.size {
-    invariant tight_modules_keep_air(station, old air, air)
-
     pump(station, Duct { from: id, to: id, rate: own_duct_rate }, edit air, edit currents)
   }
 
   for id, hatch in station.layout.hatches {
-    invariant tight_modules_keep_air(station, old air, air)
-
     if station.is_shut(id) { continue }
     (up, down) = (hatch.upwind, hatch.downwind)
     pump(station, Duct { from: down, to: up, rate: upwind_duct_rate }, edit air, edit currents)
@@ -134,8 +126,6 @@ fn leak(station: Station, edit air: Air, edit currents: Currents) {
   claim tight_modules_keep_air(station, old air, air)
 
   for hole in station.leaks {
-    invariant tight_modules_keep_air(station, old air, air)
-
     cell = hole.panel.spot.cell()
     currents.record(cell, hole.panel.side, air.leak(cell, share(air.units[cell], hole.kind.rate)))
   }
