@@ -12,7 +12,7 @@ import ./view
 
 // Find a space station's leaks by watching cracker crumbs drift.
 data Options is cli.Cli {
-  level: Level = 1,  // the level to start at, from 1 to 5
+  level: Level = 1,  // the level to start at
   seed: u32?,        // play the same station again
 }
 
