@@ -101,7 +101,10 @@ fn wind_speed(flow: Size) -> Size {
   root * max_wind_speed / (root + max_wind_speed)
 }
 
-// The flow at `offset` steps across a cell, from the flows at its two sides.
+// The flow at `offset` steps across a cell, from the flows at its two sides. A draft fades to
+// nothing at a wall, so this takes the middle of the step, and rounds away from 0. Otherwise a
+// crumb in a corner could hang there for good, as if the module were sound.
 fn blend(near: Int, far: Int, offset: Int) -> Int {
-  (near * (scale - offset) + far * offset) / scale
+  weighted = near * (2 * (scale - offset) - 1) + far * (2 * offset + 1)
+  weighted.sign() * weighted.abs().ceil_div(2 * scale)
 }

@@ -13,8 +13,13 @@ type Fate = afloat(Spot) | taken_at(Spot)
 
 // What has become of a crumb after half a minute.
 fn fate(station: Station, currents: Currents, start: Spot) -> Fate {
-  var crumb = Crumb { x: start.x * scale + scale / 2, y: start.y * scale + scale / 2 }
-  for _ in 0..600 {
+  crumb = Crumb { x: start.x * scale + scale / 2, y: start.y * scale + scale / 2 }
+  fate_after(600, crumb, station, currents)
+}
+
+fn fate_after(ticks: Int, start: Crumb, station: Station, currents: Currents) -> Fate {
+  var crumb = start
+  for _ in 0..ticks {
     crumb = crumb.drifted(station, currents) else return :taken_at(crumb.spot())
   }
 
@@ -39,6 +44,16 @@ test "a crumb follows a leak through an open hatch, and hangs still behind a shu
   expect fate(station, settled_currents(station), at(6, 3)) == :taken_at(at(17, 3))
   station.toggle_hatch(0)
   expect fate(station, settled_currents(station), at(6, 3)) == :afloat(at(6, 3))
+}
+
+test "a pinhole draws a crumb out of the farthest corner, and out of a dead end" {
+  var station = Station.new(two_modules(), [Hole { panel: panel(15, 1, :north), kind: :pinhole }])
+  station.toggle_hatch(0)
+  station.toggle_fan(1)
+  (x, y) =
+    each((11 * scale, 8 * scale - 1), (18 * scale - 1, 8 * scale - 1), (10 * scale, 4 * scale))
+  expect fate_after(1800, Crumb { x, y }, station, settled_currents(station))
+    == :taken_at(at(15, 1))
 }
 
 test "the fastest crumb bounces off a shut hatch" {
