@@ -78,3 +78,85 @@ test "in a still, sealed module a crumb finds the hole" (
   station.toggle_fan(id)
   expect fate(station, settled_currents(station), station.layout.modules[id].hub) == :taken_at(hole)
 }
+
+// Every fan runs for up to two seconds first.
+type Stirring = Int where 0 <= it <= 40
+
+// A drawn station with as many holes as modules, so that most have both a sound module and one with
+// several holes. It has just been sealed and stilled all through, with its air still swirling.
+data Scatter { station: Station, supply: Air, currents: Currents, crumbs: List<Crumb> = [] }
+
+fn Scatter.new(seed: Int, size: ModuleCount, ticks_of_stirring: Stirring) -> Scatter {
+  var rng = random.new(seed)
+  kinds = List.filled_by(size, _ => HoleKind.all[rng.below(HoleKind.all.size)])
+  station = random_station(edit rng, size, kinds)
+  supply = Air.new(station.layout, 100 * air.full_cell)
+  var scatter = Scatter { station, supply, currents: Currents.still() }
+  scatter.wait(ticks_of_stirring)
+  for hatch in 0..station.layout.hatches.size { scatter.station.toggle_hatch(hatch) }
+  for id in 0..size { scatter.station.toggle_fan(id) }
+  scatter
+}
+
+// Tosses a crumb from every cell of the modules that have a hole, or of those that don't.
+fn Scatter.toss(edit self, seed: Int, has_hole: Bool) {
+  var rng = random.new(seed)
+  plan = @station.layout
+  leaky = @station.leaks.map(hole => plan.tile(hole.panel.spot))
+  for spot in grid.whole.spots() {
+    if plan.tile(spot) is :floor(_) and leaky.has(plan.tile(spot)) == has_hole {
+      @crumbs.push(Crumb.tossed(edit rng, spot))
+    }
+  }
+}
+
+fn Scatter.wait(edit self, ticks: Int) {
+  for _ in 0..ticks {
+    airflow.advance(@station, edit @supply, edit @currents)
+    @crumbs = @crumbs.filter_map(each => each.drifted(@station, @currents))
+  }
+}
+
+test "in any still, sealed module that's sound, crumbs hang still within three seconds" (
+  seed: Int,
+  size: ModuleCount,
+  ticks_of_stirring: Stirring,
+) {
+  set_time_limit(120s)
+  var scatter = Scatter.new(seed, size, ticks_of_stirring)
+  scatter.toss(seed, has_hole: false)
+  tossed = scatter.crumbs.size
+  scatter.wait(60)
+  hanging = scatter.crumbs
+  expect hanging.size == tossed
+  for _ in 0..20 {
+    scatter.wait(1)
+    expect scatter.crumbs == hanging
+  }
+}
+
+test "in any still, sealed module that leaks, every crumb goes, and every hole takes some" (
+  seed: Int,
+  size: ModuleCount,
+  ticks_of_stirring: Stirring,
+) {
+  set_time_limit(120s)
+  var scatter = Scatter.new(seed, size, ticks_of_stirring)
+  scatter.toss(seed, has_hole: true)
+  var last_seen = Set<Spot>()
+  for _ in 0..2400 {
+    if scatter.crumbs.is_empty() { break }
+    before = scatter.crumbs
+    scatter.wait(1)
+    if scatter.crumbs.size == before.size { continue }
+    gone = before.filter(each => each.drifted(scatter.station, scatter.currents) is none)
+    last_seen.extend(gone.map(each => each.spot()))
+  }
+
+  expect scatter.crumbs.is_empty()
+  holes = scatter.station.leaks.map(hole => hole.panel.spot)
+  expect holes.all(hole => last_seen.has(hole))
+
+  // A crumb can slip in from the next cell along the wall, in the tick that it's taken.
+  expect last_seen.all(spot => holes.any(hole => hole.distance(spot) <= 1))
+}
