@@ -31,6 +31,17 @@ fn Currents.record(edit self, cell: Cell, side: Side, units: Int) {
   @outflow[cell][Int(side)] += units
 }
 
+pub spec fn Currents.net_outflow(self, cell: Cell) -> Int {
+  @leaving(cell, :north) + @leaving(cell, :east) + @leaving(cell, :south) + @leaving(cell, :west)
+}
+
+// Whether a part of a pass has added to the currents all the air that it moved, and no more.
+spec fn is_recorded(before: Air, after: Air, earlier: Currents, currents: Currents) -> Bool {
+  every cell: Cell {
+    currents.net_outflow(cell) - earlier.net_outflow(cell) == before.units[cell] - after.units[cell]
+  }
+}
+
 // Whether a module has all its hatches shut, and no hole that still leaks.
 pub spec fn is_tight(station: Station, module_id: Size) -> Bool {
   (every id, hatch in station.layout.hatches {
@@ -50,15 +61,23 @@ pub spec fn tight_modules_keep_air(station: Station, before: Air, after: Air) ->
 pub fn advance(station: Station, edit air: Air, edit currents: Currents) {
   claim tight_modules_keep_air(station, old air, air)
 
-  for _ in 0..passes_per_tick {
-    previous = replace(edit currents, Currents.still())
-    flow_through_openings(station, previous, edit air, edit currents)
-    run_fans(station, edit air, edit currents)
-    leak(station, edit air, edit currents)
-    top_up(station, edit air, edit currents)
+  for _ in 0..passes_per_tick { run_pass(station, edit air, edit currents) }
+  go_stale(station, edit air)
+}
+
+fn run_pass(station: Station, edit air: Air, edit currents: Currents) {
+  claim tight_modules_keep_air(station, old air, air)
+
+  // The currents out of each cell add up to just the air that it lost.
+  claim every cell: Cell {
+    currents.net_outflow(cell) == old air.units[cell] - air.units[cell]
   }
 
-  go_stale(station, edit air)
+  previous = replace(edit currents, Currents.still())
+  flow_through_openings(station, previous, edit air, edit currents)
+  run_fans(station, edit air, edit currents)
+  leak(station, edit air, edit currents)
+  top_up(station, edit air, edit currents)
 }
 
 // The flow keeps most of its speed. Adding over half of the difference would make it unstable.
@@ -75,6 +94,7 @@ fn flow_through_openings(
   edit currents: Currents,
 ) {
   claim tight_modules_keep_air(station, old air, air)
+  claim is_recorded(old air, air, old currents, currents)
 
   // Every flow follows from the pressures at the start of the pass. Fresher ones make it unstable.
   pressure = air.units
@@ -91,6 +111,7 @@ fn flow_through_openings(
 
 fn run_fans(station: Station, edit air: Air, edit currents: Currents) {
   claim tight_modules_keep_air(station, old air, air)
+  claim is_recorded(old air, air, old currents, currents)
 
   for id in 0..station.layout.modules.size {
     pump(station, Duct { from: id, to: id, rate: own_duct_rate }, edit air, edit currents)
@@ -112,6 +133,7 @@ fn pump(station: Station, duct: Duct, edit air: Air, edit currents: Currents) {
   proved require duct.from == duct.to
     or not (is_tight(station, duct.from) or is_tight(station, duct.to))
   claim tight_modules_keep_air(station, old air, air)
+  claim is_recorded(old air, air, old currents, currents)
 
   if not station.is_fan_on(duct.to) { return }
   vent = station.layout.modules[duct.from].vent
@@ -124,6 +146,7 @@ fn pump(station: Station, duct: Duct, edit air: Air, edit currents: Currents) {
 
 fn leak(station: Station, edit air: Air, edit currents: Currents) {
   claim tight_modules_keep_air(station, old air, air)
+  claim is_recorded(old air, air, old currents, currents)
 
   for hole in station.leaks {
     cell = hole.panel.spot.cell()
@@ -135,6 +158,7 @@ fn leak(station: Station, edit air: Air, edit currents: Currents) {
 // sealed.
 fn top_up(station: Station, edit air: Air, edit currents: Currents) {
   claim tight_modules_keep_air(station, old air, air)
+  claim is_recorded(old air, air, old currents, currents)
 
   outlet = station.layout.tank_outlet
   cell = outlet.spot.cell()

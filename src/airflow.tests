@@ -44,6 +44,16 @@ test "with the fans stopped, what a hole takes comes from the tanks through the 
   expect (rig.currents.leaving(at(1, 6).cell(), :west) + leaking).abs() < leaking / 100
 }
 
+test "a tick leaves the currents of its last pass" {
+  var rig = Rig.new([lab_crack]), by_pass = Rig.new([lab_crack])
+  rig.run(1)
+  for _ in 0..16 {
+    run_pass(by_pass.station, edit by_pass.air, edit by_pass.currents)
+  }
+
+  expect rig.currents == by_pass.currents and rig.air.units == by_pass.air.units
+}
+
 test "a sealed module with a hole loses just what leaks out" {
   var rig = Rig.new([lab_crack])
   rig.station.toggle_hatch(0)
