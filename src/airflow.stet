@@ -3,7 +3,7 @@
 // A difference in pressure speeds up the flow between two cells, and friction slows it. Fans, holes
 // and the tanks only add or remove air at one cell each, and every current follows from that.
 import ./air { Air, full_cell }
-import ./grid { Cell, Side, cell_count }
+import ./grid { Cell, Side, Spot, cell_count }
 import ./layout { Panel, tank_module }
 import ./station { Station }
 
@@ -42,6 +42,22 @@ spec fn is_recorded(before: Air, after: Air, earlier: Currents, currents: Curren
   }
 }
 
+// Between two open cells, what leaves one enters the other. Air crosses no other side of a cell,
+// unless it's leaving by a vent or a hole, or coming from a running fan or the tanks.
+pub spec fn Currents.use_real_openings(self, station: Station) -> Bool {
+  every cell: Cell, side: Side { @is_real(station, cell, side) }
+}
+
+spec fn Currents.is_real(self, station: Station, cell: Cell, side: Side) -> Bool {
+  (spot, flow) = (Spot.of_cell(cell), @leaving(cell, side))
+  if station.is_open(spot) and station.is_open(spot.next(side)) {
+    return flow == -@leaving(spot.next(side).cell(), side.opposite())
+  }
+
+  panel = Panel { spot, side }
+  flow == 0 or (flow > 0 and station.has_drain(panel)) or (flow < 0 and station.has_inlet(panel))
+}
+
 // Whether a module has all its hatches shut, and no hole that still leaks.
 pub spec fn is_tight(station: Station, module_id: Size) -> Bool {
   (every id, hatch in station.layout.hatches {
@@ -60,6 +76,7 @@ pub spec fn tight_modules_keep_air(station: Station, before: Air, after: Air) ->
 // Lets the air flow for one tick.
 pub fn advance(station: Station, edit air: Air, edit currents: Currents) {
   claim tight_modules_keep_air(station, old air, air)
+  claim currents.use_real_openings(station)
 
   for _ in 0..passes_per_tick { run_pass(station, edit air, edit currents) }
   go_stale(station, edit air)
@@ -67,6 +84,7 @@ pub fn advance(station: Station, edit air: Air, edit currents: Currents) {
 
 fn run_pass(station: Station, edit air: Air, edit currents: Currents) {
   claim tight_modules_keep_air(station, old air, air)
+  claim currents.use_real_openings(station)
 
   // The currents out of each cell add up to just the air that it lost.
   claim every cell: Cell {
@@ -95,6 +113,7 @@ fn flow_through_openings(
 ) {
   claim tight_modules_keep_air(station, old air, air)
   claim is_recorded(old air, air, old currents, currents)
+  claim if (old currents).use_real_openings(station) { currents.use_real_openings(station) }
 
   // Every flow follows from the pressures at the start of the pass. Fresher ones make it unstable.
   pressure = air.units
@@ -112,6 +131,7 @@ fn flow_through_openings(
 fn run_fans(station: Station, edit air: Air, edit currents: Currents) {
   claim tight_modules_keep_air(station, old air, air)
   claim is_recorded(old air, air, old currents, currents)
+  claim if (old currents).use_real_openings(station) { currents.use_real_openings(station) }
 
   for id in 0..station.layout.modules.size {
     pump(station, Duct { from: id, to: id, rate: own_duct_rate }, edit air, edit currents)
@@ -134,6 +154,7 @@ fn pump(station: Station, duct: Duct, edit air: Air, edit currents: Currents) {
     or not (is_tight(station, duct.from) or is_tight(station, duct.to))
   claim tight_modules_keep_air(station, old air, air)
   claim is_recorded(old air, air, old currents, currents)
+  claim if (old currents).use_real_openings(station) { currents.use_real_openings(station) }
 
   if not station.is_fan_on(duct.to) { return }
   vent = station.layout.modules[duct.from].vent
@@ -147,6 +168,7 @@ fn pump(station: Station, duct: Duct, edit air: Air, edit currents: Currents) {
 fn leak(station: Station, edit air: Air, edit currents: Currents) {
   claim tight_modules_keep_air(station, old air, air)
   claim is_recorded(old air, air, old currents, currents)
+  claim if (old currents).use_real_openings(station) { currents.use_real_openings(station) }
 
   for hole in station.leaks {
     cell = hole.panel.spot.cell()
@@ -159,6 +181,7 @@ fn leak(station: Station, edit air: Air, edit currents: Currents) {
 fn top_up(station: Station, edit air: Air, edit currents: Currents) {
   claim tight_modules_keep_air(station, old air, air)
   claim is_recorded(old air, air, old currents, currents)
+  claim if (old currents).use_real_openings(station) { currents.use_real_openings(station) }
 
   outlet = station.layout.tank_outlet
   cell = outlet.spot.cell()

@@ -32,10 +32,13 @@ pub type Layout {
   rails: Set<Spot>,
 }
   where openings.all(opening => is_airtight(tiles[opening.from], tiles[opening.to], hatches))
+    and openings.all(opening => opening.joins_neighbors())
     and (every id, each in modules {
-      is_in(tiles, each.fan.spot, id) and is_in(tiles, each.vent.spot, id)
+      is_on_wall(tiles, each.fan, id) and is_on_wall(tiles, each.vent, id)
     })
-    and is_in(tiles, tank_outlet.spot, tank_module)
+    and is_on_wall(tiles, tank_outlet, tank_module)
+
+fn Opening.joins_neighbors(self) -> Bool { Spot.of_cell(@from).next(@side) == Spot.of_cell(@to) }
 
 // A module's floor may only meet more of its floor, or one of its own hatches.
 fn is_airtight(a: Tile, b: Tile, hatches: [Hatch]) -> Bool {
@@ -47,8 +50,13 @@ fn is_airtight(a: Tile, b: Tile, hatches: [Hatch]) -> Bool {
   }
 }
 
-fn is_in(tiles: [Tile; cell_count], spot: Spot, module_id: Size) -> Bool {
-  spot.is_on_grid() and tiles[spot.cell()] == :floor(module_id)
+// Whether a panel is a piece of hull that faces this module's floor.
+fn is_on_wall(tiles: [Tile; cell_count], panel: Panel, module_id: Size) -> Bool {
+  tile_at(tiles, panel.spot) == :floor(module_id) and tile_at(tiles, panel.wall()) is :hull
+}
+
+fn tile_at(tiles: [Tile; cell_count], spot: Spot) -> Tile {
+  if spot.is_on_grid() { tiles[spot.cell()] } else { :space }
 }
 
 pub fn Tile.is_inside(self) -> Bool { self is :floor(_) | :hatchway(_) }
@@ -86,8 +94,10 @@ pub fn Layout.new(
   Layout { tiles, modules, hatches, openings, tank_outlet, rails }
 }
 
-pub fn Layout.tile(self, spot: Spot) -> Tile {
-  if spot.is_on_grid() { @tiles[spot.cell()] } else { :space }
+pub fn Layout.tile(self, spot: Spot) -> Tile { tile_at(@tiles, spot) }
+
+pub fn Layout.is_wall(self, panel: Panel) -> Bool {
+  @tile(panel.spot) is :floor(_) and @tile(panel.wall()) is :hull
 }
 
 pub fn Layout.has_rail(self, spot: Spot) -> Bool { @rails.has(spot) }

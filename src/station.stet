@@ -19,9 +19,12 @@ pub type Station {
   pub readonly shut_hatches: Set<Size> = Set(),
   pub readonly stopped_fans: Set<Size> = Set(),
 }
+  claim every hole in @leaks { @layout.is_wall(hole.panel) }
 
 // Every hatch starts open, and every fan running.
 pub fn Station.new(take plan: Layout, take leaks: List<Hole>) -> Station {
+  require leaks.all(hole => plan.is_wall(hole.panel))
+
   Station { layout: plan, leaks }
 }
 
@@ -48,6 +51,17 @@ pub fn Station.is_open(self, spot: Spot) -> Bool {
 
 pub fn Station.blocks(self, opening: Opening) -> Bool {
   not (@lets_through(@layout.tiles[opening.from]) and @lets_through(@layout.tiles[opening.to]))
+}
+
+// Whether a vent or a hole that still leaks is in this piece of wall.
+pub spec fn Station.has_drain(self, panel: Panel) -> Bool {
+  (any room in @layout.modules { room.vent == panel }) or any hole in @leaks { hole.panel == panel }
+}
+
+// Whether a running fan or the tanks' outlet is in this piece of wall.
+pub spec fn Station.has_inlet(self, panel: Panel) -> Bool {
+  panel == @layout.tank_outlet
+    or any id, room in @layout.modules { room.fan == panel and not @stopped_fans.has(id) }
 }
 
 // Whether all of a module's hatches are shut.
