@@ -35,6 +35,16 @@ pub spec fn Currents.net_outflow(self, cell: Cell) -> Int {
   @leaving(cell, :north) + @leaving(cell, :east) + @leaving(cell, :south) + @leaving(cell, :west)
 }
 
+pub spec fn Currents.are_still_at(self, cell: Cell) -> Bool {
+  every side: Side { @leaving(cell, side) == 0 }
+}
+
+// Whether some air is leaving a cell by this side or entering opposite it, and none is going back.
+pub spec fn Currents.blow_toward(self, cell: Cell, side: Side) -> Bool {
+  (ahead, behind) = (@leaving(cell, side), -@leaving(cell, side.opposite()))
+  ahead >= 0 and behind >= 0 and ahead + behind > 0
+}
+
 // Whether a part of a pass has added to the currents all the air that it moved, and no more.
 spec fn is_recorded(before: Air, after: Air, earlier: Currents, currents: Currents) -> Bool {
   every cell: Cell {

@@ -2,6 +2,7 @@
 import random { Rng }
 import ./airflow { Currents }
 import ./grid { Side, Spot }
+import ./layout { Panel }
 import ./station { Station }
 
 // A crumb's position is counted in this many steps to a cell.
@@ -43,10 +44,51 @@ pub spec fn is_clear_hop(station: Station, from: Spot, to: Spot) -> Bool {
     and station.is_open(to)
 }
 
+// Whether there's a vent or a hole at this cell, or at one beside it in its row. A crumb can
+// take that step in the tick that it goes.
+pub spec fn is_by_drain(station: Station, spot: Spot) -> Bool {
+  has_drain_at(station, spot)
+    or has_drain_at(station, spot.next(:east))
+    or has_drain_at(station, spot.next(:west))
+}
+
+spec fn has_drain_at(station: Station, spot: Spot) -> Bool {
+  any side: Side { station.has_drain(Panel { spot, side }) }
+}
+
+spec fn Crumb.is_at_rest(self) -> Bool { @dx == 0 and @dy == 0 }
+
+// How far a motion goes toward one side.
+spec fn along(side: Side, east: Int, south: Int) -> Int {
+  match side {
+    :north => -south
+    :east => east
+    :south => south
+    :west => -east
+  }
+}
+
 // Where a crumb is one tick later, or none if a vent's filter or a hole has taken it.
 pub fn Crumb.drifted(self, station: Station, currents: Currents) -> Crumb? {
   claim if station.is_open(@spot()) and result is some(after) {
     is_clear_hop(station, @spot(), after.spot())
+  }
+
+  claim if station.is_open(@spot()) and currents.use_real_openings(station) and result is none {
+    is_by_drain(station, @spot())
+  }
+
+  // A crumb at rest stays just where it is if no air crosses its cell.
+  claim if station.is_open(@spot()) and @is_at_rest() and currents.are_still_at(@spot().cell()) {
+    result == self
+  }
+
+  // Any draft through its cell stirs it, however faint, and it doesn't set off upwind.
+  claim every side: Side {
+    if station.is_open(@spot()) and @is_at_rest() and currents.blow_toward(@spot().cell(), side) {
+      result is not some(after)
+        or (not after.is_at_rest() and along(side, after.x - @x, after.y - @y) >= 0)
+    }
   }
 
   (wind_x, wind_y) = @wind(currents)
@@ -84,6 +126,13 @@ fn dragged(speed: Speed, wind: Int) -> Speed {
 
 // The wind points the way that the air flows where the crumb is.
 fn Crumb.wind(self, currents: Currents) -> (Int, Int) {
+  // `dragged` would round a wind of under 4 down to nothing.
+  claim every side: Side {
+    if currents.blow_toward(@spot().cell(), side) {
+      along(side, result.0, result.1) >= 0 and max(result.0.abs(), result.1.abs()) >= 4
+    }
+  }
+
   cell = @spot().cell()
   east = blend(-currents.leaving(cell, :west), currents.leaving(cell, :east), @x % scale)
   south = blend(-currents.leaving(cell, :north), currents.leaving(cell, :south), @y % scale)
@@ -91,12 +140,18 @@ fn Crumb.wind(self, currents: Currents) -> (Int, Int) {
   if flow == 0 { return (0, 0) }
 
   speed = wind_speed(flow)
+  spec larger = max(east.abs(), south.abs())
+  prove flow * flow <= 2 * larger * larger
+  prove 2 * flow <= 3 * larger
+  prove larger * speed >= 4 * flow
   (east * speed / flow, south * speed / flow)
 }
 
 // Grows with the square root of the flow and then levels off, so that a pinhole's draft and a
 // fan's, which is some forty times stronger, can both be followed by eye.
 fn wind_speed(flow: Size) -> Size {
+  claim if flow > 0 { result >= 6 }
+
   root = (49 * flow).isqrt()
   root * max_wind_speed / (root + max_wind_speed)
 }
