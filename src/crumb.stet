@@ -47,9 +47,8 @@ pub spec fn is_clear_hop(station: Station, from: Spot, to: Spot) -> Bool {
 // Whether there's a vent or a hole at this cell, or at one beside it in its row. A crumb can
 // take that step in the tick that it goes.
 pub spec fn is_by_drain(station: Station, spot: Spot) -> Bool {
-  has_drain_at(station, spot)
-    or has_drain_at(station, spot.next(:east))
-    or has_drain_at(station, spot.next(:west))
+  spot.is_on_grid()
+    and any each in [spot.next(:west), spot, spot.next(:east)] { has_drain_at(station, each) }
 }
 
 spec fn has_drain_at(station: Station, spot: Spot) -> Bool {
@@ -109,6 +108,35 @@ pub fn Crumb.drifted(self, station: Station, currents: Currents) -> Crumb? {
   }
 
   crumb
+}
+
+// Whether `after` has the crumbs of `before` in the same order, each a clear hop from where it was
+// itself, less some that were by a vent or a hole.
+pub spec fn are_accounted_for(station: Station, before: [Crumb], after: [Crumb]) -> Bool {
+  claim if result { after.size <= before.size }
+
+  last = before.last() else return after.size == 0
+  earlier = before[..before.size - 1]
+  is_afloat = after.last() is some(moved)
+    and is_clear_hop(station, last.spot(), moved.spot())
+    and are_accounted_for(station, earlier, after[..after.size - 1])
+  is_afloat or (is_by_drain(station, last.spot()) and are_accounted_for(station, earlier, after))
+}
+
+pub fn drift_all(crumbs: [Crumb], station: Station, currents: Currents) -> List<Crumb> {
+  proved require currents.use_real_openings(station)
+  proved require every each in crumbs { station.is_open(each.spot()) }
+  claim are_accounted_for(station, crumbs, result)
+  claim every each in result { station.is_open(each.spot()) }
+
+  var afloat = List<Crumb>()
+  for at, each in crumbs {
+    invariant are_accounted_for(station, crumbs[..at], afloat)
+
+    if each.drifted(station, currents) is some(after) { afloat.push(after) }
+  }
+
+  afloat
 }
 
 fn can_be_at(station: Station, x: Int, y: Int) -> Bool {

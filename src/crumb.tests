@@ -113,7 +113,7 @@ fn Scatter.toss(edit self, seed: Int, has_hole: Bool) {
 fn Scatter.wait(edit self, ticks: Int) {
   for _ in 0..ticks {
     airflow.advance(@station, edit @supply, edit @currents)
-    @crumbs = @crumbs.filter_map(each => each.drifted(@station, @currents))
+    @crumbs = drift_all(@crumbs, @station, @currents)
   }
 }
 

@@ -3,7 +3,7 @@ import random { Rng }
 import ./air { Air }
 import ./airflow { Currents, tight_modules_keep_air }
 import ./breathing { Dizziness, max_dizziness }
-import ./crumb { Crumb, is_clear_hop }
+import ./crumb { Crumb, are_accounted_for, drift_all }
 import ./grid { Side, Spot }
 import ./layout { tank_module }
 import ./station { HoleKind, Station }
@@ -104,8 +104,17 @@ pub fn Game.act(edit self, action: Action) {
   // Only time moves air or mends a hole.
   claim @air == old @air and @station.leaks == old @station.leaks
 
-  // No key moves a crumb, and new ones start in the mechanic's hand.
-  claim every each in @crumbs { (old @crumbs).has(each) or each.spot() == @mechanic }
+  // No key moves a crumb. New ones cost a cracker and start in the mechanic's hand, and only those
+  // in a hatchway can be crushed.
+  claim if @crackers == old @crackers {
+    @crumbs == (old @crumbs).filter(each => @station.is_open(each.spot()))
+  } else {
+    action is :crumble
+      and @crackers == old @crackers - 1
+      and @crumbs.size == old @crumbs.size + crumbs_in_cracker
+      and (old @crumbs).is_prefix_of(@crumbs)
+      and every at in old @crumbs.size..@crumbs.size { @crumbs[at].spot() == @mechanic }
+  }
 
   if @outcome() is not none or @activity is not :free { return }
   match action {
@@ -159,10 +168,8 @@ pub fn Game.tick(edit self) {
   // A sealed module with no leak keeps exactly what it had.
   claim tight_modules_keep_air(old @station, old @air, @air)
 
-  // Each crumb got where it is without crossing a wall or a shut hatch.
-  claim every after in @crumbs {
-    any before in old @crumbs { is_clear_hop(old @station, before.spot(), after.spot()) }
-  }
+  // No crumb appears, crosses a wall or a shut hatch, or vanishes far from a vent or a hole.
+  claim if (old self).outcome() is none { are_accounted_for(old @station, old @crumbs, @crumbs) }
 
   // A hole leaks until the mechanic patches it from beside it, with air still in the tanks.
   claim every hole in old @station.leaks {
@@ -170,12 +177,13 @@ pub fn Game.tick(edit self) {
       or (old @activity is :patching(_) and hole.panel.spot == @mechanic and @air.reserve > 0)
   }
 
-  claim if (old self).outcome() is not none { @outcome() == (old self).outcome() }
+  claim @crackers == old @crackers
+  claim if (old self).outcome() is not none { identical(self, old self) }
 
   if @outcome() is not none { return }
   @ticks += 1
   airflow.advance(@station, edit @air, edit @currents)
-  @crumbs = @crumbs.filter_map(each => each.drifted(@station, @currents))
+  @crumbs = drift_all(@crumbs, @station, @currents)
 
   // A patch that would be done just as the tanks run out is too late.
   if @outcome() is not none { return }
