@@ -2,8 +2,10 @@
 import random { Rng }
 import ./airflow { Currents }
 import ./grid { Side, Spot }
-import ./layout { Panel }
+import ./layout { neighbors_are_airtight }
 import ./station { Station }
+
+part proofs/crumb
 
 // A crumb's position is counted in this many steps to a cell.
 pub const scale = 4096
@@ -47,13 +49,11 @@ pub spec fn is_clear_hop(station: Station, from: Spot, to: Spot) -> Bool {
 // Whether there's a vent or a hole at this cell, or at one beside it in its row. A crumb can
 // take that step in the tick that it goes.
 pub spec fn is_by_drain(station: Station, spot: Spot) -> Bool {
-  spot.is_on_grid()
-    and any each in [spot.next(:west), spot, spot.next(:east)] { has_drain_at(station, each) }
+  (any room in station.layout.modules { is_within_a_step(spot, room.vent.spot) })
+    or any hole in station.leaks { is_within_a_step(spot, hole.panel.spot) }
 }
 
-spec fn has_drain_at(station: Station, spot: Spot) -> Bool {
-  any side: Side { station.has_drain(Panel { spot, side }) }
-}
+spec fn is_within_a_step(a: Spot, b: Spot) -> Bool { a.y == b.y and -1 <= a.x - b.x <= 1 }
 
 spec fn Crumb.is_at_rest(self) -> Bool { @dx == 0 and @dy == 0 }
 
@@ -123,17 +123,41 @@ pub spec fn are_accounted_for(station: Station, before: [Crumb], after: [Crumb])
   is_afloat or (is_by_drain(station, last.spot()) and are_accounted_for(station, earlier, after))
 }
 
+spec fn Crumb.is_in(self, station: Station, module_id: Size) -> Bool {
+  station.layout.tile(@spot()) == :floor(module_id)
+}
+
+// Whether no sealed module has more crumbs in it than before, or more outside it.
+pub spec fn none_cross_a_seal(station: Station, before: [Crumb], after: [Crumb]) -> Bool {
+  every id: Size {
+    if station.is_sealed(id) {
+      after.count(each => each.is_in(station, id)) <= before.count(each => each.is_in(station, id))
+        and after.count(each => not each.is_in(station, id))
+          <= before.count(each => not each.is_in(station, id))
+    }
+  }
+}
+
 pub fn drift_all(crumbs: [Crumb], station: Station, currents: Currents) -> List<Crumb> {
   proved require currents.use_real_openings(station)
   proved require every each in crumbs { station.is_open(each.spot()) }
   claim are_accounted_for(station, crumbs, result)
+  claim none_cross_a_seal(station, crumbs, result)
   claim every each in result { station.is_open(each.spot()) }
 
   var afloat = List<Crumb>()
   for at, each in crumbs {
     invariant are_accounted_for(station, crumbs[..at], afloat)
+    invariant none_cross_a_seal(station, crumbs[..at], afloat)
 
-    if each.drifted(station, currents) is some(after) { afloat.push(after) }
+    after = each.drifted(station, currents) else continue
+    prove every id: Size {
+      if station.is_sealed(id) { after.is_in(station, id) == each.is_in(station, id) }
+    } by {
+      hop_keeps_to_sealed_module(station, each.spot(), after.spot(), id)
+    }
+
+    afloat.push(after)
   }
 
   afloat

@@ -3,7 +3,7 @@ import random { Rng }
 import ./air { Air }
 import ./airflow { Currents, tight_modules_keep_air }
 import ./breathing { Dizziness, max_dizziness }
-import ./crumb { Crumb, are_accounted_for, drift_all }
+import ./crumb { Crumb, are_accounted_for, drift_all, none_cross_a_seal }
 import ./grid { Side, Spot }
 import ./layout { tank_module }
 import ./station { HoleKind, Station }
@@ -170,6 +170,9 @@ pub fn Game.tick(edit self) {
 
   // No crumb appears, crosses a wall or a shut hatch, or vanishes far from a vent or a hole.
   claim if (old self).outcome() is none { are_accounted_for(old @station, old @crumbs, @crumbs) }
+
+  // No crumb gets into a sealed module, or out of one.
+  claim none_cross_a_seal(old @station, old @crumbs, @crumbs)
 
   // A hole leaks until the mechanic patches it from beside it, with air still in the tanks.
   claim every hole in old @station.leaks {

@@ -33,6 +33,9 @@ pub type Layout {
 }
   where openings.all(opening => is_airtight(tiles[opening.from], tiles[opening.to], hatches))
     and openings.all(opening => opening.joins_neighbors())
+    and (every cell, tile in tiles {
+      if tile.is_inside() { is_enclosed(tiles, Spot.of_cell(cell), hatches) }
+    })
     and (every id, each in modules {
       is_on_wall(tiles, each.fan, id) and is_on_wall(tiles, each.vent, id)
     })
@@ -48,6 +51,14 @@ fn is_airtight(a: Tile, b: Tile, hatches: [Hatch]) -> Bool {
       hatch < hatches.size and hatches[hatch].joins(id)
     else => false
   }
+}
+
+// The same goes for all that's next to a cell, whether or not an opening is listed there.
+fn is_enclosed(tiles: [Tile; cell_count], spot: Spot, hatches: [Hatch]) -> Bool {
+  here = tile_at(tiles, spot)
+  (east, south) = (tile_at(tiles, spot.next(:east)), tile_at(tiles, spot.next(:south)))
+  (not east.is_inside() or is_airtight(here, east, hatches))
+    and (not south.is_inside() or is_airtight(here, south, hatches))
 }
 
 // Whether a panel is a piece of hull that faces this module's floor.
@@ -98,6 +109,15 @@ pub fn Layout.tile(self, spot: Spot) -> Tile { tile_at(@tiles, spot) }
 
 pub fn Layout.is_wall(self, panel: Panel) -> Bool {
   @tile(panel.spot) is :floor(_) and @tile(panel.wall()) is :hull
+}
+
+pub proof fn neighbors_are_airtight(plan: Layout, a: Spot, b: Spot) {
+  require plan.tile(a).is_inside() and plan.tile(b).is_inside()
+  require b == a.next(:east) or b == a.next(:south)
+  claim is_airtight(plan.tile(a), plan.tile(b), plan.hatches)
+
+  prove Spot.of_cell(a.cell()) == a
+  prove is_enclosed(plan.tiles, Spot.of_cell(a.cell()), plan.hatches)
 }
 
 pub fn Layout.has_rail(self, spot: Spot) -> Bool { @rails.has(spot) }

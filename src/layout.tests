@@ -1,3 +1,5 @@
+import sim
+import tasks
 import ./samples { at, two_modules }
 
 fn sketch(plan: Layout, area: Area) -> Text {
@@ -36,3 +38,19 @@ test "each pair of neighboring cells has one opening" {
 }
 
 expect two_modules().tile(at(-1, 400)) == :space
+
+test "a layout is refused if its modules touch, or a fitting isn't in its own module's hull" {
+  plan = two_modules()
+  var modules = plan.modules, outlet = plan.tank_outlet
+  match each(0..4) {
+    0 => modules[1].floor.left = 8
+    1 => modules[1].vent = modules[0].vent
+    2 => modules[1].fan.side = :east
+    else => outlet = modules[1].fan
+  }
+
+  sim.allow_panics(1)
+  expect tasks.isolated(() => Layout.new(modules, plan.hatches, outlet)) fails tasks.StopReport {
+    ..,
+  }
+}
