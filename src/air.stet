@@ -39,9 +39,19 @@ pub spec fn Air.in_module(self, plan: Layout, module_id: Size) -> Int {
     .sum(cell => if plan.tiles[cell] == :floor(module_id) { @units[cell] } else { 0 })
 }
 
+// Whether all the other cells have the same air as before, both fresh and stale.
+spec fn Air.differs_only_at(self, before: Air, a: Cell, b: Cell) -> Bool {
+  every cell: Cell {
+    cell == a
+      or cell == b
+      or (@units[cell] == before.units[cell] and @stale[cell] == before.stale[cell])
+  }
+}
+
 // Moves as much of `wanted` as there is, and returns how much that was. So do `leak` and `refill`.
 // Air that's scrubbed on the way arrives fresh.
 pub fn Air.move(edit self, from: Cell, to: Cell, wanted: Size, is_scrubbed: Bool = false) -> Size {
+  claim @differs_only_at(old self, from, to)
   claim every plan: Layout, id: Size {
     if (plan.tiles[from] == :floor(id)) == (plan.tiles[to] == :floor(id)) {
       @in_module(plan, id) == (old self).in_module(plan, id)
@@ -58,6 +68,8 @@ pub fn Air.move(edit self, from: Cell, to: Cell, wanted: Size, is_scrubbed: Bool
 }
 
 pub fn Air.leak(edit self, from: Cell, wanted: Size) -> Size {
+  claim @differs_only_at(old self, from, from)
+
   moved = min(wanted, @units[from])
   @stale[from] -= @stale_part(from, moved)
   @units[from] -= moved
@@ -66,6 +78,8 @@ pub fn Air.leak(edit self, from: Cell, wanted: Size) -> Size {
 }
 
 pub fn Air.refill(edit self, to: Cell, wanted: Size) -> Size {
+  claim @differs_only_at(old self, to, to)
+
   moved = min(wanted, @reserve)
   @reserve -= moved
   @units[to] += moved
@@ -88,6 +102,8 @@ pub fn Air.spoil(edit self, cell: Cell, wanted: Size) { @stale[cell] += min(want
 
 // Trades stale air for fresh between two cells, so that it spreads even where nothing flows.
 pub fn Air.mingle(edit self, a: Cell, b: Cell) {
+  claim @differs_only_at(old self, a, b)
+
   (from, to) = if @stale[a] >= @stale[b] { (a, b) } else { (b, a) }
   traded = min((@stale[from] - @stale[to]) / 6, @fresh(to))
   @stale[from] -= traded

@@ -68,6 +68,32 @@ spec fn Currents.is_real(self, station: Station, cell: Cell, side: Side) -> Bool
   flow == 0 or (flow > 0 and station.has_drain(panel)) or (flow < 0 and station.has_inlet(panel))
 }
 
+// Whether two cells are side by side, and neither is a wall or a shut hatch.
+pub spec fn is_gap(station: Station, from: Cell, to: Cell) -> Bool {
+  (a, b) = (Spot.of_cell(from), Spot.of_cell(to))
+  station.is_open(a) and station.is_open(b) and (a.x - b.x).abs() + (a.y - b.y).abs() == 1
+}
+
+// Whether `from` is at a vent, and `to` is at a running fan: that of the same module, or of one
+// that an open hatch joins it to.
+pub spec fn is_open_duct(station: Station, from: Cell, to: Cell) -> Bool {
+  any source, vented in station.layout.modules {
+    vented.vent.spot == Spot.of_cell(from) and any target, blown in station.layout.modules {
+      blown.fan.spot == Spot.of_cell(to)
+        and not station.stopped_fans.has(target)
+        and are_joined(station, source, target)
+    }
+  }
+}
+
+spec fn are_joined(station: Station, a: Int, b: Int) -> Bool {
+  a == b or any id, hatch in station.layout.hatches {
+    not station.shut_hatches.has(id)
+      and ((hatch.upwind == a and hatch.downwind == b)
+        or (hatch.upwind == b and hatch.downwind == a))
+  }
+}
+
 // Whether a module has all its hatches shut, and no hole that still leaks.
 pub spec fn is_tight(station: Station, module_id: Size) -> Bool {
   (every id, hatch in station.layout.hatches {
@@ -160,8 +186,7 @@ fn run_fans(station: Station, edit air: Air, edit currents: Currents) {
 data Duct { from: Size, to: Size, rate: Size }
 
 fn pump(station: Station, duct: Duct, edit air: Air, edit currents: Currents) {
-  proved require duct.from == duct.to
-    or not (is_tight(station, duct.from) or is_tight(station, duct.to))
+  proved require are_joined(station, duct.from, duct.to)
   claim tight_modules_keep_air(station, old air, air)
   claim is_recorded(old air, air, old currents, currents)
   claim if (old currents).use_real_openings(station) { currents.use_real_openings(station) }

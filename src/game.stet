@@ -1,7 +1,7 @@
 // One search of one station: what the mechanic can do, and what happens as time passes.
 import random { Rng }
 import ./air { Air }
-import ./airflow { Currents, tight_modules_keep_air }
+import ./airflow { Currents, is_gap, is_open_duct, tight_modules_keep_air }
 import ./breathing { Dizziness, max_dizziness }
 import ./crumb { Crumb, are_accounted_for, drift_all, none_cross_a_seal }
 import ./grid { Side, Spot }
@@ -167,6 +167,20 @@ pub fn Game.tick(edit self) {
 
   // A sealed module with no leak keeps exactly what it had.
   claim tight_modules_keep_air(old @station, old @air, @air)
+
+  // No air passes a wall or a shut hatch, whether it's fresh or stale, and whatever else is open.
+  claim before Air.move(_, from, to, _, _) {
+    is_gap(old @station, from, to) or is_open_duct(old @station, from, to)
+  }
+
+  claim before Air.mingle(_, a, b) { is_gap(old @station, a, b) }
+
+  // Air only leaves by a hole that still leaks, and only comes in at the tanks' outlet.
+  claim before Air.leak(_, from, _) {
+    any hole in old @station.leaks { hole.panel.spot == Spot.of_cell(from) }
+  }
+
+  claim before Air.refill(_, to, _) { Spot.of_cell(to) == (old @station).layout.tank_outlet.spot }
 
   // No crumb appears, crosses a wall or a shut hatch, or vanishes far from a vent or a hole.
   claim if (old self).outcome() is none { are_accounted_for(old @station, old @crumbs, @crumbs) }
