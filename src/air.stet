@@ -13,9 +13,12 @@ pub type Air {
   pub readonly reserve: Size,
   pub readonly lost: Size,
   pub readonly at_start: Size,
+  // How much of what's lost left from each cell.
+  lost_at: ProofOnly<List<Size>>,
 }
   claim @units.size == cell_count and @stale.size == cell_count
   claim every cell in 0..cell_count { @stale[cell] <= @units[cell] }
+  claim @lost_at.size == cell_count and @lost_at.sum() == @lost
   // No air appears or vanishes.
   claim @units.sum() + @reserve + @lost == @at_start
 
@@ -28,15 +31,66 @@ pub fn Air.new(plan: Layout, reserve: Size) -> Air {
     stale: List.filled(cell_count, Size(0)),
     reserve,
     lost: 0,
+    lost_at: proof_only(List.filled(cell_count, Size(0))),
   }
 }
 
 pub spec fn Air.total(self) -> Int { @units.sum() + @reserve + @lost }
 
-// The air in one module. A hatchway belongs to neither of its modules.
-pub spec fn Air.in_module(self, plan: Layout, module_id: Size) -> Int {
+// Adds up an amount for each of a module's cells. A hatchway belongs to neither of its modules.
+spec fn module_total(plan: Layout, module_id: Size, amounts: [Size]) -> Int {
+  require amounts.size == cell_count
+
   range_list(0, cell_count)
-    .sum(cell => if plan.tiles[cell] == :floor(module_id) { @units[cell] } else { 0 })
+    .sum(cell => if plan.tiles[cell] == :floor(module_id) { amounts[cell] } else { 0 })
+}
+
+proof fn one_cell_changes_one_module(
+  plan: Layout,
+  module_id: Size,
+  amounts: [Size],
+  cell: Cell,
+  amount: Size,
+) {
+  about module_total(plan, module_id, amounts.with_item_at(cell, amount))
+
+  require amounts.size == cell_count
+
+  claim module_total(plan, module_id, amounts.with_item_at(cell, amount))
+    == module_total(plan, module_id, amounts)
+      + if plan.tiles[cell] == :floor(module_id) { amount - amounts[cell] } else { 0 }
+}
+
+pub spec fn Air.in_module(self, plan: Layout, module_id: Size) -> Int {
+  module_total(plan, module_id, @units)
+}
+
+pub spec fn Air.stale_in_module(self, plan: Layout, module_id: Size) -> Int {
+  module_total(plan, module_id, @stale)
+}
+
+pub spec fn Air.fresh_in_module(self, plan: Layout, module_id: Size) -> Int {
+  @in_module(plan, module_id) - @stale_in_module(plan, module_id)
+}
+
+// All that a module's own holes have let out so far.
+pub spec fn Air.lost_from_module(self, plan: Layout, module_id: Size) -> Int {
+  module_total(plan, module_id, @lost_at)
+}
+
+// Whether a module has lost just what its own holes let out, and gained no air, fresh or stale. Up
+// to `spoiled` units may have gone stale where they were.
+pub spec fn only_leaks(
+  plan: Layout,
+  module_id: Size,
+  before: Air,
+  after: Air,
+  spoiled: Int,
+) -> Bool {
+  before.in_module(plan, module_id) - after.in_module(plan, module_id)
+      == after.lost_from_module(plan, module_id) - before.lost_from_module(plan, module_id)
+    and after.fresh_in_module(plan, module_id) <= before.fresh_in_module(plan, module_id)
+    and after.stale_in_module(plan, module_id) <= before.stale_in_module(plan, module_id) + spoiled
 }
 
 // Whether all the other cells have the same air as before, both fresh and stale.
@@ -58,6 +112,13 @@ pub fn Air.move(edit self, from: Cell, to: Cell, wanted: Size, is_scrubbed: Bool
     }
   }
 
+  claim every plan: Layout, id: Size {
+    if (plan.tiles[from] == :floor(id)) == (plan.tiles[to] == :floor(id))
+        and not (is_scrubbed and plan.tiles[to] == :floor(id)) {
+      @stale_in_module(plan, id) == (old self).stale_in_module(plan, id)
+    }
+  }
+
   moved = min(wanted, @units[from])
   stale = @stale_part(from, moved)
   @units[from] -= moved
@@ -69,16 +130,21 @@ pub fn Air.move(edit self, from: Cell, to: Cell, wanted: Size, is_scrubbed: Bool
 
 pub fn Air.leak(edit self, from: Cell, wanted: Size) -> Size {
   claim @differs_only_at(old self, from, from)
+  claim every plan: Layout, id: Size { only_leaks(plan, id, old self, self, spoiled: 0) }
 
   moved = min(wanted, @units[from])
   @stale[from] -= @stale_part(from, moved)
   @units[from] -= moved
   @lost += moved
+  @lost_at = proof_only(@lost_at.with_item_at(from, @lost_at[from] + moved))
   moved
 }
 
 pub fn Air.refill(edit self, to: Cell, wanted: Size) -> Size {
   claim @differs_only_at(old self, to, to)
+  claim every plan: Layout, id: Size {
+    if plan.tiles[to] != :floor(id) { only_leaks(plan, id, old self, self, spoiled: 0) }
+  }
 
   moved = min(wanted, @reserve)
   @reserve -= moved
@@ -98,11 +164,23 @@ pub fn Air.stale_part(self, cell: Cell, sample: Size) -> Size {
 fn Air.fresh(self, cell: Cell) -> Size { @units[cell] - @stale[cell] }
 
 // Turns fresh air stale, as far as there is any.
-pub fn Air.spoil(edit self, cell: Cell, wanted: Size) { @stale[cell] += min(wanted, @fresh(cell)) }
+pub fn Air.spoil(edit self, cell: Cell, wanted: Size) {
+  claim @differs_only_at(old self, cell, cell)
+  claim every plan: Layout, id: Size {
+    only_leaks(plan, id, old self, self, if plan.tiles[cell] == :floor(id) { wanted } else { 0 })
+  }
+
+  @stale[cell] += min(wanted, @fresh(cell))
+}
 
 // Trades stale air for fresh between two cells, so that it spreads even where nothing flows.
 pub fn Air.mingle(edit self, a: Cell, b: Cell) {
   claim @differs_only_at(old self, a, b)
+  claim every plan: Layout, id: Size {
+    if (plan.tiles[a] == :floor(id)) == (plan.tiles[b] == :floor(id)) {
+      @stale_in_module(plan, id) == (old self).stale_in_module(plan, id)
+    }
+  }
 
   (from, to) = if @stale[a] >= @stale[b] { (a, b) } else { (b, a) }
   traded = min((@stale[from] - @stale[to]) / 6, @fresh(to))

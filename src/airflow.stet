@@ -2,9 +2,9 @@
 //
 // A difference in pressure speeds up the flow between two cells, and friction slows it. Fans, holes
 // and the tanks only add or remove air at one cell each, and every current follows from that.
-import ./air { Air, full_cell }
+import ./air { Air, full_cell, only_leaks }
 import ./grid { Cell, Side, Spot, cell_count }
-import ./layout { Panel, tank_module }
+import ./layout { Layout, Panel, tank_module }
 import ./station { Station }
 
 // Pressure travels less than a cell in a pass, so it takes this many for currents to settle soon
@@ -109,17 +109,35 @@ pub spec fn tight_modules_keep_air(station: Station, before: Air, after: Air) ->
   }
 }
 
+spec fn sealed_modules_only_leak(station: Station, before: Air, after: Air) -> Bool {
+  every id: Size {
+    if station.is_sealed(id) { only_leaks(station.layout, id, before, after, spoiled: 0) }
+  }
+}
+
+// How much of a module's air can go stale in a tick, with nobody there.
+pub spec fn fumes_in_module(plan: Layout, module_id: Size) -> Int {
+  fumes * plan.tiles.count(tile => tile == :floor(module_id))
+}
+
 // Lets the air flow for one tick.
 pub fn advance(station: Station, edit air: Air, edit currents: Currents) {
   claim tight_modules_keep_air(station, old air, air)
   claim currents.use_real_openings(station)
+  claim every id: Size {
+    if station.is_sealed(id) {
+      only_leaks(station.layout, id, old air, air, fumes_in_module(station.layout, id))
+    }
+  }
 
   for _ in 0..passes_per_tick { run_pass(station, edit air, edit currents) }
   go_stale(station, edit air)
+  spread_stale_air(station, edit air)
 }
 
 fn run_pass(station: Station, edit air: Air, edit currents: Currents) {
   claim tight_modules_keep_air(station, old air, air)
+  claim sealed_modules_only_leak(station, old air, air)
   claim currents.use_real_openings(station)
 
   // The currents out of each cell add up to just the air that it lost.
@@ -148,6 +166,7 @@ fn flow_through_openings(
   edit currents: Currents,
 ) {
   claim tight_modules_keep_air(station, old air, air)
+  claim sealed_modules_only_leak(station, old air, air)
   claim is_recorded(old air, air, old currents, currents)
   claim if (old currents).use_real_openings(station) { currents.use_real_openings(station) }
 
@@ -166,6 +185,7 @@ fn flow_through_openings(
 
 fn run_fans(station: Station, edit air: Air, edit currents: Currents) {
   claim tight_modules_keep_air(station, old air, air)
+  claim sealed_modules_only_leak(station, old air, air)
   claim is_recorded(old air, air, old currents, currents)
   claim if (old currents).use_real_openings(station) { currents.use_real_openings(station) }
 
@@ -188,6 +208,7 @@ data Duct { from: Size, to: Size, rate: Size }
 fn pump(station: Station, duct: Duct, edit air: Air, edit currents: Currents) {
   proved require are_joined(station, duct.from, duct.to)
   claim tight_modules_keep_air(station, old air, air)
+  claim sealed_modules_only_leak(station, old air, air)
   claim is_recorded(old air, air, old currents, currents)
   claim if (old currents).use_real_openings(station) { currents.use_real_openings(station) }
 
@@ -202,6 +223,7 @@ fn pump(station: Station, duct: Duct, edit air: Air, edit currents: Currents) {
 
 fn leak(station: Station, edit air: Air, edit currents: Currents) {
   claim tight_modules_keep_air(station, old air, air)
+  claim sealed_modules_only_leak(station, old air, air)
   claim is_recorded(old air, air, old currents, currents)
   claim if (old currents).use_real_openings(station) { currents.use_real_openings(station) }
 
@@ -215,6 +237,7 @@ fn leak(station: Station, edit air: Air, edit currents: Currents) {
 // sealed.
 fn top_up(station: Station, edit air: Air, edit currents: Currents) {
   claim tight_modules_keep_air(station, old air, air)
+  claim sealed_modules_only_leak(station, old air, air)
   claim is_recorded(old air, air, old currents, currents)
   claim if (old currents).use_real_openings(station) { currents.use_real_openings(station) }
 
@@ -227,8 +250,29 @@ fn top_up(station: Station, edit air: Air, edit currents: Currents) {
 
 fn go_stale(station: Station, edit air: Air) {
   claim air.units == old air.units
+  claim every id: Size {
+    only_leaks(station.layout, id, old air, air, fumes_in_module(station.layout, id))
+  }
 
-  for cell in 0..cell_count { air.spoil(cell, fumes) }
+  for cell in 0..cell_count {
+    invariant every id: Size {
+      only_leaks(
+        station.layout,
+        id,
+        old air,
+        air,
+        fumes * station.layout.tiles[..cell].count(tile => tile == :floor(id)),
+      )
+    }
+
+    air.spoil(cell, fumes)
+  }
+}
+
+fn spread_stale_air(station: Station, edit air: Air) {
+  claim air.units == old air.units
+  claim sealed_modules_only_leak(station, old air, air)
+
   for opening in station.layout.openings {
     if not station.blocks(opening) { air.mingle(opening.from, opening.to) }
   }

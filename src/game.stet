@@ -1,7 +1,7 @@
 // One search of one station: what the mechanic can do, and what happens as time passes.
 import random { Rng }
-import ./air { Air }
-import ./airflow { Currents, is_gap, is_open_duct, tight_modules_keep_air }
+import ./air { Air, only_leaks }
+import ./airflow { Currents, fumes_in_module, is_gap, is_open_duct, tight_modules_keep_air }
 import ./breathing { Dizziness, max_dizziness }
 import ./crumb { Crumb, are_accounted_for, drift_all, none_cross_a_seal }
 import ./grid { Side, Spot }
@@ -167,6 +167,16 @@ pub fn Game.tick(edit self) {
 
   // A sealed module with no leak keeps exactly what it had.
   claim tight_modules_keep_air(old @station, old @air, @air)
+
+  // Any sealed module loses just what its own holes let out. Its air gets no fresher, and only goes
+  // stale from its own fumes and the mechanic's breath.
+  claim every id: Size {
+    plan = old @station.layout
+    breathed = if plan.tile(@mechanic) == :floor(id) { breathing.breath } else { 0 }
+    if (old @station).is_sealed(id) {
+      only_leaks(plan, id, old @air, @air, fumes_in_module(plan, id) + breathed)
+    }
+  }
 
   // No air passes a wall or a shut hatch, whether it's fresh or stale, and whatever else is open.
   claim before Air.move(_, from, to, _, _) {
