@@ -100,9 +100,29 @@ pub fn Game.is_beside_hull(self) -> Bool {
   Side.all.any(side => @station.layout.tile(@mechanic.next(side)) is :hull)
 }
 
+spec fn Game.can_act(self) -> Bool { @outcome() is none and @activity is :free }
+
+spec fn Game.can_stand_at(self, spot: Spot) -> Bool {
+  @station.layout.has_rail(spot) and @station.is_open(spot)
+}
+
 pub fn Game.act(edit self, action: Action) {
   // Only time moves air or mends a hole.
   claim @air == old @air and @station.leaks == old @station.leaks
+
+  // A key takes the mechanic one cell the way that she chose, if she's free to go there, and
+  // otherwise nowhere. So she can't jump a shut hatch.
+  claim if action is :move(side)
+      and (old self).can_act()
+      and (old self).can_stand_at((old @mechanic).next(side)) {
+    @mechanic == (old @mechanic).next(side)
+  } else {
+    @mechanic == old @mechanic
+  }
+
+  claim (@mechanic.x - old @mechanic.x).abs() + (@mechanic.y - old @mechanic.y).abs() <= 1
+  claim identical(@station.layout, old @station.layout)
+  claim if not (old self).can_act() { identical(self, old self) }
 
   // No key moves a crumb. New ones cost a cracker and start in the mechanic's hand, and only those
   // in a hatchway can be crushed.
@@ -204,7 +224,10 @@ pub fn Game.tick(edit self) {
       or (old @activity is :patching(_) and hole.panel.spot == @mechanic and @air.reserve > 0)
   }
 
-  claim @crackers == old @crackers
+  // Time doesn't move the mechanic or the walls, or change what's in her packet.
+  claim @mechanic == old @mechanic and @crackers == old @crackers
+  claim identical(@station.layout, old @station.layout)
+
   claim if (old self).outcome() is not none { identical(self, old self) }
 
   if @outcome() is not none { return }

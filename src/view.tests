@@ -1,5 +1,5 @@
 import ./level { Level }
-import ./samples { small_game }
+import ./samples { at, small_game }
 
 // A Session runs the view with no terminal.
 data Player { app: App, session: ui.Session }
@@ -53,6 +53,23 @@ test "time stands still in the briefing, at the quit prompt and on a small scree
   _ = player.screen()
   _ = player.wait(5)
   expect player.app.game.ticks == 5
+}
+
+test "each movement key takes the mechanic one cell its own way" {
+  (key, x, y) = each(
+    ("w", 7, 3),
+    ("a", 6, 4),
+    ("s", 7, 5),
+    ("d", 8, 4),
+    ("\x1b[A", 7, 3),
+    ("\x1b[D", 6, 4),
+    ("\x1b[B", 7, 5),
+    ("\x1b[C", 8, 4),
+  )
+  var player = Player.new()
+  player.app.game = small_game()
+  _ = player.press("\rddd{key}")
+  expect player.app.game.mechanic == at(x, y)
 }
 
 test "a win leads to the next level, as far as the last" {
