@@ -224,6 +224,15 @@ pub fn Game.tick(edit self) {
       or (old @activity is :patching(_) and hole.panel.spot == @mechanic and @air.reserve > 0)
   }
 
+  // A patch that's done in time mends a hole beside her. Nothing else changes the holes.
+  claim if old @activity is :patching(0 | 1)
+      and @air.reserve > 0
+      and (old @station.leaks).any(hole => hole.panel.spot == @mechanic) {
+    @station.leaks.size == old @station.leaks.size - 1
+  } else {
+    @station.leaks == old @station.leaks
+  }
+
   // Time doesn't move the mechanic or the walls, or change what's in her packet.
   claim @mechanic == old @mechanic and @crackers == old @crackers
   claim identical(@station.layout, old @station.layout)

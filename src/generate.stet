@@ -15,13 +15,32 @@ const names = [
   "GALLEY", "LAB", "BUNKS", "GARDEN", "CUPOLA", "STORES", "GYM", "DOCK", "RADIO", "CLINIC",
 ]
 
+spec fn are_apart(a: Spot, b: Spot) -> Bool { (a.x - b.x).abs() + (a.y - b.y).abs() > 3 }
+
+spec fn are_spread_out(holes: [Hole]) -> Bool {
+  every later in 0..holes.size {
+    every earlier in 0..later {
+      are_apart(holes[later].panel.spot, holes[earlier].panel.spot)
+    }
+  }
+}
+
 pub fn random_station(edit rng: Rng, module_count: ModuleCount, kinds: [HoleKind]) -> Station {
   // Even the smallest module has room for one hole.
   require kinds.size <= module_count
+  claim result.leaks.map(hole => hole.kind) == kinds
+  claim are_spread_out(result.leaks)
 
   plan = random_layout(edit rng, module_count)
   var hiding_places = plan.modules.flat_map(room => bare_panels(plan, room)), holes = List<Hole>()
-  for kind in kinds {
+  for at, kind in kinds {
+    invariant holes.map(hole => hole.kind) == kinds[..at]
+    invariant every hole in holes {
+      every place in hiding_places { are_apart(place.spot, hole.panel.spot) }
+    }
+
+    invariant are_spread_out(holes)
+
     panel = pick(edit rng, hiding_places)
     holes.push(Hole { panel, kind })
 
