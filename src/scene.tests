@@ -1,4 +1,8 @@
-import ./samples { small_game }
+import random
+import ./air { full_cell }
+import ./level as levels { Level }
+import ./samples { at, panel, small_game, two_modules }
+import ./station { Hole, Station }
 
 fn picture(game: Game) -> Text {
   var frame = Frame.new((38, 9))
@@ -27,6 +31,26 @@ test "a shut hatch, a stopped fan and crumbs can be seen without color" {
   game.act(:work_fan)
   game.act(:crumble)
   expect picture(game).contains("▓▓──@⠄") and picture(game).contains("><")
+}
+
+test "a patch is drawn on its hole, and gives away no other" {
+  holes = [11, 17].map(x => Hole { panel: panel(x, 1, :north), kind: :crack })
+  var station = Station.new(two_modules(), holes)
+  _ = station.patch(at(11, 1))
+  game = Game.new(station, full_cell, random.new(1))
+  expect picture(game).lines()[0] == "███████TANKS██████  ██++████LAB███████"
+}
+
+fn whole_frame(game: Game) -> Frame {
+  var frame = Frame.new((width, height))
+  draw(edit frame, game)
+  frame
+}
+
+test "no character or color gives away where a hole is" (level: Level, seed: u32) {
+  game = levels.start(level, seed)
+  sound = Game.new(Station.new(game.station.layout, []), game.full_tanks, random.new(1))
+  expect whole_frame(game).runs() == whole_frame(sound).runs()
 }
 
 test "a lost game shows where the hole was" {
