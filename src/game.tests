@@ -45,7 +45,10 @@ test "a fan can only be worked from nearby, in its own module" {
   game.act(:work_fan)
   expect game.latest() == :no_fan_in_reach
   game.go(:south, 2)
-  game.go(:east, 4)
+  game.go(:east, 5)
+  game.act(:work_fan)
+  expect game.station.stopped_fans.is_empty()
+  game.go(:west, 1)
   game.act(:work_fan)
   expect game.latest() == :fan_stopped and game.station.stopped_fans.keys() == [1]
 }
@@ -125,4 +128,20 @@ test "sealed in, she faints, and wakes with the hatches open and the fans runnin
   expect game.activity is :free and game.latest() == :woke
   game.wait(60)
   expect game.dizziness == 0
+}
+
+test "a faint spoils a patch that's under way, and she wakes clear-headed 15 seconds later" {
+  var game = small_game()
+  game.go(:east, 7)
+  game.act(:work_hatch)
+  game.go(:north, 3)
+  while game.dizziness < max_dizziness - 200 { game.tick() }
+  game.act(:patch)
+  expect game.activity is :patching(_)
+  while game.activity is :patching(_) { game.tick() }
+
+  fainted_at = game.ticks
+  while game.activity is :fainted(_) { game.tick() }
+  expect game.ticks - fainted_at == 15 * ticks_per_second
+  expect game.station.leaks.size == 1 and game.dizziness < 100
 }

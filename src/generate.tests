@@ -32,6 +32,19 @@ test "each fitting and hole has a piece of hull to itself" (seed: Int, module_co
   expect Set.of(panels.map(panel => panel.wall())).size == panels.size
 }
 
+test "a hole has space behind it, and no fitting at its cell" (
+  seed: Int,
+  module_count: ModuleCount,
+) {
+  made = from_seed(seed, module_count)
+  plan = made.layout
+  fittings = plan.modules.flat_map(room => [room.fan, room.vent]) + [plan.tank_outlet]
+  for hole in made.leaks {
+    expect plan.tile(hole.panel.wall().next(hole.panel.side)) is :space
+    expect fittings.all(fitting => fitting.spot != hole.panel.spot)
+  }
+}
+
 test "a seed always makes the same station, and another seed doesn't" {
   expect from_seed(7, 6) == from_seed(7, 6)
   expect from_seed(7, 6).layout != from_seed(8, 6).layout
