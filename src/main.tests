@@ -19,6 +19,13 @@ test "q quits, and the terminal is put back" {
   expect Stdout.out.contains("Crackers")
 }
 
+test "the level and the seed choose the station" {
+  run_as_written()
+  Env.arguments = ["--level=4", "--seed=31"]
+  Stdin.after(1s, "q")
+  expect main() == 0 and Stdout.out.contains("Level 4, seed 31")
+}
+
 test "Ctrl-C isn't a success" {
   run_as_written()
   Stdin.after(1s, "\x03")

@@ -59,6 +59,15 @@ test "a lost game shows where the hole was" {
   expect picture(game).contains("██!!████LAB")
 }
 
+test "the floor is tinted where the air is stale" {
+  var game = small_game()
+  for _ in 0..2 { game.act(:move(:east)) }
+  game.act(:work_hatch)
+  expect haze(game, game.mechanic) == :numbered(234)
+  while not breathing.sample(game.air, game.mechanic.cell()).is_stale() { game.tick() }
+  expect haze(game, game.mechanic) == :numbered(58) and haze(game, at(14, 4)) == :numbered(234)
+}
+
 test "crumbs in one character share it" {
   crumbs = [Crumb { x: 0, y: 0 }, Crumb { x: 1024, y: 4095 }, Crumb { x: 2048, y: 4096 }]
   expect braille_dots(crumbs) == Map.of_pairs([((0, 0), u8(0x81)), ((1, 1), u8(0x01))])

@@ -1,4 +1,4 @@
-import ./level { Level }
+import ./level as levels { Level }
 import ./samples { at, small_game }
 
 // A Session runs the view with no terminal.
@@ -78,7 +78,9 @@ test "a win leads to the next level, as far as the last" {
   player.app.game = small_game()
   expect player.press("\r\rdddDDD\x1b[Cww\x1b[Ap").contains("Patching... 4")
   expect player.wait(80).contains("Airtight in 0:04, with 16 crackers left")
+  expect player.screen().contains("Holes left 0")
   expect player.press("\r").contains("Level {next}") and player.app.game.outcome() is none
+  expect player.app.game.station == levels.start(next, 2).station
 }
 
 test "a loss leads to a new station at the same level" {
@@ -87,6 +89,34 @@ test "a loss leads to a new station at the same level" {
   _ = player.press("\r")
   expect player.wait(120).contains("The tanks are empty")
   expect player.press("\r").contains("Level 3") and player.app.seed == 2
+}
+
+test "the gauge shows what's left in the tanks" {
+  var player = Player.new()
+  player.app.game = small_game(reserve_cells: 2)
+  _ = player.press("\r")
+  while player.app.game.air.reserve > player.app.game.full_tanks / 2 { _ = player.wait(1) }
+  expect player.screen().contains("Tanks █████░░░░░  50%")
+  expect player.wait(120).contains("Tanks ░░░░░░░░░░   0%")
+}
+
+test "F works a fan, and a wrong guess with a patch is told as one" {
+  var player = Player.new()
+  player.app.game = small_game()
+  expect player.press("\rdddddddf").contains("LAB: open, fan off")
+  _ = player.press("wp")
+  expect player.wait(80).contains("There's no hole here")
+}
+
+test "Esc pauses, and Q quits even on a small screen" {
+  var player = Player.new()
+  _ = player.press("\r")
+  _ = player.press("\x1b")
+  expect player.wait(5).contains("Press any key")
+  player.session.resize((80, 23))
+  _ = player.screen()
+  _ = player.press("q")
+  expect player.session.has_quit()
 }
 
 test "the screen tells of a sealed module, stale air and fainting" {
