@@ -119,6 +119,11 @@ test "every level can be won by following the crumbs" {
   expect play(each(1..=last), each(0..6)).outcome() == :won
 }
 
+test "a station from any seed can be won with its one packet" (level: Level, seed: u32) {
+  set_time_limit(120s)
+  expect play(level, seed).outcome() == :won
+}
+
 test "a game can still be won after fainting" { expect play(4, 157).outcome() == :won }
 
 test "a module whose crumbs have all gone isn't taken for a sound one" {
