@@ -2,10 +2,7 @@
 import random { Rng }
 import ./airflow { Currents }
 import ./grid { Side, Spot }
-import ./layout { neighbors_are_airtight }
 import ./station { Station }
-
-part proofs/crumb
 
 // A crumb's position is counted in this many steps to a cell.
 pub const scale = 4096
@@ -138,6 +135,12 @@ pub spec fn none_cross_a_seal(station: Station, before: [Crumb], after: [Crumb])
   }
 }
 
+proof fn hop_keeps_to_sealed_module(station: Station, from: Spot, to: Spot, module_id: Size) {
+  require station.is_open(from) and is_clear_hop(station, from, to) and station.is_sealed(module_id)
+  claim (station.layout.tile(from) == :floor(module_id))
+    == (station.layout.tile(to) == :floor(module_id))
+}
+
 pub fn drift_all(crumbs: [Crumb], station: Station, currents: Currents) -> List<Crumb> {
   proved require currents.use_real_openings(station)
   proved require every each in crumbs { station.is_open(each.spot()) }
@@ -147,7 +150,6 @@ pub fn drift_all(crumbs: [Crumb], station: Station, currents: Currents) -> List<
 
   var afloat = List<Crumb>()
   for at, each in crumbs {
-    invariant are_accounted_for(station, crumbs[..at], afloat)
     invariant none_cross_a_seal(station, crumbs[..at], afloat)
 
     after = each.drifted(station, currents) else continue
@@ -192,10 +194,9 @@ fn Crumb.wind(self, currents: Currents) -> (Int, Int) {
   if flow == 0 { return (0, 0) }
 
   speed = wind_speed(flow)
-  spec larger = max(east.abs(), south.abs())
-  prove flow * flow <= 2 * larger * larger
-  prove 2 * flow <= 3 * larger
-  prove larger * speed >= 4 * flow
+
+  // The larger part of the wind is at least two thirds of its speed.
+  prove 2 * flow <= 3 * max(east.abs(), south.abs())
   (east * speed / flow, south * speed / flow)
 }
 

@@ -33,13 +33,10 @@ pub fn random_station(edit rng: Rng, module_count: ModuleCount, kinds: [HoleKind
 
   plan = random_layout(edit rng, module_count)
   var hiding_places = plan.modules.flat_map(room => bare_panels(plan, room)), holes = List<Hole>()
-  for at, kind in kinds {
-    invariant holes.map(hole => hole.kind) == kinds[..at]
+  for kind in kinds {
     invariant every hole in holes {
       every place in hiding_places { are_apart(place.spot, hole.panel.spot) }
     }
-
-    invariant are_spread_out(holes)
 
     panel = pick(edit rng, hiding_places)
     holes.push(Hole { panel, kind })

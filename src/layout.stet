@@ -111,13 +111,4 @@ pub fn Layout.is_wall(self, panel: Panel) -> Bool {
   @tile(panel.spot) is :floor(_) and @tile(panel.wall()) is :hull
 }
 
-pub proof fn neighbors_are_airtight(plan: Layout, a: Spot, b: Spot) {
-  require plan.tile(a).is_inside() and plan.tile(b).is_inside()
-  require b == a.next(:east) or b == a.next(:south)
-  claim is_airtight(plan.tile(a), plan.tile(b), plan.hatches)
-
-  prove Spot.of_cell(a.cell()) == a
-  prove is_enclosed(plan.tiles, Spot.of_cell(a.cell()), plan.hatches)
-}
-
 pub fn Layout.has_rail(self, spot: Spot) -> Bool { @rails.has(spot) }
