@@ -144,12 +144,14 @@ proof fn hop_keeps_to_sealed_module(station: Station, from: Spot, to: Spot, modu
 pub fn drift_all(crumbs: [Crumb], station: Station, currents: Currents) -> List<Crumb> {
   proved require currents.use_real_openings(station)
   proved require every each in crumbs { station.is_open(each.spot()) }
+  claim result == crumbs.filter_map(each => each.drifted(station, currents))
   claim are_accounted_for(station, crumbs, result)
   claim none_cross_a_seal(station, crumbs, result)
   claim every each in result { station.is_open(each.spot()) }
 
   var afloat = List<Crumb>()
   for at, each in crumbs {
+    invariant afloat == crumbs[..at].filter_map(each => each.drifted(station, currents))
     invariant none_cross_a_seal(station, crumbs[..at], afloat)
 
     after = each.drifted(station, currents) else continue

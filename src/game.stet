@@ -212,6 +212,13 @@ pub fn Game.tick(edit self) {
 
   claim before Air.refill(_, to, _) { Spot.of_cell(to) == (old @station).layout.tank_outlet.spot }
 
+  // Crumbs ride the currents that this tick's airflow left.
+  claim before drift_all(_, _, _) { airflow.advance called }
+  claim if (old self).outcome() is none {
+    @currents.use_real_openings(old @station)
+      and @crumbs == drift_all(old @crumbs, old @station, @currents)
+  }
+
   // No crumb appears, crosses a wall or a shut hatch, or vanishes far from a vent or a hole.
   claim if (old self).outcome() is none { are_accounted_for(old @station, old @crumbs, @crumbs) }
 
