@@ -24,20 +24,51 @@ them: patch the spot where they vanish. Or stop several fans and leave the hatch
 will lead you from module to module. Either way the air goes stale, and if you linger you'll faint.
 
 ## What's proved
+**Air**
 - No air appears or vanishes: the station's air, the tanks' and what has leaked always add up the same.
 - A module with all its hatches shut and no leak keeps exactly the air that it had.
-- A crumb is never in a wall or a shut hatch, and never jumps over one.
-- The mechanic is always on a handrail, and never in a shut hatch.
-- A game is won just when no hole leaks, and lost just when one does and the tanks are empty. A hole
-  leaks until she patches it from beside it.
+- Any sealed module loses just what its own holes let out. Its air gets no fresher, and no staler than
+  its own fumes and the mechanic's breath can make it.
+- No air, fresh or stale, passes a wall or a shut hatch, whatever else is open. It only moves between
+  open cells that are side by side, or from a vent to a running fan in the same module or beyond an open
+  hatch. It only leaves by a hole, and only comes in at the tanks' outlet.
 
-These rely on checks that run each time a station is made: modules meet only at their own hatches, each
-fan, vent and tank outlet is in its own module, and the mechanic starts on a handrail.
+**Currents and crumbs**
+- In each of a tick's 16 passes, the currents out of a cell add up to just the air that it lost.
+- What leaves one open cell enters the next. No current crosses a wall or a shut hatch, except out by a
+  vent or a hole, or in from a running fan or the tanks.
+- A crumb at rest stays put if no current crosses its cell. Any draft through the cell stirs it, however
+  faint, and it doesn't set off upwind.
+- A crumb is never in a wall or a shut hatch, and never jumps over one. None gets into a sealed module,
+  or out of one.
+- New crumbs cost a cracker and start in the mechanic's hand. A crumb only vanishes within a cell of a
+  vent or a hole, or in a closing hatch.
+
+**The mechanic and the holes**
+- She's always on a handrail, and never in a shut hatch. A move takes her exactly one cell if she's free
+  and the way is open, and nothing else moves her.
+- A game is won just when no hole leaks, and lost just when one does and the tanks are empty. After that
+  nothing in it changes.
+- A hole leaks until she patches it from beside it, a patch that she finishes there in time mends it,
+  and no new hole opens.
+- A station starts with the holes that were asked for, over three cells apart.
+
+## What's checked each time a station is made
+The proofs rely on these, and the program stops if one fails: modules meet only at their own hatches,
+each opening joins two neighboring cells, each fan, vent and tank outlet is in its own module's hull,
+each hole is in the hull, and the mechanic starts on a handrail.
 
 ## What's only tested
-- The currents: that they run from fans to vents and holes, and that crumbs follow them.
-- Stale air, fainting, the keys and the screen.
-- That handrails reach every hole, and that a patch on a hole mends it.
+- That air flows at all, and how fast: from fans to vents, and from the tanks to the holes. The proofs
+  would also allow a made-up whirl in the currents that takes as much out of each cell as it brings in.
+- That the currents which a tick leaves for the crumbs are those of its last pass.
+- Where crumbs end up. On drawn stations that were just sealed and stilled, crumbs tossed from every cell
+  hang still within three seconds in a sound module, and all reach a hole within two minutes in one that
+  has one or more.
+- How fast stale air collects and clears, fainting, and how long a patch takes.
+- The keys, the options and the screen, including that a new station's picture gives no hole away.
+- That a station can be made from any seed, that handrails reach every hole, and that holes face space
+  and keep clear of the fittings.
 - That stations can be won. A simulated player who finds holes only by watching crumbs wins a sample
   of them at every level.
 
