@@ -31,10 +31,11 @@ will lead you from module to module. Either way the air goes stale, and if you l
   its own fumes and the mechanic's breath can make it.
 - No air, fresh or stale, passes a wall or a shut hatch, whatever else is open. It only moves between
   open cells that are side by side, or from a vent to a running fan in the same module or beyond an open
-  hatch. It only leaves by a hole, and only comes in at the tanks' outlet.
+  hatch. It only leaves by a hole, and only comes in at the tanks' outlet. This is claimed of each call
+  to Air's `move`, `mingle`, `leak` and `refill`, so a new way to move air needs a claim of its own.
 
 **Currents and crumbs**
-- In each of a tick's 16 passes, the currents out of a cell add up to just the air that it lost.
+- In each of a tick's passes, the currents out of a cell add up to just the air that it lost.
 - What leaves one open cell enters the next. No current crosses a wall or a shut hatch, except out by a
   vent or a hole, or in from a running fan or the tanks.
 - A crumb at rest stays put if no current crosses its cell. Any draft through the cell stirs it, however
