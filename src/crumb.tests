@@ -56,6 +56,18 @@ test "a pinhole draws a crumb out of the farthest corner, and out of a dead end"
     == :taken_at(at(15, 1))
 }
 
+test "a crumb that's tossed from beside a hole is last seen in the hole's own cell" {
+  var station = Station.new(two_modules(), [Hole { panel: panel(15, 1, :north), kind: :crack }])
+  station.toggle_hatch(0)
+  station.toggle_fan(1)
+  currents = settled_currents(station)
+  from = each(at(14, 1), at(16, 1))
+  var rng = random.new(1)
+  for _ in 0..500 {
+    expect fate_after(600, Crumb.tossed(edit rng, from), station, currents) == :taken_at(at(15, 1))
+  }
+}
+
 test "the fastest crumb bounces off a shut hatch" {
   var station = Station.new(two_modules(), [])
   station.toggle_hatch(0)
