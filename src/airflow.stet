@@ -53,7 +53,7 @@ spec fn is_recorded(before: Air, after: Air, earlier: Currents, currents: Curren
 }
 
 // Between two open cells, what leaves one enters the other. Air crosses no other side of a cell,
-// unless it's leaving by a vent or a hole, or coming from a running fan or the tanks.
+// unless it's leaving by a hole or a working vent, or coming from a running fan or the tanks.
 pub spec fn Currents.use_real_openings(self, station: Station) -> Bool {
   every cell: Cell, side: Side { @is_real(station, cell, side) }
 }
@@ -81,16 +81,8 @@ pub spec fn is_open_duct(station: Station, from: Cell, to: Cell) -> Bool {
     vented.vent.spot == Spot.of_cell(from) and any target, blown in station.layout.modules {
       blown.fan.spot == Spot.of_cell(to)
         and not station.stopped_fans.has(target)
-        and are_joined(station, source, target)
+        and station.are_joined(source, target)
     }
-  }
-}
-
-spec fn are_joined(station: Station, a: Int, b: Int) -> Bool {
-  a == b or any id, hatch in station.layout.hatches {
-    not station.shut_hatches.has(id)
-      and ((hatch.upwind == a and hatch.downwind == b)
-        or (hatch.upwind == b and hatch.downwind == a))
   }
 }
 
@@ -206,7 +198,7 @@ fn run_fans(station: Station, edit air: Air, edit currents: Currents) {
 data Duct { from: Size, to: Size, rate: Size }
 
 fn pump(station: Station, duct: Duct, edit air: Air, edit currents: Currents) {
-  proved require are_joined(station, duct.from, duct.to)
+  proved require station.are_joined(duct.from, duct.to)
   claim tight_modules_keep_air(station, old air, air)
   claim sealed_modules_only_leak(station, old air, air)
   claim is_recorded(old air, air, old currents, currents)

@@ -2,6 +2,7 @@
 import random { Rng }
 import ./airflow { Currents }
 import ./grid { Side, Spot }
+import ./layout { Panel }
 import ./station { Station }
 
 // A crumb's position is counted in this many steps to a cell.
@@ -43,14 +44,10 @@ pub spec fn is_clear_hop(station: Station, from: Spot, to: Spot) -> Bool {
     and station.is_open(to)
 }
 
-// Whether there's a vent or a hole at this cell, or at one beside it in its row. A crumb can
-// take that step in the tick that it goes.
-pub spec fn is_by_drain(station: Station, spot: Spot) -> Bool {
-  (any room in station.layout.modules { is_within_a_step(spot, room.vent.spot) })
-    or any hole in station.leaks { is_within_a_step(spot, hole.panel.spot) }
+// Whether there's a hole in a wall of this very cell, or a vent that a fan is drawing from.
+pub spec fn is_at_drain(station: Station, spot: Spot) -> Bool {
+  any side: Side { station.has_drain(Panel { spot, side }) }
 }
-
-spec fn is_within_a_step(a: Spot, b: Spot) -> Bool { a.y == b.y and -1 <= a.x - b.x <= 1 }
 
 spec fn Crumb.is_at_rest(self) -> Bool { @dx == 0 and @dy == 0 }
 
@@ -71,7 +68,18 @@ pub fn Crumb.drifted(self, station: Station, currents: Currents) -> Crumb? {
   }
 
   claim if station.is_open(@spot()) and currents.use_real_openings(station) and result is none {
-    is_by_drain(station, @spot())
+    is_at_drain(station, @spot())
+  }
+
+  // In a still, sealed module, the cell where a crumb was last seen is one to patch.
+  claim every id: Size {
+    if @is_in(station, id)
+        and station.is_sealed(id)
+        and station.stopped_fans.has(id)
+        and currents.use_real_openings(station)
+        and result is none {
+      any hole in station.leaks { hole.panel.spot == @spot() }
+    }
   }
 
   // A crumb at rest stays just where it is if no air crosses its cell.
@@ -108,7 +116,7 @@ pub fn Crumb.drifted(self, station: Station, currents: Currents) -> Crumb? {
 }
 
 // Whether `after` has the crumbs of `before` in the same order, each a clear hop from where it was
-// itself, less some that were by a vent or a hole.
+// itself, less some that were at a hole or a working vent.
 pub spec fn are_accounted_for(station: Station, before: [Crumb], after: [Crumb]) -> Bool {
   claim if result { after.size <= before.size }
 
@@ -117,7 +125,7 @@ pub spec fn are_accounted_for(station: Station, before: [Crumb], after: [Crumb])
   is_afloat = after.last() is some(moved)
     and is_clear_hop(station, last.spot(), moved.spot())
     and are_accounted_for(station, earlier, after[..after.size - 1])
-  is_afloat or (is_by_drain(station, last.spot()) and are_accounted_for(station, earlier, after))
+  is_afloat or (is_at_drain(station, last.spot()) and are_accounted_for(station, earlier, after))
 }
 
 spec fn Crumb.is_in(self, station: Station, module_id: Size) -> Bool {

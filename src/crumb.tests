@@ -166,9 +166,5 @@ test "in any still, sealed module that leaks, every crumb goes, and every hole t
   }
 
   expect scatter.crumbs.is_empty()
-  holes = scatter.station.leaks.map(hole => hole.panel.spot)
-  expect holes.all(hole => last_seen.has(hole))
-
-  // A crumb can slip in from the next cell along the wall, in the tick that it's taken.
-  expect last_seen.all(spot => holes.any(hole => hole.distance(spot) <= 1))
+  expect last_seen == Set.of(scatter.station.leaks.map(hole => hole.panel.spot))
 }

@@ -219,7 +219,7 @@ pub fn Game.tick(edit self) {
       and @crumbs == drift_all(old @crumbs, old @station, @currents)
   }
 
-  // No crumb appears, crosses a wall or a shut hatch, or vanishes far from a vent or a hole.
+  // No crumb appears, crosses a wall or a shut hatch, or vanishes but at a hole or a working vent.
   claim if (old self).outcome() is none { are_accounted_for(old @station, old @crumbs, @crumbs) }
 
   // No crumb gets into a sealed module, or out of one.

@@ -53,9 +53,24 @@ pub fn Station.blocks(self, opening: Opening) -> Bool {
   not (@lets_through(@layout.tiles[opening.from]) and @lets_through(@layout.tiles[opening.to]))
 }
 
-// Whether a vent or a hole that still leaks is in this piece of wall.
+// Whether two modules are the same one, or have an open hatch between them.
+pub spec fn Station.are_joined(self, a: Int, b: Int) -> Bool {
+  a == b or any id, hatch in @layout.hatches {
+    not @shut_hatches.has(id)
+      and ((hatch.upwind == a and hatch.downwind == b)
+        or (hatch.upwind == b and hatch.downwind == a))
+  }
+}
+
+// Whether a running fan can draw from a module's vent.
+spec fn Station.is_vent_working(self, module_id: Int) -> Bool {
+  any id in 0..@layout.modules.size { not @stopped_fans.has(id) and @are_joined(module_id, id) }
+}
+
+// Whether a working vent or a hole that still leaks is in this piece of wall.
 pub spec fn Station.has_drain(self, panel: Panel) -> Bool {
-  (any room in @layout.modules { room.vent == panel }) or any hole in @leaks { hole.panel == panel }
+  (any id, room in @layout.modules { room.vent == panel and @is_vent_working(id) })
+    or any hole in @leaks { hole.panel == panel }
 }
 
 // Whether a running fan or the tanks' outlet is in this piece of wall.
