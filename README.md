@@ -37,13 +37,14 @@ will lead you from module to module. Either way the air goes stale, and if you l
 **Currents and crumbs**
 - In each of a tick's passes, the currents out of a cell add up to just the air that it lost.
 - What leaves one open cell enters the next. No current crosses a wall or a shut hatch, except out by a
-  vent or a hole, or in from a running fan or the tanks.
+  hole or by a vent that a running fan draws from, or in from a running fan or the tanks.
 - A crumb at rest stays put if no current crosses its cell. Any draft through the cell stirs it, however
   faint, and it doesn't set off upwind.
 - A crumb is never in a wall or a shut hatch, and never jumps over one. None gets into a sealed module,
   or out of one.
-- New crumbs cost a cracker and start in the mechanic's hand. A crumb only vanishes within a cell of a
-  vent or a hole, or in a closing hatch.
+- New crumbs cost a cracker and start in the mechanic's hand. A crumb only vanishes from the very cell
+  of a hole or of such a vent, or in a closing hatch. So if one drifts out of a still, sealed module,
+  there's a hole where it was last seen.
 
 **The mechanic and the holes**
 - She's always on a handrail, and never in a shut hatch. A move takes her exactly one cell if she's free

@@ -108,7 +108,9 @@ pub fn Crumb.drifted(self, station: Station, currents: Currents) -> Crumb? {
   if can_be_at(station, crumb.x, crumb.y + crumb.dy) {
     crumb.y += crumb.dy
   } else {
-    if crumb.is_sucked_out(currents, if crumb.dy > 0 { :south } else { :north }) { return none }
+    // A crumb that has just come into this cell bounces, so that it's seen here before it goes.
+    wall = if crumb.dy > 0 { Side.south } else { Side.north }
+    if crumb.spot() == @spot() and crumb.is_sucked_out(currents, wall) { return none }
     crumb.dy = -crumb.dy
   }
 
