@@ -68,6 +68,16 @@ test "the floor is tinted where the air is stale" {
   expect haze(game, game.mechanic) == :numbered(58) and haze(game, at(14, 4)) == :numbered(234)
 }
 
+test "crumbs aren't yellow on yellow in stale air, on a terminal with 16 colors" {
+  var game = small_game()
+  for _ in 0..2 { game.act(:move(:east)) }
+  game.act(:work_hatch)
+  while not breathing.sample(game.air, game.mechanic.cell()).is_stale() { game.tick() }
+  game.act(:crumble)
+  row = tui.format_runs(whole_frame(game).runs()[game.mechanic.y], :ansi16)
+  expect row.contains("⠄") and not row.contains("93;43m")
+}
+
 test "crumbs in one character share it" {
   crumbs = [Crumb { x: 0, y: 0 }, Crumb { x: 1024, y: 4095 }, Crumb { x: 2048, y: 4096 }]
   expect braille_dots(crumbs) == Map.of_pairs([((0, 0), u8(0x81)), ((1, 1), u8(0x01))])
