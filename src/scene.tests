@@ -78,6 +78,44 @@ test "crumbs aren't yellow on yellow in stale air, on a terminal with 16 colors"
   expect row.contains("⠄") and not row.contains("93;43m")
 }
 
+// What a terminal with 16 colors shows.
+fn in_16_colors(frame: Frame) -> List<tui.Run> {
+  var terminal = tui.Pane.new(width, height, 0)
+  _ = terminal.push(frame.runs().map(row => tui.format_runs(row, :ansi16)).join("\r\n"))
+  terminal.frame(0).runs().flat_map(row => row)
+}
+
+// A bright color has the hue of its dull one, but gray stands out from black.
+table hue(color: Color) -> Color {
+  :numbered(9)  => :red
+  :numbered(10) => :green
+  :numbered(11) => :yellow
+  :numbered(12) => :blue
+  :numbered(13) => :magenta
+  :numbered(14) => :cyan
+  :numbered(15) => :white
+  else          => color
+}
+
+test "with 16 colors, nothing that has a shape is in its background's hue, however stale the air" {
+  var game = small_game(), tints = Set<Color>()
+  for _ in 0..2 { game.act(:move(:east)) }
+  game.act(:work_hatch)
+  while game.activity is :free {
+    var shown = copy game
+    shown.act(:crumble)
+    for run in in_16_colors(whole_frame(shown)) {
+      is_solid = run.text.chars.all(each => each is ' ' | '█' | '▓')
+      expect is_solid or hue(run.style.color) != hue(run.style.background)
+    }
+
+    tints.add(haze(game, game.mechanic))
+    for _ in 0..20 { game.tick() }
+  }
+
+  expect tints.size == 4
+}
+
 test "crumbs in one character share it" {
   crumbs = [Crumb { x: 0, y: 0 }, Crumb { x: 1024, y: 4095 }, Crumb { x: 2048, y: 4096 }]
   expect braille_dots(crumbs) == Map.of_pairs([((0, 0), u8(0x81)), ((1, 1), u8(0x01))])
