@@ -75,11 +75,12 @@ fn sky(spot: Spot) -> Str {
   if (spot.x * spot.x * 7 + spot.y * spot.y * 3 + spot.x * spot.y) % 19 == 4 { " ." } else { "  " }
 }
 
-// Stale air tints the floor, starting a little before it does harm.
+// Stale air tints the floor, starting a little before it does harm. No tint may be near yellow,
+// which would hide the crumbs on a terminal with 16 colors.
 fn haze(game: Game, spot: Spot) -> Color {
   excess = breathing.sample(game.air, spot.cell()).staleness - breathing.safe_staleness
   :numbered(
-    if excess > 20 { 52 } else if excess > 0 { 58 } else if excess > -8 { 236 } else { 234 }
+    if excess > 20 { 52 } else if excess > 0 { 53 } else if excess > -8 { 236 } else { 234 }
   )
 }
 

@@ -65,7 +65,7 @@ test "the floor is tinted where the air is stale" {
   game.act(:work_hatch)
   expect haze(game, game.mechanic) == :numbered(234)
   while not breathing.sample(game.air, game.mechanic.cell()).is_stale() { game.tick() }
-  expect haze(game, game.mechanic) == :numbered(58) and haze(game, at(14, 4)) == :numbered(234)
+  expect haze(game, game.mechanic) == :numbered(53) and haze(game, at(14, 4)) == :numbered(234)
 }
 
 test "crumbs aren't yellow on yellow in stale air, on a terminal with 16 colors" {
