@@ -144,3 +144,15 @@ test "any keys leave the mechanic in sight and the air accounted for" (
   air = player.app.game.air
   expect air.units.sum() + air.reserve + air.lost == air.at_start
 }
+
+fn is_lit(game: Game, text: Str) -> Bool {
+  key_help(game).any(each => each.text.starts_with(text) and each.style == strong)
+}
+
+test "H isn't lit in a hatchway, nor Space during a patch" {
+  var game = small_game()
+  for _ in 0..5 { game.act(:move(:east)) }
+  expect not is_lit(game, "H hatch") and is_lit(game, "Space")
+  game.act(:patch)
+  expect not is_lit(game, "Space")
+}
