@@ -1,3 +1,4 @@
+import ./grid { Side }
 import ./level as levels { Level }
 import ./samples { at, small_game }
 
@@ -155,4 +156,31 @@ test "H isn't lit in a hatchway, nor Space during a patch" {
   expect not is_lit(game, "H hatch") and is_lit(game, "Space")
   game.act(:patch)
   expect not is_lit(game, "Space")
+}
+
+// A refusal is only news.
+fn has_effect(game: Game, action: Action) -> Bool {
+  var after = copy game
+  after.act(action)
+  (after.mechanic, after.crackers, after.activity) != (game.mechanic, game.crackers, game.activity)
+    or after.station != game.station
+}
+
+type Step = act(Action) | walk(Side) | wait
+
+test "a key is lit just when it would do something" (steps: [Step; 24], is_short_of_air: Bool) {
+  var game = small_game(reserve_cells: if is_short_of_air { 2 } else { 100 })
+  for step in steps {
+    match step {
+      :act(action) => game.act(action)
+      :walk(side) => for _ in 0..5 { game.act(:move(side)) }
+      :wait => for _ in 0..2 * ticks_per_second { game.tick() }
+    }
+
+    expect is_lit(game, "Arrows") == Side.all.any(side => has_effect(game, :move(side)))
+    expect is_lit(game, "Space") == has_effect(game, :crumble)
+    expect is_lit(game, "F fan") == has_effect(game, :work_fan)
+    expect is_lit(game, "H hatch") == has_effect(game, :work_hatch)
+    expect is_lit(game, "P patch") == has_effect(game, :patch)
+  }
 }
