@@ -100,6 +100,9 @@ pub fn Game.is_beside_hull(self) -> Bool {
   Side.all.any(side => @station.layout.tile(@mechanic.next(side)) is :hull)
 }
 
+// Whether the game is over, or the mechanic is patching or has fainted.
+pub fn Game.ignores_actions(self) -> Bool { @outcome() is not none or @activity is not :free }
+
 spec fn Game.can_act(self) -> Bool { @outcome() is none and @activity is :free }
 
 spec fn Game.can_stand_at(self, spot: Spot) -> Bool {
@@ -136,7 +139,7 @@ pub fn Game.act(edit self, action: Action) {
       and every at in old @crumbs.size..@crumbs.size { @crumbs[at].spot() == @mechanic }
   }
 
-  if @outcome() is not none or @activity is not :free { return }
+  if @ignores_actions() { return }
   match action {
     :move(side) => @move(side)
     :crumble => @crumble()

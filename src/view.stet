@@ -169,12 +169,14 @@ fn legend() -> List<Run> {
 
 // A key lights up when it would do something.
 fn key_help(game: Game) -> List<Run> {
+  is_free = not game.ignores_actions()
+  is_in_hatchway = game.current_module() is none
   keys = [
-    ("Arrows move", true),
-    ("Space crumble", game.crackers > 0),
-    ("F fan", game.fan_in_reach() is not none),
-    ("H hatch", game.hatch_in_reach() is not none),
-    ("P patch", game.is_beside_hull()),
+    ("Arrows move", is_free),
+    ("Space crumble", is_free and game.crackers > 0),
+    ("F fan", is_free and game.fan_in_reach() is not none),
+    ("H hatch", is_free and game.hatch_in_reach() is not none and not is_in_hatchway),
+    ("P patch", is_free and game.is_beside_hull()),
     ("? help", true),
     ("Q quit", true),
   ]
