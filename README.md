@@ -49,6 +49,8 @@ will lead you from module to module. Either way the air goes stale, and if you l
 **The mechanic and the holes**
 - She's always on a handrail, and never in a shut hatch. A move takes her exactly one cell if she's free
   and the way is open, and nothing else moves her.
+- A hatch or a fan only changes by its own key, from three cells away at most, or when she faints, which
+  opens and starts them all.
 - A game is won just when no hole leaks, and lost just when one does and the tanks are empty. After that
   nothing in it changes.
 - A hole leaks until she patches it from beside it, a patch that she finishes there in time mends it,

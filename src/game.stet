@@ -109,6 +109,8 @@ spec fn Game.can_stand_at(self, spot: Spot) -> Bool {
   @station.layout.has_rail(spot) and @station.is_open(spot)
 }
 
+spec fn is_in_reach(a: Spot, b: Spot) -> Bool { (a.x - b.x).abs() + (a.y - b.y).abs() <= 3 }
+
 pub fn Game.act(edit self, action: Action) {
   // Only time moves air or mends a hole.
   claim @air == old @air and @station.leaks == old @station.leaks
@@ -126,6 +128,24 @@ pub fn Game.act(edit self, action: Action) {
   claim (@mechanic.x - old @mechanic.x).abs() + (@mechanic.y - old @mechanic.y).abs() <= 1
   claim identical(@station.layout, old @station.layout)
   claim if not (old self).can_act() { identical(self, old self) }
+
+  // A hatch or a fan is only worked by its own key, from three cells away at most.
+  claim every id: Size {
+    if @station.shut_hatches.has(id) != (old @station).shut_hatches.has(id) {
+      action is :work_hatch
+        and id < @station.layout.hatches.size
+        and is_in_reach(@station.layout.hatches[id].spot, @mechanic)
+    }
+  }
+
+  claim every id: Size {
+    if @station.stopped_fans.has(id) != (old @station).stopped_fans.has(id) {
+      action is :work_fan
+        and @station.layout.tile(@mechanic) == :floor(id)
+        and id < @station.layout.modules.size
+        and is_in_reach(@station.layout.modules[id].fan.wall(), @mechanic)
+    }
+  }
 
   // No key moves a crumb. New ones cost a cracker and start in the mechanic's hand, and only those
   // in a hatchway can be crushed.
@@ -241,6 +261,14 @@ pub fn Game.tick(edit self) {
     @station.leaks.size == old @station.leaks.size - 1
   } else {
     @station.leaks == old @station.leaks
+  }
+
+  // Hatches and fans stay as she left them, until she faints. Then they all open and start.
+  claim if @activity is :fainted(_) and old @activity is not :fainted(_) {
+    @station.shut_hatches.size == 0 and @station.stopped_fans.size == 0
+  } else {
+    identical(@station.shut_hatches, old @station.shut_hatches)
+      and identical(@station.stopped_fans, old @station.stopped_fans)
   }
 
   // Time doesn't move the mechanic or the walls, or change what's in her packet.
