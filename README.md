@@ -63,8 +63,8 @@ each opening joins two neighboring cells, each fan, vent and tank outlet is in i
 each hole is in the hull, and the mechanic starts on a handrail.
 
 ## What's only tested
-- That air flows at all, and how fast: from fans to vents, and from the tanks to the holes. The proofs
-  would also allow a made-up whirl in the currents that takes as much out of each cell as it brings in.
+- That air flows at all, and how fast: from fans to vents, and from the tanks to the holes.
+- That the currents hold no made-up whirl, which would take as much out of each cell as it brings in.
 - That the currents which a tick leaves for the crumbs are those of its last pass.
 - Where crumbs end up. On drawn stations that were just sealed and stilled, crumbs tossed from every cell
   hang still within three seconds in a sound module, and all reach a hole within two minutes in one that

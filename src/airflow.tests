@@ -1,5 +1,7 @@
+import random
+import ./generate { ModuleCount, random_station }
 import ./samples { at, panel, two_modules }
-import ./station { Hole }
+import ./station { Hole, HoleKind }
 
 const lab_crack = Hole { panel: panel(15, 1, :north), kind: :crack }
 const tanks = 100 * full_cell
@@ -80,6 +82,32 @@ test "air settles within three seconds of the fan stopping" {
   rig.run(60)
   for spot in rig.station.layout.modules[1].floor.spots() {
     for side in Side.all { expect rig.currents.leaving(spot.cell(), side) == 0 }
+  }
+}
+
+// How much air goes clockwise around the square of four cells that has `corner` at its top left.
+fn Rig.whirl(self, corner: Spot) -> Int? {
+  var spot = corner, units = 0
+  for side in [Side.east, :south, :west, :north] {
+    if not @station.is_open(spot) { return none }
+    units += @currents.leaving(spot.cell(), side)
+    spot = spot.next(side)
+  }
+
+  units
+}
+
+// Pressure can't drive air in a ring. Rounding can add under a unit at each of four sides in a
+// pass, and friction takes a 32nd of that. A pinhole's draft is 5,000 units.
+test "the currents hold no whirl, whatever is switched" (seed: Int, size: ModuleCount) {
+  var rng = random.new(seed)
+  station = random_station(edit rng, size, [HoleKind.puncture, :pinhole])
+  var rig = Rig { air: Air.new(station.layout, tanks), station, currents: Currents.still() }
+  for _ in 0..8 {
+    rig.run(1 + rng.below(10))
+    expect grid.whole.spots().filter_map(spot => rig.whirl(spot)).all(units => units.abs() < 4 * 32)
+    rig.station.toggle_fan(rng.below(size))
+    rig.station.toggle_hatch(rng.below(rig.station.layout.hatches.size))
   }
 }
 
