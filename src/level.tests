@@ -1,4 +1,5 @@
 // A methodical player, who presses five keys a second and never looks at where the holes are.
+import ./crumb { Crumb }
 import ./game { Action, ticks_per_second }
 import ./grid { Side, Spot }
 import ./breathing
@@ -52,15 +53,21 @@ fn set_stillness(edit game: Game, module_id: Size, is_still: Bool) {
   }
 }
 
-// Returns where a crumb vanishes, or none once they all hang still or the mechanic faints.
-fn watch(edit game: Game) -> Spot? {
+fn crumbs_in(game: Game, module_id: Size) -> List<Crumb> {
+  game.crumbs.filter(each => game.station.layout.tile(each.spot()) == :floor(module_id))
+}
+
+// Returns where one of a module's crumbs vanishes, or none once they all hang still or the mechanic
+// faints.
+fn watch(edit game: Game, module_id: Size) -> Spot? {
   while game.activity is :free {
-    before = game.crumbs
+    before = crumbs_in(game, module_id)
     game.tick()
-    if game.crumbs == before { return none }
-    if game.crumbs.size == before.size { continue }
+    afloat = crumbs_in(game, module_id)
+    if afloat == before { return none }
+    if afloat.size == before.size { continue }
     for index, each in before {
-      after = game.crumbs.get(index) else return each.spot()
+      after = afloat.get(index) else return each.spot()
       if (after.x - each.x).abs() > after.dx.abs() or (after.y - each.y).abs() > after.dy.abs() {
         return each.spot()
       }
@@ -70,22 +77,18 @@ fn watch(edit game: Game) -> Spot? {
   none
 }
 
-fn has_crumbs(game: Game, module_id: Size) -> Bool {
-  game.crumbs.any(each => game.station.layout.tile(each.spot()) == :floor(module_id))
-}
-
 // Returns false if it was cut short by dizziness.
 fn search(edit game: Game, module_id: Size) -> Bool {
   set_stillness(edit game, module_id, true)
   while game.station.is_sealed(module_id) and game.outcome() is none {
-    if not has_crumbs(game, module_id) {
+    if crumbs_in(game, module_id).is_empty() {
       approach(edit game, module_id, game.station.layout.modules[module_id].hub)
       press(edit game, :crumble)
     }
 
     wait(edit game, 2 * ticks_per_second)
-    if not has_crumbs(game, module_id) { continue }
-    hole = watch(edit game) else return game.activity is :free
+    if crumbs_in(game, module_id).is_empty() { continue }
+    hole = watch(edit game, module_id) else return game.activity is :free
     if game.dizziness > breathing.max_dizziness / 2 { return false }
     approach(edit game, module_id, hole)
     press(edit game, :patch)
@@ -127,7 +130,7 @@ test "a station from any seed can be won with its one packet" (level: Level, see
 test "a game can still be won after fainting" { expect play(4, 157).outcome() == :won }
 
 test "a module whose crumbs have all gone isn't taken for a sound one" {
-  expect play(1, 59).outcome() == :won
+  expect play(1, each(59, 119)).outcome() == :won
 }
 
 test "a player who does nothing loses after about three minutes" {
