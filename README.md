@@ -17,7 +17,7 @@ It needs a UTF-8 terminal of at least 80 by 24.
 | P | Patch the wall beside you, which takes four seconds even if there's no hole |
 | ? or Esc | Pause, and show the help and the station's seed |
 | Enter | After a win or a loss, go to a new station |
-| Q | Quit. During a game, press it twice |
+| Q | Quit. While a game is running, press it twice |
 
 Fans sweep crumbs into the vents. Stop a module's fan and shut its hatches, and only a leak can move
 them: patch the spot where they vanish. Or stop several fans and leave the hatches open, and the crumbs
@@ -43,8 +43,8 @@ will lead you from module to module. Either way the air goes stale, and if you l
 - A crumb is never in a wall or a shut hatch, and never jumps over one. None gets into a sealed module,
   or out of one.
 - New crumbs cost a cracker and start in the mechanic's hand. A crumb only vanishes from the very cell
-  of a hole or of such a vent, or in a closing hatch. So if one drifts out of a still, sealed module,
-  there's a hole where it was last seen.
+  of a hole or of such a vent, or in a closing hatch. So in a sealed module with its fan stopped,
+  there's a hole in the cell where a crumb was last seen.
 
 **The mechanic and the holes**
 - She's always on a handrail, and never in a shut hatch. A move takes her exactly one cell if she's free
@@ -66,11 +66,13 @@ each hole is in the hull, and the mechanic starts on a handrail.
 - That air flows at all, and how fast: from fans to vents, and from the tanks to the holes.
 - That the currents hold no made-up whirl, which would take as much out of each cell as it brings in.
 - That the currents which a tick leaves for the crumbs are those of its last pass.
-- Where crumbs end up. On drawn stations that were just sealed and stilled, crumbs tossed from every cell
-  hang still within three seconds in a sound module, and all reach a hole within two minutes in one that
-  has one or more.
-- How fast stale air collects and clears, fainting, and how long a patch takes.
-- The keys, the options and the screen, including that a new station's picture gives no hole away.
+- Which way a crumb turns once it's moving, and where crumbs end up. On drawn stations that were just
+  sealed and stilled, crumbs tossed from every cell hang still within three seconds in a sound module,
+  and all reach a hole within two minutes in one that has one or more.
+- How fast stale air collects and clears, when she faints, and how long a patch takes.
+- That Space, F, H and P do their jobs at all. The proofs only limit what they may do.
+- The keys, the options and the screen, including that a new station's picture gives no hole away, and
+  that crumbs show with 16 colors.
 - That a station can be made from any seed, that handrails reach every hole, and that holes face space
   and keep clear of the fittings.
 - That stations can be won. A simulated player who finds holes only by watching crumbs wins a sample
