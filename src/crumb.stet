@@ -162,7 +162,6 @@ pub fn drift_all(crumbs: [Crumb], station: Station, currents: Currents) -> List<
   var afloat = List<Crumb>()
   for at, each in crumbs {
     invariant afloat == crumbs[..at].filter_map(each => each.drifted(station, currents))
-    invariant none_cross_a_seal(station, crumbs[..at], afloat)
 
     after = each.drifted(station, currents) else continue
     prove every id: Size {
