@@ -1,19 +1,5 @@
 # Notes
 
-## Open questions
-- The spec doesn't say what stale air does. Here it makes the mechanic faint for a while, which costs
-  time, so empty tanks stay the only way to lose.
-- Should she faint with every hatch open and every fan running? Here she can, by standing in a corner
-  that the fans don't sweep: at level 2, seed 64, it takes 79 seconds. About three stations in ten have
-  a corner that makes her dizzy. A lighter breath or faster mixing would end that.
-- The spec doesn't say how many patches the kit holds. Here it never runs out, and a wrong guess
-  costs time. So a player can win without a crumb, by patching one piece of wall after another: in 86
-  of 100 stations at level 1, and in 19 at level 5. A kit with a few spare patches would end that, but
-  would add a second way to lose.
-- Should shutting the leaks away stop the clock? Here, if she stays with the tanks in two sound modules
-  that are open to each other, and shuts out the rest, the tanks last for good, though she can't win
-  from there.
-
 ## Rules that must always hold
 1. No air appears or vanishes: every whole unit is in the station, in the tanks or lost through a hole.
 2. A module with all its hatches shut and no leak keeps exactly the air that it had.
@@ -21,18 +7,25 @@
 4. Crumbs don't lie: they follow air that really moved, so in a still, sealed module they drift to the
    hole and vanish from its own cell, or hang where they are if there's none.
 5. The mechanic never leaves the handrails, and is never shut in a hatch.
-6. I win only by patching every hole, and lose only when the tanks run out.
-7. Every station can be won with its one packet of crackers.
+6. I win only by patching every hole, and lose only when the tanks run out, however often I miss.
+7. A player who follows the crumbs can win every station with its one packet of crackers.
+8. A patch takes four seconds, plus four for each earlier miss on this station.
+9. If I leave every hatch open and every fan running, stale air never makes me dizzy.
 
 ## Other rules
 - The tanks top up the station at one outlet, which shuts while their module is sealed, so that rule 2
   holds there too. Sealing off the tanks or a leak saves the reserve only until the hatch opens.
+  That may stop the tanks from draining for good, but she can't win by hiding.
 - A fan draws from its own module's vent, and from its neighbors' while the hatches to them are open.
   Only air from a neighbor is scrubbed, so a sealed module goes stale even with its fan on.
 - Air goes stale slowly everywhere, and faster around the mechanic.
 - She gets dizzy in air that's over 3.5% stale or under 85% of normal pressure, and recovers in good air.
 - A faint lasts 15 seconds, spoils a patch that's under way, opens every hatch and starts every fan.
-- A patch that's done at the very moment that she faints still holds.
+  It never loses the game.
+- The kit never runs out, and a patch's time has no ceiling.
+- A miss is a finished patch that mends nothing, also where she has patched before. A refused P isn't
+  one, nor is a patch that a faint spoils. A patch that mends a hole leaves the time as it was.
+- A patch that's done at the very moment that she faints still counts, whether it mends or misses.
 - News of what she has just done shows for four seconds, in place of any warning about the air. The
   gauges always show.
 - A key in the bottom row is lit just when it would do something.
@@ -42,5 +35,5 @@
 - Holes are in the modules' outer walls, never at a fitting, and over three cells apart.
 - A last patch that would be done at the very moment that the tanks run out is too late.
 - A win leads to the next level, as far as 5, and a loss to a new station at the same level. Each station
-  comes with full tanks and a full packet.
+  comes with full tanks, a full packet and no misses.
 - The game pauses while the terminal is too small.
