@@ -1,4 +1,6 @@
-import ./samples { at, small_game }
+import ./air { full_cell }
+import ./samples { at, panel, small_game, two_modules }
+import ./station { Hole }
 
 fn Game.go(edit self, side: Side, steps: Int) {
   for _ in 0..steps { @act(:move(side)) }
@@ -144,4 +146,31 @@ test "a faint spoils a patch that's under way, and she wakes clear-headed 15 sec
   while game.activity is :fainted(_) { game.tick() }
   expect game.ticks - fainted_at == 15 * ticks_per_second
   expect game.station.leaks.size == 1 and game.dizziness < 100
+}
+
+// Three holes, in the lab's north wall and in its south one.
+fn game_with_three_holes() -> Game {
+  panels = [panel(11, 1, :north), panel(17, 1, :north), panel(11, 7, :south)]
+  holes = panels.map(each => Hole { panel: each, kind: :pinhole })
+  Game.new(Station.new(two_modules(), holes), 1000 * full_cell, random.new(1))
+}
+
+// Returns how many seconds the patch took, which is 0 if it was refused.
+fn Game.time_patch(edit self) -> F64 {
+  started = @ticks
+  @act(:patch)
+  while @activity is :patching(_) and @outcome() is none { @tick() }
+  F64(@ticks - started) / F64(ticks_per_second)
+}
+
+test "a patch takes four seconds, plus four for each earlier miss" (walks: [Side?; 8]) {
+  var game = game_with_three_holes(), misses = 0
+  game.go(:east, 7)
+  for walk in walks {
+    if walk is some(side) { game.go(side, 6) }
+    (holes, is_refused) = (game.station.leaks.size, not game.is_beside_hull())
+    expect game.time_patch() == if is_refused { 0.0 } else { F64(4 + 4 * misses) }
+    if game.outcome() is not none { break }
+    if not is_refused and game.station.leaks.size == holes { misses += 1 }
+  }
 }
