@@ -10,7 +10,8 @@ import ./station { HoleKind, Station }
 
 pub const ticks_per_second = 20
 pub const crackers_in_packet = 16
-pub const patch_ticks = 4 * ticks_per_second
+const first_patch_seconds = 4
+const seconds_per_miss = 4
 const faint_ticks = 15 * ticks_per_second
 const crumbs_in_cracker = 36
 
@@ -46,6 +47,8 @@ pub type Game {
   pub readonly dizziness: Dizziness = 0,
   pub readonly crackers: Size = crackers_in_packet,
   pub readonly crumbs: List<Crumb> = [],
+  // How many finished patches have mended nothing.
+  pub readonly misses: Size = 0,
   pub readonly ticks: Size = 0,
   // The latest event, and the tick that it came at.
   pub readonly news: (Event, Size)? = none,
@@ -58,6 +61,8 @@ pub type Game {
   claim every each in @crumbs { @station.is_open(each.spot()) }
 
 pub fn Game.new(take station: Station, reserve: Size, take rng: Rng) -> Game {
+  claim result.misses == 0 and result.activity is :free
+
   mechanic = station.layout.modules[tank_module].hub
   if not (station.layout.has_rail(mechanic) and station.is_open(mechanic)) {
     panic("every module has a hatch, and so a handrail to its hub")
@@ -100,6 +105,12 @@ pub fn Game.is_beside_hull(self) -> Bool {
   Side.all.any(side => @station.layout.tile(@mechanic.next(side)) is :hull)
 }
 
+pub fn Game.patch_seconds(self) -> Size {
+  claim result == 4 + 4 * @misses
+
+  first_patch_seconds + seconds_per_miss * @misses
+}
+
 // Whether the game is over, or the mechanic is patching or has fainted.
 pub fn Game.ignores_actions(self) -> Bool { @outcome() is not none or @activity is not :free }
 
@@ -128,6 +139,18 @@ pub fn Game.act(edit self, action: Action) {
   claim (@mechanic.x - old @mechanic.x).abs() + (@mechanic.y - old @mechanic.y).abs() <= 1
   claim identical(@station.layout, old @station.layout)
   claim if not (old self).can_act() { identical(self, old self) }
+
+  // P starts a patch if she's free and beside a wall. It takes four seconds, plus four for each
+  // earlier miss. No key counts as a miss, or starts or ends anything else.
+  claim if action is :patch
+      and (old self).can_act()
+      and any side: Side { @station.layout.tile(@mechanic.next(side)) is :hull } {
+    @activity is :patching(left) and left == (4 + 4 * @misses) * ticks_per_second
+  } else {
+    @activity == old @activity
+  }
+
+  claim @misses == old @misses
 
   // A hatch or a fan is only worked by its own key, from three cells away at most.
   claim every id: Size {
@@ -201,7 +224,7 @@ fn Game.work_fan(edit self) {
 
 fn Game.start_patch(edit self) {
   if not @is_beside_hull() { return @report(:no_hull_in_reach) }
-  @activity = :patching(patch_ticks)
+  @activity = :patching(@patch_seconds() * ticks_per_second)
 }
 
 pub fn Game.tick(edit self) {
@@ -263,6 +286,26 @@ pub fn Game.tick(edit self) {
     @station.leaks == old @station.leaks
   }
 
+  // While the game lasts, a patch counts down a tick at a time to its end, unless she faints.
+  claim if old @activity is :patching(left) and (old self).outcome() is none and @air.reserve > 0 {
+    match @activity {
+      :patching(now) => now == left - 1 and now > 0
+      :free => left <= 1
+      :fainted(_) => @dizziness == max_dizziness
+    }
+  }
+
+  claim if old @activity is not :patching(_) { @activity is not :patching(_) }
+
+  // A miss is a patch that's finished and mends nothing. Nothing else changes the count.
+  claim if old @activity is :patching(0 | 1)
+      and @outcome() is none
+      and @station.leaks == old @station.leaks {
+    @misses == old @misses + 1
+  } else {
+    @misses == old @misses
+  }
+
   // Hatches and fans stay as she left them, until she faints. Then they all open and start.
   claim if @activity is :fainted(_) and old @activity is not :fainted(_) {
     @station.shut_hatches.size == 0 and @station.stopped_fans.size == 0
@@ -319,5 +362,6 @@ fn Game.wake(edit self) {
 fn Game.finish_patch(edit self) {
   @activity = :free
   found = @station.patch(@mechanic)
+  if found is none { @misses += 1 }
   @report(if found is some(hole) { :patched(hole.kind) } else { :patch_missed })
 }

@@ -1,4 +1,5 @@
 import ./air { full_cell }
+import ./level
 import ./samples { at, panel, small_game, two_modules }
 import ./station { Hole }
 
@@ -89,7 +90,8 @@ test "patching the last hole wins, and stops the clock" {
   game.go_to_crack()
   game.act(:patch)
   game.wait(9)
-  expect game.outcome() == :won and game.latest() == :patched(:crack) and game.ticks == patch_ticks
+  expect game.outcome() == :won and game.latest() == :patched(:crack)
+  expect game.ticks == 4 * ticks_per_second
 }
 
 test "the last patch has to be done before the tanks run out" {
@@ -100,7 +102,7 @@ test "the last patch has to be done before the tanks run out" {
   ticks_to_spare = each(0, 1)
   var game = small_game(reserve_cells: 1)
   game.go_to_crack()
-  for _ in 0..idle.ticks - patch_ticks - ticks_to_spare { game.tick() }
+  for _ in 0..idle.ticks - 4 * ticks_per_second - ticks_to_spare { game.tick() }
   game.act(:patch)
   game.wait(9)
   expect game.outcome() == if ticks_to_spare > 0 { Outcome.won } else { Outcome.lost }
@@ -173,4 +175,47 @@ test "a patch takes four seconds, plus four for each earlier miss" (walks: [Side
     if game.outcome() is not none { break }
     if not is_refused and game.station.leaks.size == holes { misses += 1 }
   }
+}
+
+test "three misses at one wall take 4, 8 and 12 seconds" {
+  var game = level.start(1, 3)
+  game.go(:east, 5)
+  game.go(:north, 1)
+  for seconds in [4.0, 8.0, 12.0] {
+    expect game.time_patch() == seconds and game.latest() == :patch_missed
+  }
+
+  expect game.patch_seconds() == 16
+}
+
+test "a refused patch isn't a miss" {
+  var game = level.start(1, 3)
+  expect game.time_patch() == 0.0 and game.latest() == :no_hull_in_reach
+  game.go(:east, 5)
+  game.go(:north, 1)
+  expect game.time_patch() == 4.0
+}
+
+test "patching a mended hole again is a miss" {
+  var game = game_with_three_holes()
+  game.go_to_crack()
+  expect game.time_patch() == 4.0 and game.latest() == :patched(:pinhole)
+  expect game.time_patch() == 4.0 and game.latest() == :patch_missed
+  expect game.time_patch() == 8.0
+}
+
+test "a patch that a faint spoils isn't a miss, but one that's done just as she faints is" {
+  var game = small_game()
+  game.go(:east, 4)
+  expect game.time_patch() == 4.0 and game.latest() == :patch_missed
+  game.act(:work_hatch)
+  var idle = copy game
+  while idle.activity is :free { idle.tick() }
+
+  (ticks_late, next_seconds) = each((1, 8.0), (0, 12.0))
+  while game.ticks < idle.ticks - 8 * ticks_per_second + ticks_late { game.tick() }
+  _ = game.time_patch()
+  expect game.activity is :fainted(_)
+  game.wait(15)
+  expect game.time_patch() == next_seconds
 }
