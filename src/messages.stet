@@ -14,7 +14,8 @@ pub const briefing = """
     Space            Crumble a cracker. The crumbs go where the air goes.
     F                Stop or start a fan that's near you.
     H                Shut or open a hatch that's near you.
-    P                Patch the wall right beside you. A miss wastes time.
+    P                Patch the wall right beside you. It takes 4 seconds,
+                     plus 4 for each earlier miss on this station.
 
   Fans sweep crumbs into the vents. Stop a module's fan and shut its hatches,
   and only a leak can move them: patch the spot where they vanish. If they
@@ -44,7 +45,7 @@ pub fn status(game: Game) -> (Tone, Text) {
       "You've fainted! The alarm opens the hatches and starts the fans... {left.ceil_div(ticks_per_second)}",
     )
     :free => if game.news is some((event, at)) and game.ticks - at < news_ticks {
-      describe(event)
+      describe(event, game)
     } else {
       warning(game)
     }
@@ -61,7 +62,7 @@ fn warning(game: Game) -> (Tone, Text) {
   (:plain, "The air here is getting {if inhaled.is_thin() { "thin" } else { "stale" }}.")
 }
 
-fn describe(event: Event) -> (Tone, Text) {
+fn describe(event: Event, game: Game) -> (Tone, Text) {
   match event {
     :crumbled => (:plain, "Crunch. Watch where the crumbs go.")
     :packet_empty => (:urgent, "The packet is empty.")
@@ -74,7 +75,10 @@ fn describe(event: Event) -> (Tone, Text) {
     :no_fan_in_reach => (:plain, "There's no fan within reach.")
     :no_hull_in_reach => (:plain, "Move next to a wall to patch it.")
     :patched(kind) => (:good, "The patch sucks tight over a {kind.name}!")
-    :patch_missed => (:urgent, "The patch floats off. There's no hole here.")
+    :patch_missed => (
+      :urgent,
+      "The patch floats off. There's no hole here. The next will take {game.patch_seconds()} seconds.",
+    )
     :woke => (:plain, "You come to, with a headache.")
   }
 }

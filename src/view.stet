@@ -80,7 +80,7 @@ fn page(app: App) -> Frame {
   frame.put_row(0, min_rows - 2, legend())
   if app.mode is :briefing {
     for row, line in messages.briefing.lines() { frame.put(0, 2 + row, line, Style {}) }
-    frame.put(0, 18, "Press any key to play, or Q to quit.", strong)
+    frame.put(0, 19, "Press any key to play, or Q to quit.", strong)
     frame.put(0, 20, "Level {app.level}, seed {app.seed}", faint)
     return frame
   }
@@ -176,10 +176,10 @@ fn key_help(game: Game) -> List<Run> {
     ("Space crumble", is_free and game.crackers > 0),
     ("F fan", is_free and game.fan_in_reach() is not none),
     ("H hatch", is_free and game.hatch_in_reach() is not none and not is_in_hatchway),
-    ("P patch", is_free and game.is_beside_hull()),
+    ("P patch {game.patch_seconds()}s", is_free and game.is_beside_hull()),
     ("? help", true),
     ("Q quit", true),
   ]
 
-  keys.map(((text, is_usable)) => run("{text}   ", if is_usable { strong } else { faint }))
+  keys.map(((text, is_usable)) => run("{text}  ", if is_usable { strong } else { faint }))
 }

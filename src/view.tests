@@ -109,6 +109,37 @@ test "F works a fan, and a wrong guess with a patch is told as one" {
   expect player.wait(80).contains("There's no hole here")
 }
 
+fn Player.bottom_row(edit self) -> Text { @screen().lines()[min_rows - 1].trim() }
+
+test "the briefing gives the cost of a miss, and each miss tells the next patch's time" {
+  var player = Player.new(1, 3)
+  expect player.screen().contains("plus 4 for each earlier miss on this station")
+  _ = player.press("\rdddddw")
+  for seconds in [4, 8, 12] {
+    expect player.bottom_row().contains("P patch {seconds}s")
+    expect player.press("p").contains("Patching... {seconds}")
+    expect player.wait(seconds * ticks_per_second - 1).contains("Patching... 1")
+    expect player.bottom_row().contains("P patch {seconds}s")
+    expect player.wait(1).contains("The next will take {seconds + 4} seconds.")
+  }
+
+  expect player.bottom_row()
+    == "Arrows move  Space crumble  F fan  H hatch  P patch 16s  ? help  Q quit"
+}
+
+test "mending a hole leaves a patch's time as it was, and a new station starts it again" {
+  var player = Player.new(1, 3)
+  _ = player.press("\rdddddwp")
+  _ = player.wait(4 * ticks_per_second)
+  expect player.press("sddddwwp").contains("Patching... 8")
+  expect player.wait(8 * ticks_per_second).contains("Holes left 1")
+  expect player.press("ssssdddddp").contains("Patching... 8")
+  expect player.wait(8 * ticks_per_second).contains("Airtight in 0:20")
+  _ = player.press("\r")
+  expect player.bottom_row().contains("P patch 4s")
+  expect player.press("aaaawp").contains("Patching... 4")
+}
+
 test "Esc pauses, and Q quits even on a small screen" {
   var player = Player.new()
   _ = player.press("\r")
