@@ -219,3 +219,15 @@ test "a patch that a faint spoils isn't a miss, but one that's done just as she 
   game.wait(15)
   expect game.time_patch() == next_seconds
 }
+
+test "with everything open and running, she stays well in a corner that the fans don't sweep" {
+  var game = level.start(2, 64)
+  game.go(:west, 21)
+  game.go(:north, 2)
+  game.go(:west, 9)
+  expect game.mechanic == at(1, 2)
+  while game.outcome() is none {
+    game.tick()
+    expect game.dizziness == 0
+  }
+}
