@@ -227,6 +227,13 @@ fn Game.start_patch(edit self) {
   @activity = :patching(@patch_seconds() * ticks_per_second)
 }
 
+// What a tick would make of the air with nobody aboard.
+spec fn Game.air_left_alone(self) -> Air {
+  var left_alone = @air, currents = @currents
+  airflow.advance(@station, edit left_alone, edit currents)
+  left_alone
+}
+
 pub fn Game.tick(edit self) {
   // No air appears or vanishes.
   claim @air.total() == (old @air).total()
@@ -242,6 +249,20 @@ pub fn Game.tick(edit self) {
     if (old @station).is_sealed(id) {
       only_leaks(plan, id, old @air, @air, fumes_in_module(plan, id) + breathed)
     }
+  }
+
+  // With every hatch open and every fan running, the air is as if she weren't there. So nothing
+  // that she does, and nowhere that she stands, can make it any worse.
+  claim if (old self).outcome() is none
+      and (old @station).shut_hatches.size == 0
+      and (old @station).stopped_fans.size == 0 {
+    @air == (old self).air_left_alone()
+  }
+
+  // She only gets dizzier if the air in her cell is over 3.5% stale, or under 85% of full pressure.
+  claim if @dizziness > old @dizziness {
+    (units, stale) = (@air.units[@mechanic.cell()], @air.stale[@mechanic.cell()])
+    1000 * stale > 35 * units or 100 * units < 85 * air.full_cell
   }
 
   // No air passes a wall or a shut hatch, whether it's fresh or stale, and whatever else is open.

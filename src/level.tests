@@ -3,6 +3,7 @@ import ./crumb { Crumb }
 import ./game { Action, ticks_per_second }
 import ./grid { Side, Spot }
 import ./breathing
+import ./station { Station }
 
 fn wait(edit game: Game, ticks: Int) {
   for _ in 0..ticks { game.tick() }
@@ -138,4 +139,37 @@ test "a player who does nothing loses after about three minutes" {
   var game = start(each(1..=last), 1)
   wait(edit game, 240 * ticks_per_second)
   expect game.outcome() == :lost and game.ticks > 160 * ticks_per_second and game.dizziness == 0
+}
+
+// The tanks outlast the test, and there's only the smallest hole left to draw in their fresh air.
+fn nearly_mended(level: Level, seed: Int) -> Game {
+  made = start(level, seed).station
+  Game.new(Station.new(made.layout, made.leaks.last_items(1)), 1000 * full_cell, random.new(1))
+}
+
+// Goes to the handrail with the worst air, and expects the air to be good everywhere as she waits.
+fn wait_in_worst_air(edit game: Game, seconds: Int) {
+  worst = routes(game).entry_list().max_by(entry => game.air.stale[entry.key.cell()])
+  for side in (worst else panic("she's on a handrail")).value { game.act(:move(side)) }
+  for _ in 0..seconds {
+    wait(edit game, ticks_per_second)
+    expect game.dizziness == 0 and game.outcome() is none
+    for cell in 0..grid.cell_count { expect not breathing.sample(game.air, cell).is_stale() }
+  }
+}
+
+test "with every hatch open and every fan running, no air goes stale, wherever she waits" (
+  level: Level,
+  seed: u32,
+) {
+  set_time_limit(120s)
+  var game = nearly_mended(level, seed)
+  for _ in 0..3 { wait_in_worst_air(edit game, 40) }
+}
+
+test "nor does it in ten minutes, on the worst aired stations that are known" {
+  set_time_limit(120s)
+  (level, seed) = each((1, 10), (2, 64))
+  var game = nearly_mended(level, seed)
+  for _ in 0..10 { wait_in_worst_air(edit game, 60) }
 }
