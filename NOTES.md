@@ -18,7 +18,8 @@
   That may stop the tanks from draining for good, but she can't win by hiding.
 - A fan draws from its own module's vent, and from its neighbors' while the hatches to them are open.
   Only air from a neighbor is scrubbed, so a sealed module goes stale even with its fan on.
-- Air goes stale slowly everywhere, and faster around the mechanic.
+- Air goes stale slowly everywhere. It goes stale faster around the mechanic while any hatch is shut or
+  any fan is stopped. Air that's stale already takes a while to clear, and can still make her dizzy.
 - She gets dizzy in air that's over 3.5% stale or under 85% of normal pressure, and recovers in good air.
 - A faint lasts 15 seconds, spoils a patch that's under way, opens every hatch and starts every fan.
   It never loses the game.

@@ -353,7 +353,9 @@ pub fn Game.tick(edit self) {
 }
 
 fn Game.breathe(edit self) {
-  @air.spoil(@mechanic.cell(), breathing.breath)
+  // With every hatch open and every fan running, the scrubbers keep up with her breath. Otherwise
+  // it pools around her, most of all in a corner.
+  if not @station.is_ventilated() { @air.spoil(@mechanic.cell(), breathing.breath) }
   if @activity is :fainted(_) { return }
   @dizziness = breathing.after_breath(@dizziness, breathing.sample(@air, @mechanic.cell()))
 

@@ -231,3 +231,26 @@ test "with everything open and running, she stays well in a corner that the fans
     expect game.dizziness == 0
   }
 }
+
+test "in a sealed, still module she faints in 40 to 65 seconds" {
+  var game = level.start(1, 3)
+  game.go(:east, 5)
+  game.go(:south, 2)
+  game.go(:west, 8)
+  game.act(:work_fan)
+  game.go(:east, 8)
+  game.go(:north, 2)
+  game.act(:work_hatch)
+  expect game.station.is_sealed(tank_module) and not game.station.is_fan_on(tank_module)
+  while game.activity is :free { game.tick() }
+  expect 40 * ticks_per_second <= game.ticks <= 65 * ticks_per_second
+}
+
+test "her breath collects as soon as any hatch is shut or any fan is stopped" {
+  var game = small_game()
+  game.go(:east, 7)
+  game.act(each(Action.work_fan, :work_hatch))
+  game.go(:east, 3)
+  game.tick()
+  expect game.air.stale[game.mechanic.cell()] > breathing.breath
+}

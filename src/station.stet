@@ -100,6 +100,8 @@ pub fn Station.toggle_hatch(edit self, hatch_id: Size) { toggle(edit @shut_hatch
 
 pub fn Station.toggle_fan(edit self, module_id: Size) { toggle(edit @stopped_fans, module_id) }
 
+pub fn Station.is_ventilated(self) -> Bool { @shut_hatches.is_empty() and @stopped_fans.is_empty() }
+
 // Opens every hatch and starts every fan.
 pub fn Station.ventilate(edit self) {
   @shut_hatches = Set()
