@@ -120,3 +120,12 @@ test "crumbs in one character share it" {
   crumbs = [Crumb { x: 0, y: 0 }, Crumb { x: 1024, y: 4095 }, Crumb { x: 2048, y: 4096 }]
   expect braille_dots(crumbs) == Map.of_pairs([((0, 0), u8(0x81)), ((1, 1), u8(0x01))])
 }
+
+test "handrails aren't dark gray on stale air" {
+  var game = small_game()
+  for _ in 0..2 { game.act(:move(:east)) }
+  game.act(:work_hatch)
+  while not breathing.sample(game.air, game.mechanic.cell()).is_stale() { game.tick() }
+  row = tui.format_runs(whole_frame(game).runs()[game.mechanic.y], :ansi16)
+  expect row.contains(";45m") and not row.contains("90;45m")
+}
