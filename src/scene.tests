@@ -1,3 +1,4 @@
+import arrays
 import random
 import ./air { full_cell }
 import ./level as levels { Level }
@@ -128,4 +129,55 @@ test "handrails aren't dark gray on stale air" {
   while not breathing.sample(game.air, game.mechanic.cell()).is_stale() { game.tick() }
   row = tui.format_runs(whole_frame(game).runs()[game.mechanic.y], :ansi16)
   expect row.contains(";45m") and not row.contains("90;45m")
+}
+
+// A color's red, green and blue, as xterm shows it.
+fn rgb(color: Color) -> [Int; 3] {
+  match color {
+    :black => [0, 0, 0]
+    :red => [205, 0, 0]
+    :magenta => [205, 0, 205]
+    :cyan => [0, 205, 205]
+    :numbered(8) => [127, 127, 127]
+    :numbered(11) => [255, 255, 0]
+    :numbered(n) if n >= 232 => [8 + 10 * (Int(n) - 232); 3]
+    :numbered(n) if n >= 16 =>
+      arrays.map([36, 6, 1], step => [0, 95, 135, 175, 215, 255][(Int(n) - 16) / step % 6])
+    else => panic("add {color} to this palette")
+  }
+}
+
+fn luminance(color: Color) -> F64 {
+  linear = rgb(color).map(part => ((F64(part) / 255.0 + 0.055) / 1.055).pow(2.4))
+  0.2126 * linear[0] + 0.7152 * linear[1] + 0.0722 * linear[2]
+}
+
+// WCAG's ratio, which is under 1 if `light` is the darker. It asks for 4.5 between text and its
+// background.
+fn contrast(light: Color, dark: Color) -> F64 {
+  (luminance(light) + 0.05) / (luminance(dark) + 0.05)
+}
+
+test "handrails stand out from every tint, and crumbs from the handrails" {
+  (has_256_colors, least_contrast) = each((true, 4.5), (false, 2.0))
+  var game = small_game(), tints = Set<Color>()
+  for _ in 0..2 { game.act(:move(:east)) }
+  game.act(:work_hatch)
+  while game.activity is :free {
+    var shown = copy game
+    shown.act(:crumble)
+    frame = whole_frame(shown)
+    runs = if has_256_colors { frame.runs().flat_map(row => row) } else { in_16_colors(frame) }
+    crumbs = runs.first_where(run => run.text.contains("⠄")) else panic("she tossed some")
+    for rails in runs.filter(run => run.text.contains("─") or run.text.contains("│")) {
+      expect contrast(rails.style.color, rails.style.background) >= least_contrast
+      expect contrast(crumbs.style.color, rails.style.color) >= 1.5
+      tints.add(rails.style.background)
+    }
+
+    for _ in 0..20 { game.tick() }
+  }
+
+  // With 16 colors, the two grays are both black.
+  expect tints.size == if has_256_colors { 4 } else { 3 }
 }
