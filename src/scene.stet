@@ -12,6 +12,10 @@ pub const height = grid.rows
 const steel = Color.numbered(60)
 const backdrop = Color.numbered(16)
 
+// This is cyan with 16 colors. Gray would fade on stale air, and white would hide the yellow
+// crumbs.
+const rail_color = Color.numbered(37)
+
 pub table Symbol | glyph: Str | color: u8 | background: u8 {
   fan            | "//"       | 16        | 45
   stopped_fan    | "><"       | 45        | 23
@@ -64,7 +68,7 @@ fn draw_tile(edit frame: Frame, game: Game, spot: Spot) {
     :hatchway(id) =>
       put_symbol(edit frame, spot, if game.station.is_shut(id) { :shut_hatch } else { :open_hatch })
     :floor(_) => {
-      style = Style { color: :numbered(241), background: haze(game, spot) }
+      style = Style { color: rail_color, background: haze(game, spot) }
       put(edit frame, spot, rail(game.station.layout, spot), style)
     }
   }
