@@ -215,3 +215,15 @@ test "a key is lit just when it would do something" (steps: [Step; 24], is_short
     expect is_lit(game, "P patch") == has_effect(game, :patch)
   }
 }
+
+// The columns of the screen that a gauge takes up in this row.
+fn gauge_columns(row: Str) -> List<Int> {
+  chars = row.char_list()
+  List.filled_by(chars.size, column => column).filter(column => chars[column] is '█' | '░')
+}
+
+test "the Dizzy gauge isn't right under the Tanks gauge" {
+  var player = Player.new(1, 3)
+  screen = player.press("\r")
+  expect gauge_columns(screen.lines()[0]) != gauge_columns(screen.lines()[1])
+}
