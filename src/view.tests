@@ -199,15 +199,18 @@ fn has_effect(game: Game, action: Action) -> Bool {
 
 type Step = act(Action) | walk(Side) | wait
 
+fn take_step(edit game: Game, step: Step) {
+  match step {
+    :act(action) => game.act(action)
+    :walk(side) => for _ in 0..5 { game.act(:move(side)) }
+    :wait => for _ in 0..2 * ticks_per_second { game.tick() }
+  }
+}
+
 test "a key is lit just when it would do something" (steps: [Step; 24], is_short_of_air: Bool) {
   var game = small_game(reserve_cells: if is_short_of_air { 2 } else { 100 })
   for step in steps {
-    match step {
-      :act(action) => game.act(action)
-      :walk(side) => for _ in 0..5 { game.act(:move(side)) }
-      :wait => for _ in 0..2 * ticks_per_second { game.tick() }
-    }
-
+    take_step(edit game, step)
     expect is_lit(game, "Arrows") == Side.all.any(side => has_effect(game, :move(side)))
     expect is_lit(game, "Space") == has_effect(game, :crumble)
     expect is_lit(game, "F fan") == has_effect(game, :work_fan)
@@ -226,4 +229,15 @@ test "the Dizzy gauge isn't right under the Tanks gauge" {
   var player = Player.new(1, 3)
   screen = player.press("\r")
   expect gauge_columns(screen.lines()[0]) != gauge_columns(screen.lines()[1])
+}
+
+test "both gauges are whole and apart, whatever the readings beside them" (steps: [Step; 24]) {
+  var app = App { ..App.new(1, 1), game: small_game(), mode: :playing }
+  for step in steps {
+    take_step(edit app.game, step)
+    screen = page(app).text()
+    (tanks, dizzy) = (gauge_columns(screen.lines()[0]), gauge_columns(screen.lines()[1]))
+    expect tanks.size == 10 and dizzy.size == 10
+    expect tanks.all(above => dizzy.all(below => (above - below).abs() > 1))
+  }
 }
