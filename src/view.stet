@@ -139,12 +139,12 @@ fn surroundings(game: Game) -> List<Run> {
   inhaled = breathing.sample(game.air, game.mechanic.cell())
   [
     run(whereabouts(game).pad_end(28)),
-    run("Dizzy "),
-    gauge(game.dizziness, max_dizziness, :magenta),
-    run("  Pressure "),
+    run("Pressure "),
     reading("{(inhaled.pressure + 5) / 10}%".pad_end(5), inhaled.is_thin()),
     run(" Stale "),
-    reading("{inhaled.staleness / 10}.{inhaled.staleness % 10}%", inhaled.is_stale()),
+    reading("{inhaled.staleness / 10}.{inhaled.staleness % 10}%".pad_end(6), inhaled.is_stale()),
+    run(" Dizzy "),
+    gauge(game.dizziness, max_dizziness, :magenta),
   ]
 }
 
