@@ -181,3 +181,7 @@ test "handrails stand out from every tint, and crumbs from the handrails" {
   // With 16 colors, the two grays are both black.
   expect tints.size == if has_256_colors { 4 } else { 3 }
 }
+
+test "a fan doesn't run into a module's name" {
+  expect whole_frame(levels.start(1, 3)).text().contains("█CUPOLA█")
+}
