@@ -1,6 +1,7 @@
 import arrays
 import random
 import ./air { full_cell }
+import ./grid { Area }
 import ./level as levels { Level }
 import ./samples { at, panel, small_game, two_modules }
 import ./station { Hole, Station }
@@ -184,4 +185,61 @@ test "handrails stand out from every tint, and crumbs from the handrails" {
 
 test "a fan doesn't run into a module's name" {
   expect whole_frame(levels.start(1, 3)).text().contains("█CUPOLA█")
+}
+
+// A station with its first few holes patched. If the game is lost, the others are marked.
+fn partly_mended(level: Level, seed: u32, patches: Size, is_lost: Bool) -> Game {
+  made = levels.start(level, seed).station
+  var station = copy made
+  for hole in made.leaks.first_items(patches) { _ = station.patch(hole.panel.spot) }
+  Game.new(station, if is_lost { 0 } else { full_cell }, random.new(1))
+}
+
+// Expects each name to be whole, at its own module and clear of every symbol. Returns how many of
+// them are on a floor, and not between two characters of plain wall.
+fn check_names(game: Game) -> Int {
+  screen = whole_frame(game).runs().map(row => row.flat_map(run => run.text.char_list()))
+  var on_floors = 0
+  for room in game.station.layout.modules {
+    name = room.name.char_list()
+    rows = Area { ..room.floor, top: room.floor.top - 1, bottom: room.floor.bottom + 1 }
+    places = Area { ..rows, left: max(2 * rows.left - 3, 1), right: 2 * rows.right + 3 }.spots()
+    found = places.first_where(place => {
+      screen[place.y].slice(place.x, place.x + name.size) == name[..]
+    }) else panic("{room.name} isn't whole")
+
+    (left, right) = (found.x - 1, found.x + name.size)
+    var around: List<Char> = [screen[found.y][left], screen[found.y][right]]
+    if around != ['█', '█'] {
+      expect [found.x, right - 1].all(column => room.floor.has(at(column / 2, found.y)))
+      on_floors += 1
+    }
+
+    for row in [found.y - 1, found.y + 1] {
+      if screen.get(row) is some(line) { around.extend(line[found.x..right]) }
+    }
+
+    expect around.all(each => "█ .─│┼├┤┬┴╭╮╰╯@".char_list().has(each))
+  }
+
+  on_floors
+}
+
+test "each name starts whole, between plain wall" (level: Level, seed: u32) {
+  expect check_names(levels.start(level, seed)) == 0
+}
+
+test "no patch or marked hole runs into a name" (level: Level, seed: u32, is_lost: Bool) {
+  for patches in 0..=5 {
+    _ = check_names(partly_mended(level, seed, patches, is_lost))
+  }
+}
+
+test "patching some holes gives away none of the others" (level: Level, seed: u32) {
+  for patches in 1..5 {
+    game = partly_mended(level, seed, patches, is_lost: false)
+    var sound = Station.new(game.station.layout, game.station.patched)
+    for hole in game.station.patched { _ = sound.patch(hole.panel.spot) }
+    expect whole_frame(game).runs() == whole_frame(Game.new(sound, full_cell, random.new(1))).runs()
+  }
 }
