@@ -34,6 +34,10 @@
 - Crumbs go the way that the air does, but faint drafts are sped up so that they can be seen.
 - A crumb floats until a vent or a hole takes it, or a closing hatch crushes it.
 - Holes are in the modules' outer walls, never at a fitting, and over three cells apart.
+- A module's name is whole, with plain wall between it and any symbol. It moves aside for a patch or a
+  marked hole, but never for a hidden one: along its wall, to the opposite wall, or a cell past a corner.
+  If there's still no room, it goes on a plate over the module's floor, and crumbs pass behind it. In the
+  narrowest module, six letters fill that plate, and only the handrails set it off from the walls.
 - A last patch that would be done at the very moment that the tanks run out is too late.
 - A win leads to the next level, as far as 5, and a loss to a new station at the same level. Each station
   comes with full tanks, a full packet and no misses.

@@ -5,12 +5,15 @@ import ./crumb { Crumb }
 import ./game { Game }
 import ./grid { Spot }
 import ./layout { Layout }
+import ./nameplate
+import ./station { Hole }
 
 pub const width = 2 * grid.columns
 pub const height = grid.rows
 
 const steel = Color.numbered(60)
 const backdrop = Color.numbered(16)
+const wall_style = Style { color: steel, background: steel }
 
 // This is cyan with 16 colors. Gray would fade on stale air, and white would hide the yellow
 // crumbs.
@@ -44,6 +47,7 @@ pub fn draw(edit frame: Frame, game: Game) {
     frame.put(column, row, "{glyph}", Style { color: :numbered(222), background, bold: true })
   }
 
+  draw_names(edit frame, game)
   put(
     edit frame,
     game.mechanic,
@@ -64,7 +68,7 @@ fn draw_tile(edit frame: Frame, game: Game, spot: Spot) {
   match game.station.layout.tile(spot) {
     :space =>
       put(edit frame, spot, sky(spot), Style { color: :numbered(239), background: backdrop })
-    :hull => put(edit frame, spot, "██", Style { color: steel, background: steel })
+    :hull => put(edit frame, spot, "██", wall_style)
     :hatchway(id) =>
       put_symbol(edit frame, spot, if game.station.is_shut(id) { :shut_hatch } else { :open_hatch })
     :floor(_) => {
@@ -116,11 +120,6 @@ table rail_glyph(north: Bool, east: Bool, south: Bool, west: Bool) -> Str {
 fn draw_fittings(edit frame: Frame, game: Game) {
   station = game.station
   for id, room in station.layout.modules {
-    // A name goes on the wall that faces away from the other row of modules.
-    row = if room.hub.y < height / 2 { room.floor.top - 1 } else { room.floor.bottom + 1 }
-    name_style = Style { color: :numbered(253), background: steel }
-    frame.put(2 * room.hub.x + 1 - room.name.size / 2, row, room.name, name_style)
-
     put_symbol(edit frame, room.vent.wall(), :vent)
     if station.is_fan_on(id) {
       put(edit frame, room.fan.wall(), fan_blades[game.ticks / 3 % 4], Symbol.fan.style())
@@ -131,8 +130,28 @@ fn draw_fittings(edit frame: Frame, game: Game) {
 
   put_symbol(edit frame, station.layout.tank_outlet.wall(), :tank)
   for hole in station.patched { put_symbol(edit frame, hole.panel.wall(), :patch) }
-  if game.outcome() == :lost {
-    for hole in station.leaks { put_symbol(edit frame, hole.panel.wall(), :hole) }
+  for hole in marked_holes(game) { put_symbol(edit frame, hole.panel.wall(), :hole) }
+}
+
+fn marked_holes(game: Game) -> List<Hole> {
+  if game.outcome() == :lost { game.station.leaks } else { [] }
+}
+
+fn draw_names(edit frame: Frame, game: Game) {
+  plan = game.station.layout
+  fittings = plan.modules.flat_map(room => [room.fan, room.vent]) + [plan.tank_outlet]
+  holes = (game.station.patched + marked_holes(game)).map(hole => hole.panel)
+  marks = (fittings + holes).map(panel => panel.wall())
+  for room in plan.modules {
+    place = nameplate.place(plan, room, marks)
+    if place.has_ends {
+      frame.put(place.column - 1, place.row, "█".repeat(room.name.size + 2), wall_style)
+    }
+
+    frame.put(place.column, place.row, room.name, Style {
+      color: :numbered(253),
+      background: steel,
+    })
   }
 }
 

@@ -196,7 +196,7 @@ fn partly_mended(level: Level, seed: u32, patches: Size, is_lost: Bool) -> Game 
 }
 
 // Expects each name to be whole, at its own module and clear of every symbol. Returns how many of
-// them are on a floor, and not between two characters of plain wall.
+// them are on a floor.
 fn check_names(game: Game) -> Int {
   screen = whole_frame(game).runs().map(row => row.flat_map(run => run.text.char_list()))
   var on_floors = 0
@@ -210,10 +210,12 @@ fn check_names(game: Game) -> Int {
 
     (left, right) = (found.x - 1, found.x + name.size)
     var around: List<Char> = [screen[found.y][left], screen[found.y][right]]
-    if around != ['█', '█'] {
-      expect [found.x, right - 1].all(column => room.floor.has(at(column / 2, found.y)))
-      on_floors += 1
-    }
+    is_on_floor = [found.x, right - 1].all(column => room.floor.has(at(column / 2, found.y)))
+    if is_on_floor { on_floors += 1 }
+
+    // Six letters are all that fit between the handrails of the narrowest module.
+    is_squeezed = is_on_floor and name.size == 6 and room.floor.right - room.floor.left == 4
+    expect around == if is_squeezed { ['│', ' '] } else { ['█', '█'] }
 
     for row in [found.y - 1, found.y + 1] {
       if screen.get(row) is some(line) { around.extend(line[found.x..right]) }
@@ -233,6 +235,16 @@ test "no patch or marked hole runs into a name" (level: Level, seed: u32, is_los
   for patches in 0..=5 {
     _ = check_names(partly_mended(level, seed, patches, is_lost))
   }
+}
+
+test "a name that's crowded off its walls goes on the floor, and covers no handrail" {
+  (seed, line) = each((u32(6), "│ █TANKS█ │"), (u32(20), "│█STORES█ │"), (u32(81), "│GALLEY │"))
+  game = partly_mended(5, seed, 0, is_lost: true)
+  expect check_names(game) == 1 and whole_frame(game).text().contains(line)
+}
+
+test "a name can stick out past a corner" {
+  expect whole_frame(levels.start(5, 201)).text().contains(" █TANKS█│ ██≡≡██")
 }
 
 test "patching some holes gives away none of the others" (level: Level, seed: u32) {
