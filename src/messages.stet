@@ -21,7 +21,8 @@ pub const briefing = """
   and only a leak can move them: patch the spot where they vanish. If they
   hang still, that module is sound.
 
-  Still air goes stale, so don't linger. If you faint, the alarm opens every
+  Still air goes stale and tints the floor. Gray is a warning, purple makes
+  you dizzy, and red does it faster. If you faint, the alarm opens every
   hatch and starts every fan, and the tanks drain while you're out.
   """
 

@@ -26,12 +26,21 @@ pub table Symbol | glyph: Str | color: u8 | background: u8 {
   tank           | "O2"       | 231       | 26
   open_hatch     | "[]"       | 114       | 234
   shut_hatch     | "▓▓"       | 203       | 52
-  patch          | "++"       | 16        | 114
+  patched_hole   | "++"       | 16        | 114
   hole           | "!!"       | 231       | 196
 }
 
 pub fn Symbol.style(self) -> Style {
   Style { color: :numbered(@color), background: :numbered(@background), bold: true }
+}
+
+// No tint of the floor may be near yellow, which would hide the crumbs on a terminal with 16
+// colors.
+pub table Tint | color: u8 {
+  fresh        | 234
+  stuffy       | 236
+  stale        | 53
+  very_stale   | 52
 }
 
 pub const mechanic_style = Style { color: :numbered(16), background: :numbered(213), bold: true }
@@ -83,13 +92,20 @@ fn sky(spot: Spot) -> Str {
   if (spot.x * spot.x * 7 + spot.y * spot.y * 3 + spot.x * spot.y) % 19 == 4 { " ." } else { "  " }
 }
 
-// Stale air tints the floor, starting a little before it does harm. No tint may be near yellow,
-// which would hide the crumbs on a terminal with 16 colors.
+// Stale air tints the floor, starting a little before it does harm.
 fn haze(game: Game, spot: Spot) -> Color {
   excess = breathing.sample(game.air, spot.cell()).staleness - breathing.safe_staleness
-  :numbered(
-    if excess > 20 { 52 } else if excess > 0 { 53 } else if excess > -8 { 236 } else { 234 }
-  )
+  tint: Tint = if excess > 20 {
+    :very_stale
+  } else if excess > 0 {
+    :stale
+  } else if excess > -8 {
+    :stuffy
+  } else {
+    :fresh
+  }
+
+  :numbered(tint.color)
 }
 
 fn rail(plan: Layout, spot: Spot) -> Str {
@@ -129,7 +145,7 @@ fn draw_fittings(edit frame: Frame, game: Game) {
   }
 
   put_symbol(edit frame, station.layout.tank_outlet.wall(), :tank)
-  for hole in station.patched { put_symbol(edit frame, hole.panel.wall(), :patch) }
+  for hole in station.patched { put_symbol(edit frame, hole.panel.wall(), :patched_hole) }
   for hole in marked_holes(game) { put_symbol(edit frame, hole.panel.wall(), :hole) }
 }
 

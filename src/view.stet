@@ -5,7 +5,7 @@ import ./app { App }
 import ./breathing { max_dizziness }
 import ./game { Action, Game, ticks_per_second }
 import ./messages { Tone }
-import ./scene { Symbol }
+import ./scene { Symbol, Tint }
 
 const min_columns = 80
 const min_rows = 24
@@ -80,8 +80,9 @@ fn page(app: App) -> Frame {
   frame.put_row(0, min_rows - 2, legend())
   if app.mode is :briefing {
     for row, line in messages.briefing.lines() { frame.put(0, 2 + row, line, Style {}) }
-    frame.put(0, 19, "Press any key to play, or Q to quit.", strong)
-    frame.put(0, 20, "Level {app.level}, seed {app.seed}", faint)
+    frame.put(0, 20, "Press any key to play, or Q to quit.", strong)
+    frame.put(19, 0, "Level {app.level}, seed {app.seed}", faint)
+    frame.put_row(0, min_rows - 1, rest_of_legend())
     return frame
   }
 
@@ -155,16 +156,26 @@ fn whereabouts(game: Game) -> Text {
   "{game.station.layout.modules[id].name}: {hatches}, fan {fan}"
 }
 
-fn legend() -> List<Run> {
-  var runs: List<Run> = [run("@", scene.mechanic_style), run(" you  ", faint)]
-  for symbol in [Symbol.fan, :stopped_fan, :vent, :tank, :open_hatch, :shut_hatch] {
-    runs.extend([
-      run(symbol.glyph, symbol.style()),
-      run(" {symbol.name.replace("_", " ")}  ", faint),
-    ])
-  }
+fn legend_entry(sample: Str, style: Style, name: Str) -> List<Run> {
+  [run(sample, style), run(" {name.replace("_", " ")}  ", faint)]
+}
 
-  runs
+fn symbol_entry(symbol: Symbol) -> List<Run> {
+  legend_entry(symbol.glyph, symbol.style(), symbol.name)
+}
+
+fn legend() -> List<Run> {
+  legend_entry("@", scene.mechanic_style, "you")
+    + [Symbol.fan, :stopped_fan, :vent, :tank, :open_hatch, :shut_hatch].flat_map(
+      symbol => symbol_entry(symbol)
+    )
+}
+
+// There's only room for this row in the briefing.
+fn rest_of_legend() -> List<Run> {
+  symbol_entry(:patched_hole) + [run("  Air: ", faint)] + Tint.all.flat_map(tint => {
+    legend_entry("  ", Style { background: :numbered(tint.color) }, tint.name)
+  })
 }
 
 // A key lights up when it would do something.

@@ -241,3 +241,18 @@ test "both gauges are whole and apart, whatever the readings beside them" (steps
     expect tanks.all(above => dizzy.all(below => (above - below).abs() > 1))
   }
 }
+
+test "the help explains a patch's mark and the floor's tints, and all of it fits" {
+  var player = Player.new(5, 4_294_967_295)
+  screen = player.screen()
+  expect messages.briefing.lines().all(line => screen.contains(line))
+  expect screen.contains("Level 5, seed 4294967295") and screen.contains("Press any key to play")
+  expect screen.contains("▓▓ shut hatch") and screen.contains("Gray is a warning, purple makes")
+  expect player.bottom_row()
+    == "++ patched hole    Air:    fresh     stuffy     stale     very stale"
+
+  swatches =
+    page(player.app).runs()[min_rows - 1].filter(each => each.style.background is :numbered(_))
+  expect swatches[1..].map(each => each.style.background)
+    == [234, 236, 53, 52].map(number => Color.numbered(u8(number)))
+}
