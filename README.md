@@ -22,6 +22,8 @@ It needs a UTF-8 terminal of at least 80 by 24.
 Fans sweep crumbs into the vents. Stop a module's fan and shut its hatches, and only a leak can move
 them: patch the spot where they vanish. Or stop several fans and leave the hatches open, and the crumbs
 will lead you from module to module. Either way the air goes stale, and if you linger you'll faint.
+With every hatch open and every fan running, the air stays good. The kit never runs out, but guessing
+soon makes patches too slow to beat the tanks.
 
 ## What's proved
 **Air**
@@ -33,6 +35,8 @@ will lead you from module to module. Either way the air goes stale, and if you l
   open cells that are side by side, or from a vent to a running fan in the same module or beyond an open
   hatch. It only leaves by a hole, and only comes in at the tanks' outlet. This is claimed of each call
   to Air's `move`, `mingle`, `leak` and `refill`, so a new way to move air needs a claim of its own.
+- With every hatch open and every fan running, the air is just as if the mechanic weren't aboard,
+  wherever she stands. That it then stays good is only tested.
 
 **Currents and crumbs**
 - In each of a tick's passes, the currents out of a cell add up to just the air that it lost.
@@ -55,6 +59,11 @@ will lead you from module to module. Either way the air goes stale, and if you l
   nothing in it changes.
 - A hole leaks until she patches it from beside it, a patch that she finishes there in time mends it,
   and no new hole opens.
+- P starts a patch whenever she's free and beside a wall. It takes four seconds, plus four for each
+  earlier miss, unless she faints or the tanks run out first.
+- A miss is a finished patch that mends nothing. Nothing else changes their count, and a game starts with
+  none.
+- She only gets dizzier while the air in her cell is over 3.5% stale or under 85% of normal pressure.
 - A station starts with the holes that were asked for, over three cells apart.
 
 ## What's checked each time a station is made
@@ -69,16 +78,20 @@ each hole is in the hull, and the mechanic starts on a handrail.
 - Which way a crumb turns once it's moving, and where crumbs end up. On drawn stations that were just
   sealed and stilled, crumbs tossed from every cell hang still within three seconds in a sound module,
   and all reach a hole within two minutes in one that has one or more.
-- How fast stale air collects and clears, when she faints, and how long a patch takes.
-- That Space, F, H and P do their jobs at all. The proofs only limit what they may do.
-- The keys, the options and the screen, including that a new station's picture gives no hole away, and
-  that crumbs show with 16 colors.
+- How fast stale air collects and clears, and when she faints.
+- That a station that's left open and running never gets stale enough to make her dizzy. It's tried on
+  drawn stations for two minutes, and on the worst aired ones that are known for ten.
+- That Space, F and H do their jobs at all. The proofs only limit what they may do.
+- The keys, the options and the screen, including that the picture gives no hole away, that names are
+  whole and clear of symbols, and that crumbs and handrails show with 16 colors.
 - That a station can be made from any seed, that handrails reach every hole, and that holes face space
   and keep clear of the fittings.
 - That stations can be won. A simulated player who finds holes only by watching crumbs wins a sample
   of them at every level.
+- That guessing is a poor plan. A player who patches the nearest untried wall wins at most 10 of the
+  first 100 stations at level 1.
 
 ## The code
 In src/, `layout`, `generate` and `station` make the station. `air` counts the air, `airflow` moves it,
 and `crumb` rides on it. `game`, `breathing` and `level` have the rules of play, and `app`, `view`,
-`scene` and `messages` put them on the screen.
+`scene`, `nameplate` and `messages` put them on the screen.
