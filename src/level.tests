@@ -169,7 +169,7 @@ test "with every hatch open and every fan running, no air goes stale, wherever s
 
 test "nor does it in ten minutes, on the worst aired stations that are known" {
   set_time_limit(120s)
-  (level, seed) = each((1, 10), (2, 64))
+  (level, seed) = each((1, 10), (1, 691), (2, 64))
   var game = nearly_mended(level, seed)
   for _ in 0..10 { wait_in_worst_air(edit game, 60) }
 }
