@@ -1,4 +1,3 @@
-import arrays
 import random
 import ./air { full_cell }
 import ./grid { Area }
@@ -133,7 +132,7 @@ test "handrails aren't dark gray on stale air" {
 }
 
 // A color's red, green and blue, as xterm shows it.
-fn rgb(color: Color) -> [Int; 3] {
+fn rgb(color: Color) -> List<Int> {
   match color {
     :black => [0, 0, 0]
     :red => [205, 0, 0]
@@ -141,9 +140,9 @@ fn rgb(color: Color) -> [Int; 3] {
     :cyan => [0, 205, 205]
     :numbered(8) => [127, 127, 127]
     :numbered(11) => [255, 255, 0]
-    :numbered(n) if n >= 232 => [8 + 10 * (Int(n) - 232); 3]
+    :numbered(n) if n >= 232 => List.filled(3, 8 + 10 * (Int(n) - 232))
     :numbered(n) if n >= 16 =>
-      arrays.map([36, 6, 1], step => [0, 95, 135, 175, 215, 255][(Int(n) - 16) / step % 6])
+      [36, 6, 1].map(step => [0, 95, 135, 175, 215, 255][(Int(n) - 16) / step % 6])
     else => panic("add {color} to this palette")
   }
 }
