@@ -2,15 +2,19 @@
 
 ## Rules that must always hold
 1. No air appears or vanishes: every whole unit is in the station, in the tanks or lost through a hole.
-2. A module with all its hatches shut and no leak keeps exactly the air that it had.
+   No strike changes that.
+2. A module with all its hatches shut and no leak keeps exactly the air that it had, until a meteor holes it.
 3. A crumb never crosses a shut hatch or a wall.
 4. Crumbs don't lie: they follow air that really moved, so in a still, sealed module they drift to the
    hole and vanish from its own cell, or hang where they are if there's none.
 5. The mechanic never leaves the handrails, and is never shut in a hatch.
-6. I win only by patching every hole, and lose only when the tanks run out, however often I miss.
-7. A player who follows the crumbs can win every station with its one packet of crackers.
+6. I win only by patching every hole, and never while a meteor is still due. I lose only when the tanks
+   run out, however often I miss.
+7. A player who follows the crumbs can win every station, storms included, with one packet of 16 crackers.
 8. A patch takes four seconds, plus four for each earlier miss on this station.
 9. If I leave every hatch open and every fan running, stale air never makes me dizzy.
+10. A new hole opens only when a meteor strikes, one for each.
+11. Nothing but the air and the crumbs tells where a meteor struck, or will strike.
 
 ## Other rules
 - The tanks top up the station at one outlet, which shuts while their module is sealed, so that rule 2
@@ -30,15 +34,32 @@
 - News of what she has just done shows for four seconds, in place of any warning about the air. The
   gauges always show.
 - A key in the bottom row is lit just when it would do something.
+- M works wherever the screen says that she's in TANKS, which includes its tunnels but no hatchway.
 - She reaches a hatch, or her module's fan, from three cells away, and can do nothing else while patching.
 - Crumbs go the way that the air does, but faint drafts are sped up so that they can be seen.
 - A crumb floats until a vent or a hole takes it, or a closing hatch crushes it.
-- Holes are in the modules' outer walls, never at a fitting, and over three cells apart.
+- Holes are in the modules' outer walls, never at a fitting, and over three cells apart, patched or not.
 - A module's name is whole, with plain wall between it and any symbol. It moves aside for a patch or a
   marked hole, but never for a hidden one: along its wall, to the opposite wall, or a cell past a corner.
   If there's still no room, it goes on a plate over the module's floor, and crumbs pass behind it. In the
   narrowest module, six letters fill that plate, and only the handrails set it off from the walls.
 - A last patch that would be done at the very moment that the tanks run out is too late.
-- A win leads to the next level, as far as 5, and a loss to a new station at the same level. Each station
+- A win leads to the next level, as far as 8, and a loss to a new station at the same level. Each station
   comes with full tanks, a full packet and no misses.
+- After a win at level 8, Enter shows the closing page, where only Q and Enter do anything. A fresh run
+  starts at once, at level 1 with the next seed. Nothing is saved.
+- Tab turns the help's page. When a win leads to level 6, the help opens at the page about the storm.
 - The game pauses while the terminal is too small.
+
+### The storm
+- Levels 6, 7 and 8 have 4, 6 and 8 modules, 1, 1 and 2 holes at first, and 2, 3 and 3 meteors. Doing
+  nothing there loses in three to five minutes.
+- A meteor strikes 45 seconds of play after the start, or after the one before. Patching and fainting
+  don't stop that clock. Mending the only hole that leaks cuts any longer wait to 5 seconds.
+- Level and seed alone decide where each strikes. Until then that wall is sound, and a patch on it misses.
+- A strike comes before a patch that's done at the same moment. So that patch can mend the new hole, and
+  if it mends another, that wasn't the only one leaking.
+- A strike's news shows for four seconds or until newer news, even while she's patching or has fainted.
+  News from the same moment isn't newer, so the strike hides it.
+- A meteor that's due at the very moment that the tanks run out doesn't strike. `!!` marks only the holes
+  that were leaking, and there may be none, if the tanks ran out refilling the station between meteors.
