@@ -14,6 +14,7 @@ It needs a UTF-8 terminal of at least 80 by 24.
 | Arrows or WASD | Move along the handrails |
 | Space | Crumble one of your 16 crackers |
 | F, H | Work a nearby fan or hatch |
+| M | Anywhere in TANKS, start every fan if any is stopped, and otherwise stop them all |
 | P | Patch the wall beside you. It takes four seconds, plus four for each earlier miss on this station |
 | ? or Esc | Pause, and show the help and the station's seed |
 | Enter | After a win or a loss, go to a new station |

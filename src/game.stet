@@ -18,7 +18,7 @@ const crumbs_in_cracker = 36
 // How many cells away the mechanic can work a hatch or a fan.
 const reach = 3
 
-pub type Action = move(Side) | crumble | work_hatch | work_fan | patch
+pub type Action = move(Side) | crumble | work_hatch | work_fan | work_master_switch | patch
 pub type Activity = free | patching(ticks_left: Size) | fainted(ticks_left: Size)
 pub type Outcome = won | lost
 
@@ -33,6 +33,9 @@ pub type Event =
   | fan_stopped
   | fan_started
   | no_fan_in_reach
+  | all_fans_stopped
+  | all_fans_started
+  | no_switch_in_reach
   | no_hull_in_reach
   | patched(HoleKind)
   | patch_missed
@@ -101,6 +104,8 @@ pub fn Game.fan_in_reach(self) -> Size? {
   if @station.layout.modules[id].fan.wall().distance(@mechanic) <= reach { id } else { none }
 }
 
+pub fn Game.is_switch_in_reach(self) -> Bool { @current_module() == tank_module }
+
 pub fn Game.is_beside_hull(self) -> Bool {
   Side.all.any(side => @station.layout.tile(@mechanic.next(side)) is :hull)
 }
@@ -152,7 +157,7 @@ pub fn Game.act(edit self, action: Action) {
 
   claim @misses == old @misses
 
-  // A hatch or a fan is only worked by its own key, from three cells away at most.
+  // A hatch is only worked by its own key, from three cells away at most.
   claim every id: Size {
     if @station.shut_hatches.has(id) != (old @station).shut_hatches.has(id) {
       action is :work_hatch
@@ -161,12 +166,24 @@ pub fn Game.act(edit self, action: Action) {
     }
   }
 
-  claim every id: Size {
-    if @station.stopped_fans.has(id) != (old @station).stopped_fans.has(id) {
-      action is :work_fan
-        and @station.layout.tile(@mechanic) == :floor(id)
-        and id < @station.layout.modules.size
-        and is_in_reach(@station.layout.modules[id].fan.wall(), @mechanic)
+  // Anywhere in the tanks' module, M starts every fan if any is stopped, and otherwise stops them
+  // all. Apart from that, a fan is only worked by its own key, from three cells away at most.
+  claim if action is :work_master_switch
+      and (old self).can_act()
+      and @station.layout.tile(@mechanic) == :floor(tank_module) {
+    if (old @station).stopped_fans.size > 0 {
+      @station.stopped_fans.size == 0
+    } else {
+      every id in 0..@station.layout.modules.size { @station.stopped_fans.has(id) }
+    }
+  } else {
+    every id: Size {
+      if @station.stopped_fans.has(id) != (old @station).stopped_fans.has(id) {
+        action is :work_fan
+          and @station.layout.tile(@mechanic) == :floor(id)
+          and id < @station.layout.modules.size
+          and is_in_reach(@station.layout.modules[id].fan.wall(), @mechanic)
+      }
     }
   }
 
@@ -188,6 +205,7 @@ pub fn Game.act(edit self, action: Action) {
     :crumble => @crumble()
     :work_hatch => @work_hatch()
     :work_fan => @work_fan()
+    :work_master_switch => @work_master_switch()
     :patch => @start_patch()
   }
 }
@@ -220,6 +238,12 @@ fn Game.work_fan(edit self) {
   id = @fan_in_reach() else return @report(:no_fan_in_reach)
   @station.toggle_fan(id)
   @report(if @station.is_fan_on(id) { :fan_started } else { :fan_stopped })
+}
+
+fn Game.work_master_switch(edit self) {
+  if not @is_switch_in_reach() { return @report(:no_switch_in_reach) }
+  @station.toggle_all_fans()
+  @report(if @station.stopped_fans.is_empty() { :all_fans_started } else { :all_fans_stopped })
 }
 
 fn Game.start_patch(edit self) {

@@ -56,6 +56,29 @@ test "a fan can only be worked from nearby, in its own module" {
   expect game.latest() == :fan_stopped and game.station.stopped_fans.keys() == [1]
 }
 
+test "the master switch works as far as the end of TANKS' tunnel, and moves no hatch" {
+  var game = small_game()
+  game.go(:east, 4)
+  game.act(:work_hatch)
+  game.act(:work_master_switch)
+  expect game.station.stopped_fans.keys() == [0, 1] and game.station.is_shut(0)
+  game.act(:work_master_switch)
+  expect game.station.stopped_fans.is_empty() and game.station.is_shut(0)
+
+  game.act(:work_hatch)
+  game.go(:east, each(1, 2))
+  game.act(:work_master_switch)
+  expect game.station.stopped_fans.is_empty() and game.latest() == :no_switch_in_reach
+}
+
+test "the master switch does nothing during a patch" {
+  var game = small_game()
+  game.go(:east, 4)
+  game.act(:patch)
+  game.act(:work_master_switch)
+  expect game.station.stopped_fans.is_empty() and game.latest() is none
+}
+
 test "the packet runs out" {
   var game = small_game()
   for _ in 0..17 { game.act(:crumble) }

@@ -13,6 +13,7 @@ pub const briefing = """
     Arrows or WASD   Move along the handrails.
     Space            Crumble a cracker. The crumbs go where the air goes.
     F                Stop or start a fan that's near you.
+    M                Stop or start all the fans, from anywhere in TANKS.
     H                Shut or open a hatch that's near you.
     P                Patch the wall right beside you. It takes 4 seconds,
                      plus 4 for each earlier miss on this station.
@@ -74,6 +75,9 @@ fn describe(event: Event, game: Game) -> (Tone, Text) {
     :fan_stopped => (:plain, "The fan winds down.")
     :fan_started => (:plain, "The fan whirs up.")
     :no_fan_in_reach => (:plain, "There's no fan within reach.")
+    :all_fans_stopped => (:plain, "The master switch stops every fan.")
+    :all_fans_started => (:plain, "The master switch starts every fan.")
+    :no_switch_in_reach => (:plain, "The master switch is in TANKS.")
     :no_hull_in_reach => (:plain, "Move next to a wall to patch it.")
     :patched(kind) => (:good, "The patch sucks tight over a {kind.name}!")
     :patch_missed => (

@@ -100,6 +100,15 @@ pub fn Station.toggle_hatch(edit self, hatch_id: Size) { toggle(edit @shut_hatch
 
 pub fn Station.toggle_fan(edit self, module_id: Size) { toggle(edit @stopped_fans, module_id) }
 
+// Starts every fan if any is stopped, and otherwise stops them all.
+pub fn Station.toggle_all_fans(edit self) {
+  if @stopped_fans.is_empty() {
+    for id in 0..@layout.modules.size { @stopped_fans.add(id) }
+  } else {
+    @stopped_fans = Set()
+  }
+}
+
 pub fn Station.is_ventilated(self) -> Bool { @shut_hatches.is_empty() and @stopped_fans.is_empty() }
 
 // Opens every hatch and starts every fan.

@@ -69,6 +69,7 @@ fn action_for(key: tui.Key) -> Action? {
     :char(' ') => :crumble
     :char('h') => :work_hatch
     :char('f') => :work_fan
+    :char('m') => :work_master_switch
     :char('p') => :patch
     else => none
   }
@@ -186,11 +187,14 @@ fn key_help(game: Game) -> List<Run> {
     ("Arrows move", is_free),
     ("Space crumble", is_free and game.crackers > 0),
     ("F fan", is_free and game.fan_in_reach() is not none),
+    ("M all", is_free and game.is_switch_in_reach()),
     ("H hatch", is_free and game.hatch_in_reach() is not none and not is_in_hatchway),
     ("P patch {game.patch_seconds()}s", is_free and game.is_beside_hull()),
     ("? help", true),
     ("Q quit", true),
   ]
 
-  keys.map(((text, is_usable)) => run("{text}  ", if is_usable { strong } else { faint }))
+  // The row is full, so it closes up to make room for a third digit in a patch's time.
+  gap = if game.patch_seconds() < 100 { "  " } else { " " }
+  keys.map(((text, is_usable)) => run("{text}{gap}", if is_usable { strong } else { faint }))
 }

@@ -124,7 +124,23 @@ test "the briefing gives the cost of a miss, and each miss tells the next patch'
   }
 
   expect player.bottom_row()
-    == "Arrows move  Space crumble  F fan  H hatch  P patch 16s  ? help  Q quit"
+    == "Arrows move  Space crumble  F fan  M all  H hatch  P patch 16s  ? help  Q quit"
+}
+
+test "the bottom row is whole when a patch takes 100 seconds" {
+  set_time_limit(120s)
+  var game = small_game(reserve_cells: 1000)
+  for _ in 0..4 { game.act(:move(:east)) }
+  for _ in 0..24 {
+    game.act(:patch)
+    while game.activity is :patching(_) { game.tick() }
+  }
+
+  var player = Player.new()
+  player.app.game = game
+  _ = player.press("\r")
+  expect player.bottom_row()
+    == "Arrows move Space crumble F fan M all H hatch P patch 100s ? help Q quit"
 }
 
 test "mending a hole leaves a patch's time as it was, and a new station starts it again" {
@@ -165,7 +181,7 @@ test "any keys leave the mechanic in sight and the air accounted for" (
   seed: u32,
   choices: [u8; 24],
 ) {
-  keys = ["w", "a", "s", "d", "wwww", "aaaa", "ssss", "dddd", " ", "h", "f"]
+  keys = ["w", "a", "s", "d", "wwww", "aaaa", "ssss", "dddd", " ", "h", "f", "m"]
   var player = Player.new(level, seed)
   _ = player.press("\r")
   for choice in choices {
@@ -187,6 +203,24 @@ test "H isn't lit in a hatchway, nor Space during a patch" {
   expect not is_lit(game, "H hatch") and is_lit(game, "Space")
   game.act(:patch)
   expect not is_lit(game, "Space")
+}
+
+test "M works all eight fans from TANKS, and none from a hatchway" {
+  var player = Player.new(5, 3)
+  expect player.press("\rm").contains("The master switch stops every fan.")
+  expect player.app.game.station.stopped_fans.size == 8
+  expect player.app.game.station.shut_hatches.is_empty() and is_lit(player.app.game, "M all")
+  expect player.press("M").contains("The master switch starts every fan.")
+  expect player.app.game.station.is_ventilated()
+
+  expect player.press("\x1b[D".repeat(3) + "f").contains("TANKS: open, fan off")
+  expect player.press("m").contains("The master switch starts every fan.")
+  expect player.app.game.station.is_ventilated()
+
+  expect player.press("\x1b[C".repeat(8)).contains("In a hatchway")
+  expect not is_lit(player.app.game, "M all")
+  expect player.press("m").contains("The master switch is in TANKS.")
+  expect player.app.game.station.is_ventilated()
 }
 
 // A refusal is only news.
@@ -214,6 +248,7 @@ test "a key is lit just when it would do something" (steps: [Step; 24], is_short
     expect is_lit(game, "Arrows") == Side.all.any(side => has_effect(game, :move(side)))
     expect is_lit(game, "Space") == has_effect(game, :crumble)
     expect is_lit(game, "F fan") == has_effect(game, :work_fan)
+    expect is_lit(game, "M all") == has_effect(game, :work_master_switch)
     expect is_lit(game, "H hatch") == has_effect(game, :work_hatch)
     expect is_lit(game, "P patch") == has_effect(game, :patch)
   }
