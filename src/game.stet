@@ -6,7 +6,7 @@ import ./breathing { Dizziness, max_dizziness }
 import ./crumb { Crumb, are_accounted_for, drift_all, none_cross_a_seal }
 import ./grid { Side, Spot }
 import ./layout { tank_module }
-import ./station { HoleKind, Station }
+import ./station { Hole, HoleKind, Station }
 
 pub const ticks_per_second = 20
 pub const crackers_in_packet = 16
@@ -14,6 +14,10 @@ const first_patch_seconds = 4
 const seconds_per_miss = 4
 const faint_ticks = 15 * ticks_per_second
 const crumbs_in_cracker = 36
+const ticks_between_meteors = 45 * ticks_per_second
+
+// The longest wait for a meteor once she has mended the only hole.
+const lull_ticks = 5 * ticks_per_second
 
 // How many cells away the mechanic can work a hatch or a fan.
 const reach = 3
@@ -40,6 +44,7 @@ pub type Event =
   | patched(HoleKind)
   | patch_missed
   | woke
+  | meteor_struck
 
 pub type Game {
   pub readonly station: Station,
@@ -53,6 +58,8 @@ pub type Game {
   // How many finished patches have mended nothing.
   pub readonly misses: Size = 0,
   pub readonly ticks: Size = 0,
+  // This only counts down while a meteor is due.
+  pub readonly ticks_to_strike: Size = ticks_between_meteors,
   // The latest event, and the tick that it came at.
   pub readonly news: (Event, Size)? = none,
   currents: Currents,
@@ -62,9 +69,12 @@ pub type Game {
   claim @station.layout.has_rail(@mechanic) and @station.is_open(@mechanic)
   // No crumb is ever in a wall or a shut hatch.
   claim every each in @crumbs { @station.is_open(each.spot()) }
+  // No meteor is overdue, or more than 45 seconds away.
+  claim 0 < @ticks_to_strike <= 45 * ticks_per_second
 
 pub fn Game.new(take station: Station, reserve: Size, take rng: Rng) -> Game {
   claim result.misses == 0 and result.activity is :free
+  claim result.ticks_to_strike == 45 * ticks_per_second
 
   mechanic = station.layout.modules[tank_module].hub
   if not (station.layout.has_rail(mechanic) and station.is_open(mechanic)) {
@@ -82,10 +92,11 @@ pub fn Game.new(take station: Station, reserve: Size, take rng: Rng) -> Game {
 }
 
 pub fn Game.outcome(self) -> Outcome? {
-  claim (result == :won) == (@station.leaks.size == 0)
-  claim (result == :lost) == (@station.leaks.size > 0 and @air.reserve == 0)
+  claim (result == :won) == (@station.leaks.size == 0 and @station.meteors.size == 0)
+  claim (result == :lost) == (@station.leaks.size + @station.meteors.size > 0 and @air.reserve == 0)
 
-  if @station.leaks.is_empty() { :won } else if @air.reserve == 0 { :lost } else { none }
+  if @station.leaks.is_empty() and @station.meteors.is_empty() { return :won }
+  if @air.reserve == 0 { :lost } else { none }
 }
 
 // This is none while the mechanic is in a hatchway.
@@ -128,8 +139,9 @@ spec fn Game.can_stand_at(self, spot: Spot) -> Bool {
 spec fn is_in_reach(a: Spot, b: Spot) -> Bool { (a.x - b.x).abs() + (a.y - b.y).abs() <= 3 }
 
 pub fn Game.act(edit self, action: Action) {
-  // Only time moves air or mends a hole.
+  // Only time moves air, mends a hole or brings a meteor.
   claim @air == old @air and @station.leaks == old @station.leaks
+  claim @station.meteors == old @station.meteors and @ticks_to_strike == old @ticks_to_strike
 
   // A key takes the mechanic one cell the way that she chose, if she's free to go there, and
   // otherwise nowhere. So she can't jump a shut hatch.
@@ -258,6 +270,23 @@ spec fn Game.air_left_alone(self) -> Air {
   left_alone
 }
 
+// Whether a meteor's time comes in the tick between two moments, with air still in the tanks.
+spec fn is_struck(before: Game, after: Game) -> Bool {
+  before.outcome() is none
+    and after.air.reserve > 0
+    and before.station.meteors.size > 0
+    and before.ticks_to_strike == 1
+}
+
+// The holes that leak at the end of that tick, unless she mends one.
+spec fn holes_to_mend(before: Game, after: Game) -> [Hole] {
+  if is_struck(before, after) {
+    before.station.leaks + [before.station.meteors[0]]
+  } else {
+    before.station.leaks
+  }
+}
+
 pub fn Game.tick(edit self) {
   // No air appears or vanishes.
   claim @air.total() == (old @air).total()
@@ -316,19 +345,44 @@ pub fn Game.tick(edit self) {
   // No crumb gets into a sealed module, or out of one.
   claim none_cross_a_seal(old @station, old @crumbs, @crumbs)
 
+  // The next meteor strikes just when its time comes, whatever she's doing, and that's the news.
+  claim if is_struck(old self, self) {
+    @station.meteors == (old @station.meteors)[1..]
+      and @news is some((:meteor_struck, at))
+      and at == @ticks
+  } else {
+    @station.meteors == old @station.meteors
+  }
+
+  // The wait for a meteor counts down a tick at a time, and starts again at 45 seconds with each
+  // strike. If she mends the only hole, a longer wait drops to 5 seconds.
+  claim if @outcome() is none and @station.meteors.size > 0 {
+    wait = if is_struck(old self, self) { 45 * ticks_per_second } else { old @ticks_to_strike - 1 }
+    is_lull = holes_to_mend(old self, self).size == 1 and @station.leaks.size == 0
+    @ticks_to_strike == if is_lull { min(wait, 5 * ticks_per_second) } else { wait }
+  }
+
+  // No hole opens but that of the meteor which has just struck.
+  claim every hole in @station.leaks { holes_to_mend(old self, self).has(hole) }
+
+  // No hole is ever added to the job or dropped from it.
+  claim @station.meteors.size + @station.leaks.size + @station.patched.size
+    == old @station.meteors.size + old @station.leaks.size + old @station.patched.size
+
   // A hole leaks until the mechanic patches it from beside it, with air still in the tanks.
-  claim every hole in old @station.leaks {
+  claim every hole in holes_to_mend(old self, self) {
     @station.leaks.has(hole)
       or (old @activity is :patching(_) and hole.panel.spot == @mechanic and @air.reserve > 0)
   }
 
-  // A patch that's done in time mends a hole beside her. Nothing else changes the holes.
+  // A patch that's done in time mends a hole beside her, even one that opens at that very moment.
+  // Nothing else but a strike changes the holes.
   claim if old @activity is :patching(0 | 1)
       and @air.reserve > 0
-      and (old @station.leaks).any(hole => hole.panel.spot == @mechanic) {
-    @station.leaks.size == old @station.leaks.size - 1
+      and holes_to_mend(old self, self).any(hole => hole.panel.spot == @mechanic) {
+    @station.leaks.size == holes_to_mend(old self, self).size - 1
   } else {
-    @station.leaks == old @station.leaks
+    @station.leaks == holes_to_mend(old self, self)
   }
 
   // While the game lasts, a patch counts down a tick at a time to its end, unless she faints.
@@ -345,7 +399,7 @@ pub fn Game.tick(edit self) {
   // A miss is a patch that's finished and mends nothing. Nothing else changes the count.
   claim if old @activity is :patching(0 | 1)
       and @outcome() is none
-      and @station.leaks == old @station.leaks {
+      and @station.leaks == holes_to_mend(old self, self) {
     @misses == old @misses + 1
   } else {
     @misses == old @misses
@@ -370,10 +424,28 @@ pub fn Game.tick(edit self) {
   airflow.advance(@station, edit @air, edit @currents)
   @crumbs = drift_all(@crumbs, @station, @currents)
 
-  // A patch that would be done just as the tanks run out is too late.
+  // A patch that would be done just as the tanks run out is too late, and so is a meteor.
   if @outcome() is not none { return }
+
+  // A strike comes first, so that a patch can mend it at once. It's told last, so that no other
+  // news of the same moment hides it.
+  has_struck = @advance_storm()
   @carry_on()
+  if has_struck { @report(:meteor_struck) }
   @breathe()
+}
+
+// Returns whether a meteor struck.
+fn Game.advance_storm(edit self) -> Bool {
+  if @station.meteors.is_empty() { return false }
+  if @ticks_to_strike > 1 {
+    @ticks_to_strike -= 1
+    return false
+  }
+
+  @station.strike()
+  @ticks_to_strike = ticks_between_meteors
+  true
 }
 
 fn Game.breathe(edit self) {
@@ -409,6 +481,11 @@ fn Game.wake(edit self) {
 fn Game.finish_patch(edit self) {
   @activity = :free
   found = @station.patch(@mechanic)
-  if found is none { @misses += 1 }
+  if found is none {
+    @misses += 1
+  } else if @station.leaks.is_empty() {
+    @ticks_to_strike = min(@ticks_to_strike, lull_ticks)
+  }
+
   @report(if found is some(hole) { :patched(hole.kind) } else { :patch_missed })
 }

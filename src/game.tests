@@ -1,6 +1,6 @@
 import ./air { full_cell }
 import ./level
-import ./samples { at, panel, small_game, two_modules }
+import ./samples { at, panel, small_game, small_storm, two_modules }
 import ./station { Hole }
 
 fn Game.go(edit self, side: Side, steps: Int) {
@@ -276,4 +276,54 @@ test "her breath collects as soon as any hatch is shut or any fan is stopped" {
   game.go(:east, 3)
   game.tick()
   expect game.air.stale[game.mechanic.cell()] > breathing.breath
+}
+
+fn Game.wait_until(edit self, seconds: Int, ticks_early: Int = 0) {
+  for _ in @ticks..seconds * ticks_per_second - ticks_early { @tick() }
+}
+
+fn Game.leaking_spots(self) -> List<Spot> { @station.leaks.map(hole => hole.panel.spot) }
+
+test "each meteor opens its own hole, 45 seconds after the one before" {
+  var game = small_storm()
+  game.wait_until(45, ticks_early: 1)
+  expect game.leaking_spots() == [at(11, 1)]
+  game.tick()
+  expect game.leaking_spots() == [at(11, 1), at(17, 1)] and game.latest() == :meteor_struck
+  game.wait_until(90, ticks_early: 1)
+  expect game.station.leaks.size == 2
+  game.tick()
+  expect game.leaking_spots() == [at(11, 1), at(17, 1), at(7, 1)]
+  game.wait(46)
+  expect game.station.leaks.size == 3 and game.outcome() is none
+}
+
+test "mending the only hole cuts a longer wait to 5 seconds, and doesn't win" {
+  (mended_at, struck_at) = each((4, 9), (39, 44), (40, 45), (43, 45))
+  var game = small_storm()
+  game.go_to_crack()
+  game.wait_until(mended_at - 4)
+  game.act(:patch)
+  game.wait_until(struck_at, ticks_early: 1)
+  expect game.station.leaks.is_empty() and game.outcome() is none
+  game.tick()
+  expect game.leaking_spots() == [at(17, 1)] and game.ticks_to_strike == 45 * ticks_per_second
+}
+
+test "a hole that's mended just as another opens wasn't the only one, and doesn't hide the bang" {
+  var game = small_storm()
+  game.go_to_crack()
+  game.wait_until(41)
+  expect game.time_patch() == 4.0 and game.latest() == :meteor_struck
+  expect game.leaking_spots() == [at(17, 1)] and game.ticks_to_strike == 45 * ticks_per_second
+}
+
+test "a meteor that's due just as the tanks run out doesn't strike" {
+  var idle = small_storm()
+  idle.wait(45)
+  units_to_spare = each(0, 1)
+  var game = small_storm(idle.full_tanks - idle.air.reserve + units_to_spare)
+  game.wait(46)
+  expect game.outcome() == :lost and game.ticks == idle.ticks + units_to_spare
+  expect game.station.leaks.size == 1 + units_to_spare
 }

@@ -85,6 +85,7 @@ fn describe(event: Event, game: Game) -> (Tone, Text) {
       "The patch floats off. There's no hole here. The next will take {game.patch_seconds()} seconds.",
     )
     :woke => (:plain, "You come to, with a headache.")
+    :meteor_struck => (:urgent, "Bang! A meteor has holed the station.")
   }
 }
 

@@ -1,5 +1,5 @@
-// A station as it is now: which hatches are shut, which fans are stopped and which holes still
-// leak.
+// A station as it is now: which hatches are shut, which fans are stopped, which holes still leak
+// and which are yet to open.
 import ./grid { Spot }
 import ./layout { Layout, Opening, Panel, Tile }
 
@@ -15,17 +15,25 @@ pub data Hole { panel: Panel, kind: HoleKind }
 pub type Station {
   pub readonly layout: Layout,
   pub readonly leaks: List<Hole>,
+  // The hole that each meteor that's still due will open, soonest first.
+  pub readonly meteors: List<Hole>,
   pub readonly patched: List<Hole> = [],
   pub readonly shut_hatches: Set<Size> = Set(),
   pub readonly stopped_fans: Set<Size> = Set(),
 }
   claim every hole in @leaks { @layout.is_wall(hole.panel) }
+  claim every hole in @meteors { @layout.is_wall(hole.panel) }
 
 // Every hatch starts open, and every fan running.
-pub fn Station.new(take plan: Layout, take leaks: List<Hole>) -> Station {
+pub fn Station.new(
+  take plan: Layout,
+  take leaks: List<Hole>,
+  take meteors: List<Hole> = [],
+) -> Station {
   require leaks.all(hole => plan.is_wall(hole.panel))
+  require meteors.all(hole => plan.is_wall(hole.panel))
 
-  Station { layout: plan, leaks }
+  Station { layout: plan, leaks, meteors }
 }
 
 pub fn Station.is_shut(self, hatch_id: Size) -> Bool { @shut_hatches.has(hatch_id) }
@@ -115,6 +123,13 @@ pub fn Station.is_ventilated(self) -> Bool { @shut_hatches.is_empty() and @stopp
 pub fn Station.ventilate(edit self) {
   @shut_hatches = Set()
   @stopped_fans = Set()
+}
+
+// Opens the next meteor's hole.
+pub fn Station.strike(edit self) {
+  require not @meteors.is_empty()
+
+  @leaks.push(@meteors.remove(0))
 }
 
 // Patches the hole in the wall beside a floor cell, if there is one.
