@@ -35,9 +35,17 @@ pub fn status(game: Game) -> (Tone, Text) {
         :good,
         "Airtight in {clock(game.ticks)}, with {game.crackers.with_noun("cracker", "crackers")} left to eat! Enter: next station",
       )
+      :lost if game.station.leaks.is_empty() =>
+        (:urgent, "The tanks are empty, and the storm isn't over. Enter: try another station")
       :lost =>
         (:urgent, "The tanks are empty. !! marks what you missed. Enter: try another station")
     }
+  }
+
+  if game.news is some((event, at))
+      and game.ticks - at < news_ticks
+      and (game.activity is :free or event is :meteor_struck) {
+    return describe(event, game)
   }
 
   match game.activity {
@@ -46,11 +54,7 @@ pub fn status(game: Game) -> (Tone, Text) {
       :urgent,
       "You've fainted! The alarm opens the hatches and starts the fans... {left.ceil_div(ticks_per_second)}",
     )
-    :free => if game.news is some((event, at)) and game.ticks - at < news_ticks {
-      describe(event, game)
-    } else {
-      warning(game)
-    }
+    :free => warning(game)
   }
 }
 

@@ -31,8 +31,7 @@ pub fn small_game(reserve_cells: Size = 100) -> Game {
   Game.new(Station.new(two_modules(), [crack]), reserve_cells * full_cell, random.new(1))
 }
 
-// The same, and meteors will hole the lab's north wall beside (17, 1), and then TANKS' beside (7,
-// 1).
+// The same, and meteors will hole the north walls beside (17, 1) and then (7, 1).
 pub fn small_storm(reserve: Size = 100 * full_cell) -> Game {
   meteors = [17, 7].map(x => Hole { panel: panel(x, 1, :north), kind: :crack })
   Game.new(Station.new(two_modules(), small_game().station.leaks, meteors), reserve, random.new(1))

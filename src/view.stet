@@ -77,17 +77,16 @@ fn action_for(key: tui.Key) -> Action? {
 
 fn page(app: App) -> Frame {
   var frame = Frame.new((scene.width, min_rows))
-  frame.put(0, 0, "FOLLOW THE CRUMBS", Style { color: :yellow, bold: true })
   frame.put_row(0, min_rows - 2, legend())
   if app.mode is :briefing {
     for row, line in messages.briefing.lines() { frame.put(0, 2 + row, line, Style {}) }
     frame.put(0, 20, "Press any key to play, or Q to quit.", strong)
-    frame.put(19, 0, "Level {app.level}, seed {app.seed}", faint)
+    frame.put_row(0, 0, [heading(app.game), run("Level {app.level}, seed {app.seed}", faint)])
     frame.put_row(0, min_rows - 1, rest_of_legend())
     return frame
   }
 
-  frame.put_row(19, 0, supplies(app))
+  frame.put_row(0, 0, [heading(app.game)] + supplies(app))
   frame.put_row(0, 1, surroundings(app.game))
   var map = Frame.new((scene.width, scene.height))
   scene.draw(edit map, app.game)
@@ -98,6 +97,14 @@ fn page(app: App) -> Frame {
 }
 
 fn run(text: Str, style: Style = Style {}) -> Run { Run { text, style } }
+
+// While meteors are due, their countdown takes the title's place.
+fn heading(game: Game) -> Run {
+  due = game.station.meteors.size
+  seconds = game.ticks_to_strike.ceil_div(ticks_per_second)
+  text = if due == 0 { "FOLLOW THE CRUMBS" } else { "Meteors {due}, next {seconds}s".pad_end(19) }
+  run("{text}  ", Style { color: :yellow, bold: true })
+}
 
 table color_of(tone: Tone) -> Color {
   :plain  => :usual

@@ -1,6 +1,7 @@
+import ./air { full_cell }
 import ./grid { Side }
 import ./level as levels { Level }
-import ./samples { at, small_game }
+import ./samples { at, small_game, small_storm }
 
 // A Session runs the view with no terminal.
 data Player { app: App, session: ui.Session }
@@ -266,8 +267,12 @@ test "the Dizzy gauge isn't right under the Tanks gauge" {
   expect gauge_columns(screen.lines()[0]) != gauge_columns(screen.lines()[1])
 }
 
-test "both gauges are whole and apart, whatever the readings beside them" (steps: [Step; 24]) {
-  var app = App { ..App.new(1, 1), game: small_game(), mode: :playing }
+test "both gauges are whole and apart, whatever the readings beside them" (
+  steps: [Step; 24],
+  has_storm: Bool,
+) {
+  game = if has_storm { small_storm() } else { small_game() }
+  var app = App { ..App.new(1, 1), game, mode: :playing }
   for step in steps {
     take_step(edit app.game, step)
     screen = page(app).text()
@@ -290,4 +295,63 @@ test "the help explains a patch's mark and the floor's tints, and all of it fits
     page(player.app).runs()[min_rows - 1].filter(each => each.style.background is :numbered(_))
   expect swatches[1..].map(each => each.style.background)
     == [234, 236, 53, 52].map(number => Color.numbered(u8(number)))
+}
+
+fn Player.resume(take game: Game) -> Player {
+  var player = Player.new()
+  player.app.game = game
+  _ = player.press("\r")
+  player
+}
+
+fn Player.top_row(edit self) -> Text { @screen().lines()[0].trim() }
+
+// Lets the game run to a time of play, without drawing the screens on the way.
+fn Player.skip_to(edit self, seconds: Int, ticks_early: Int = 0) -> Text {
+  for _ in @app.game.ticks..seconds * ticks_per_second - ticks_early { @app.game.tick() }
+  @screen()
+}
+
+const bang = "Bang! A meteor has holed the station."
+
+test "the countdown is rounded up, and leaves the rest of its row whole and still" {
+  var player = Player.resume(small_storm())
+  expect player.top_row()
+    == "Meteors 2, next 45s  Level 1  Tanks ██████████ 100%  Holes left 1  Crackers 16"
+  expect player.wait(ticks_per_second - 1).contains("Meteors 2, next 45s")
+  expect player.wait(1).contains("Meteors 2, next 44s")
+  expect player.skip_to(45, ticks_early: 1).contains("Meteors 2, next 1s   Level 1")
+  expect player.press(each("?", "q")).contains("Meteors 2, next 1s")
+}
+
+test "a bang shows for four seconds, even during a patch" {
+  var player = Player.resume(small_storm())
+  _ = player.press("ddddp")
+  _ = player.skip_to(44)
+  expect player.press("p").contains("Patching... 8")
+  expect player.skip_to(45).contains(bang)
+  expect player.skip_to(49, ticks_early: 1).contains(bang)
+  expect player.wait(1).contains("Patching... 3")
+}
+
+test "newer news takes a bang's place" {
+  var player = Player.resume(small_storm())
+  expect player.skip_to(46).contains(bang) and player.press("d").contains(bang)
+  expect player.press(" ").contains("Crunch.")
+}
+
+test "the tanks can run out between meteors, with no hole to mark" {
+  var player = Player.resume(small_storm(reserve: full_cell))
+  _ = player.press("dddddddhwww")
+  _ = player.skip_to(10)
+  _ = player.press("p")
+  expect player.skip_to(14).contains("Holes left 0")
+
+  // The lab has lost more air than the tanks hold.
+  _ = player.press("sssh")
+  screen = player.skip_to(20)
+  expect screen.contains(
+    "The tanks are empty, and the storm isn't over. Enter: try another station"
+  )
+  expect not screen.contains("!!")
 }
