@@ -1,0 +1,119 @@
+// A methodical player, who presses five keys a second and never looks at where the holes are.
+import /src/breathing
+import /src/crumb { Crumb }
+import /src/game { Action, Game, ticks_per_second }
+import /src/grid { Side, Spot }
+import /src/level as levels { Level }
+
+pub fn wait(edit game: Game, ticks: Int) {
+  for _ in 0..ticks { game.tick() }
+}
+
+fn press(edit game: Game, action: Action) {
+  game.act(action)
+  wait(edit game, ticks_per_second / 5)
+  while game.activity is not :free and game.outcome() is none { game.tick() }
+}
+
+// The moves to each spot that she can get to, nearest first.
+pub fn routes(game: Game) -> Map<Spot, List<Side>> {
+  var found = Map<Spot, List<Side>>(), waiting = Deque<(Spot, List<Side>)>()
+  waiting.push_back((game.mechanic, []))
+  while waiting.pop_front() is some((spot, route)) {
+    if found.has(spot) or not game.station.layout.has_rail(spot) or not game.station.is_open(spot) {
+      continue
+    }
+
+    for side in Side.all { waiting.push_back((spot.next(side), route + [side])) }
+    found[spot] = route
+  }
+
+  found
+}
+
+// Goes to the spot in a module that's nearest to `goal`.
+fn approach(edit game: Game, module_id: Size, goal: Spot) {
+  options = routes(game)
+    .entry_list()
+    .filter(entry => game.station.layout.tile(entry.key) == :floor(module_id))
+  best = options.min_by(entry => entry.key.distance(goal)) else return
+  for side in best.value { press(edit game, :move(side)) }
+}
+
+fn set_stillness(edit game: Game, module_id: Size, is_still: Bool) {
+  plan = game.station.layout
+  approach(edit game, module_id, plan.modules[module_id].fan.spot)
+  if game.station.is_fan_on(module_id) == is_still { press(edit game, :work_fan) }
+  for id, hatch in plan.hatches {
+    if hatch.joins(module_id) and game.station.is_shut(id) != is_still {
+      approach(edit game, module_id, hatch.spot)
+
+      // If she fainted on the way, the alarm has opened it.
+      if game.station.is_shut(id) != is_still { press(edit game, :work_hatch) }
+    }
+  }
+}
+
+fn crumbs_in(game: Game, module_id: Size) -> List<Crumb> {
+  game.crumbs.filter(each => game.station.layout.tile(each.spot()) == :floor(module_id))
+}
+
+// Returns where one of a module's crumbs vanishes, or none once they all hang still or the mechanic
+// faints.
+fn watch(edit game: Game, module_id: Size) -> Spot? {
+  while game.activity is :free {
+    before = crumbs_in(game, module_id)
+    game.tick()
+    afloat = crumbs_in(game, module_id)
+    if afloat == before { return none }
+    if afloat.size == before.size { continue }
+    for index, each in before {
+      after = afloat.get(index) else return each.spot()
+      if (after.x - each.x).abs() > after.dx.abs() or (after.y - each.y).abs() > after.dy.abs() {
+        return each.spot()
+      }
+    }
+  }
+
+  none
+}
+
+// Returns false if it was cut short by dizziness.
+fn search(edit game: Game, module_id: Size) -> Bool {
+  set_stillness(edit game, module_id, true)
+  while game.station.is_sealed(module_id) and game.outcome() is none {
+    if crumbs_in(game, module_id).is_empty() {
+      approach(edit game, module_id, game.station.layout.modules[module_id].hub)
+      press(edit game, :crumble)
+    }
+
+    wait(edit game, 2 * ticks_per_second)
+    if crumbs_in(game, module_id).is_empty() { continue }
+    hole = watch(edit game, module_id) else return game.activity is :free
+    if game.dizziness > breathing.max_dizziness / 2 { return false }
+    approach(edit game, module_id, hole)
+    press(edit game, :patch)
+  }
+
+  false
+}
+
+pub fn play(level: Level, seed: Int) -> Game {
+  var game = levels.start(level, seed), cleared = Set<Size>()
+  while game.outcome() is none {
+    nearest_first = routes(game)
+      .keys()
+      .filter_map(spot => if game.station.layout.tile(spot) is :floor(id) {
+        some(id)
+      } else {
+        none
+      })
+
+    next = nearest_first.first_where(id => not cleared.has(id)) else break
+    if search(edit game, next) { cleared.add(next) }
+    set_stillness(edit game, next, false)
+    while game.dizziness > 0 and game.outcome() is none { game.tick() }
+  }
+
+  game
+}
