@@ -5,7 +5,7 @@ patch every hole before the reserve tanks run out.
 
     stet build
     tmp/main                      # a new station
-    tmp/main --level 4 --seed 3   # the same station each time; levels go from 1 to 5
+    tmp/main --level 4 --seed 3   # the same station each time; levels go from 1 to 8
 
 It needs a UTF-8 terminal of at least 80 by 24.
 

@@ -25,15 +25,22 @@ spec fn are_spread_out(holes: [Hole]) -> Bool {
   }
 }
 
-pub fn random_station(edit rng: Rng, module_count: ModuleCount, kinds: [HoleKind]) -> Station {
+// The holes of `kinds` leak from the start. Those of `meteors` are placed now too, and open later.
+pub fn random_station(
+  edit rng: Rng,
+  module_count: ModuleCount,
+  kinds: [HoleKind],
+  meteors: [HoleKind] = [],
+) -> Station {
   // Even the smallest module has room for one hole.
-  require kinds.size <= module_count
+  require kinds.size + meteors.size <= module_count
   claim result.leaks.map(hole => hole.kind) == kinds
-  claim are_spread_out(result.leaks)
+  claim result.meteors.map(hole => hole.kind) == meteors
+  claim are_spread_out(result.leaks + result.meteors)
 
   plan = random_layout(edit rng, module_count)
   var hiding_places = plan.modules.flat_map(room => bare_panels(plan, room)), holes = List<Hole>()
-  for kind in kinds {
+  for kind in kinds + meteors {
     invariant every hole in holes {
       every place in hiding_places { are_apart(place.spot, hole.panel.spot) }
     }
@@ -45,7 +52,7 @@ pub fn random_station(edit rng: Rng, module_count: ModuleCount, kinds: [HoleKind
     hiding_places.retain(other => other.spot.distance(panel.spot) > 3)
   }
 
-  Station.new(plan, holes)
+  Station.new(plan, holes[..kinds.size], holes[kinds.size..])
 }
 
 fn pick<T: Copy>(edit rng: Rng, choices: [T]) -> T {

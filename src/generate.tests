@@ -45,6 +45,24 @@ test "a hole has space behind it, and no fitting at its cell" (
   }
 }
 
+test "a meteor's hole is placed like any other" (seed: Int, module_count: ModuleCount) {
+  var rng = random.new(seed)
+  meteors = List.filled(module_count - 1, HoleKind.pinhole)
+  stormy = random_station(edit rng, module_count, [HoleKind.pinhole], meteors)
+  expect stormy.leaks + stormy.meteors == from_seed(seed, module_count).leaks
+}
+
+test "a meteor may strike any module" {
+  var struck = Set<layout.Tile>()
+  for seed in 0..40 {
+    var rng = random.new(seed)
+    made = random_station(edit rng, 4, [HoleKind.crack], [HoleKind.crack])
+    struck.add(made.layout.tile(made.meteors[0].panel.spot))
+  }
+
+  expect struck.size == 4
+}
+
 test "a seed always makes the same station, and another seed doesn't" {
   expect from_seed(7, 6) == from_seed(7, 6)
   expect from_seed(7, 6).layout != from_seed(8, 6).layout

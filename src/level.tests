@@ -16,15 +16,46 @@ test "a station from any seed can be won with its one packet" (level: Level, see
 
 test "a game can still be won after fainting" { expect play(4, 157).outcome() == :won }
 
+test "a storm can be won when its draft is too long to follow without fainting" {
+  (level, seed) = each((7, 75), (8, 22))
+  expect play(level, seed).outcome() == :won
+}
+
 test "a module whose crumbs have all gone isn't taken for a sound one" {
   expect play(1, each(59, 119)).outcome() == :won
 }
 
-test "a player who does nothing loses after about three minutes" {
+test "before the storm, a player who does nothing loses after about three minutes" {
   set_time_limit(120s)
-  var game = start(each(1..=last), 1)
+  var game = start(each(1..=5), 1)
   wait(edit game, 240 * ticks_per_second)
   expect game.outcome() == :lost and game.ticks > 160 * ticks_per_second and game.dizziness == 0
+}
+
+type StormLevel = Int where 6 <= it <= 8
+
+test "in a storm, a player who does nothing loses in three to five minutes" (
+  level: StormLevel,
+  seed: u32,
+) {
+  set_time_limit(120s)
+  var game = start(level, seed)
+  wait(edit game, 300 * ticks_per_second)
+  expect game.outcome() == :lost and game.ticks >= 180 * ticks_per_second and game.dizziness == 0
+}
+
+test "each level has its own number of modules, holes and meteors" {
+  level = each(1..=last)
+  made = start(level, 1).station
+  sizes = [(3, 2, 0), (4, 3, 0), (5, 3, 0), (6, 4, 0), (8, 5, 0), (4, 1, 2), (6, 1, 3), (8, 2, 3)]
+  expect (made.layout.modules.size, made.leaks.size, made.meteors.size) == sizes[level - 1]
+}
+
+test "where meteors strike doesn't depend on what she does" {
+  level = each(6..=8)
+  var idle = start(level, 1)
+  while not idle.station.meteors.is_empty() { idle.tick() }
+  expect Set.of(play(level, 1).station.patched) == Set.of(idle.station.leaks)
 }
 
 // The tanks outlast the test, and there's only the smallest hole left to draw in their fresh air.

@@ -45,6 +45,6 @@ test "it says so if there's no terminal" {
 }
 
 test "a level or a seed that's out of range is refused" {
-  Env.arguments = [each("--level=0", "--level=6", "--seed=-1", "--seed=4294967296")]
+  Env.arguments = [each("--level=0", "--level=9", "--seed=-1", "--seed=4294967296")]
   expect main() == 2
 }

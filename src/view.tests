@@ -75,7 +75,7 @@ test "each movement key takes the mechanic one cell its own way" {
 }
 
 test "a win leads to the next level, as far as the last" {
-  (level, next) = each((1, 2), (5, 5))
+  (level, next) = each((1, 2), (5, 6), (7, 8), (8, 8))
   var player = Player.new(level)
   player.app.game = small_game()
   expect player.press("\r\rdddDDD\x1b[Cww\x1b[Ap").contains("Patching... 4")

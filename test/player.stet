@@ -3,6 +3,7 @@ import /src/breathing
 import /src/crumb { Crumb }
 import /src/game { Action, Game, ticks_per_second }
 import /src/grid { Side, Spot }
+import /src/layout { tank_module }
 import /src/level as levels { Level }
 
 pub fn wait(edit game: Game, ticks: Int) {
@@ -58,6 +59,19 @@ fn crumbs_in(game: Game, module_id: Size) -> List<Crumb> {
   game.crumbs.filter(each => game.station.layout.tile(each.spot()) == :floor(module_id))
 }
 
+// Where a crumb was last seen, if any has gone in one tick.
+fn vanished_from(before: [Crumb], afloat: [Crumb]) -> Spot? {
+  if afloat.size == before.size { return none }
+  for index, each in before {
+    after = afloat.get(index) else return each.spot()
+    if (after.x - each.x).abs() > after.dx.abs() or (after.y - each.y).abs() > after.dy.abs() {
+      return each.spot()
+    }
+  }
+
+  none
+}
+
 // Returns where one of a module's crumbs vanishes, or none once they all hang still or the mechanic
 // faints.
 fn watch(edit game: Game, module_id: Size) -> Spot? {
@@ -66,13 +80,7 @@ fn watch(edit game: Game, module_id: Size) -> Spot? {
     game.tick()
     afloat = crumbs_in(game, module_id)
     if afloat == before { return none }
-    if afloat.size == before.size { continue }
-    for index, each in before {
-      after = afloat.get(index) else return each.spot()
-      if (after.x - each.x).abs() > after.dx.abs() or (after.y - each.y).abs() > after.dy.abs() {
-        return each.spot()
-      }
-    }
+    if vanished_from(before, afloat) is some(spot) { return spot }
   }
 
   none
@@ -98,8 +106,8 @@ fn search(edit game: Game, module_id: Size) -> Bool {
   false
 }
 
-pub fn play(level: Level, seed: Int) -> Game {
-  var game = levels.start(level, seed), cleared = Set<Size>()
+fn cross_off_modules(edit game: Game) {
+  var cleared = Set<Size>()
   while game.outcome() is none {
     nearest_first = routes(game)
       .keys()
@@ -112,7 +120,75 @@ pub fn play(level: Level, seed: Int) -> Game {
     next = nearest_first.first_where(id => not cleared.has(id)) else break
     if search(edit game, next) { cleared.add(next) }
     set_stillness(edit game, next, false)
-    while game.dizziness > 0 and game.outcome() is none { game.tick() }
+    recover(edit game)
+  }
+}
+
+fn recover(edit game: Game) {
+  while game.dizziness > 0 and game.outcome() is none { game.tick() }
+}
+
+fn go_near(edit game: Game, spot: Spot) {
+  :floor(module_id) = game.station.layout.tile(spot) else panic("she only aims for a floor")
+  approach(edit game, module_id, spot)
+}
+
+fn set_all_fans(edit game: Game, are_on: Bool) {
+  go_near(edit game, game.station.layout.tank_outlet.spot)
+  if game.station.is_fan_on(tank_module) != are_on { press(edit game, :work_master_switch) }
+}
+
+// Where crumbs vanished, and how far one that's still afloat has got.
+data Findings { holes: List<Spot> = [], trail: Spot }
+
+// She watches until she has found as many holes as the screen counts, or has one and is getting
+// dizzy, or has fainted, which starts the fans.
+fn watch_draft(edit game: Game) -> Findings {
+  var found = Findings { trail: game.mechanic }
+  while game.outcome() is none and not game.station.is_fan_on(tank_module) {
+    before = copy game.crumbs
+    first = before.first() else break
+    if game.station.layout.tile(first.spot()) is :floor(_) { found.trail = first.spot() }
+    game.tick()
+    if vanished_from(before, game.crumbs) is some(spot) { found.holes.push_unique(spot) }
+    is_dizzy = game.dizziness > breathing.max_dizziness / 10
+    if found.holes.size >= if is_dizzy { 1 } else { game.station.leaks.size } { break }
+  }
+
+  found
+}
+
+// With every fan stopped and every hatch open, the only draft is from the tanks to the holes.
+fn follow_drafts(edit game: Game) {
+  outlet = game.station.layout.tank_outlet.spot
+  var trail = outlet
+  while game.outcome() is none {
+    while game.station.leaks.is_empty() and game.outcome() is none { game.tick() }
+    set_all_fans(edit game, are_on: false)
+    go_near(edit game, trail)
+    wait(edit game, 2 * ticks_per_second)
+    press(edit game, :crumble)
+    found = watch_draft(edit game)
+
+    // A long draft can outlast her, and then she picks it up again where she left off.
+    trail = if found.holes.is_empty() { found.trail } else { outlet }
+    if game.is_switch_in_reach() { set_all_fans(edit game, are_on: true) }
+    for hole in found.holes {
+      go_near(edit game, hole)
+      press(edit game, :patch)
+    }
+
+    set_all_fans(edit game, are_on: true)
+    recover(edit game)
+  }
+}
+
+pub fn play(level: Level, seed: Int) -> Game {
+  var game = levels.start(level, seed)
+  if game.station.meteors.is_empty() {
+    cross_off_modules(edit game)
+  } else {
+    follow_drafts(edit game)
   }
 
   game
