@@ -1,4 +1,4 @@
-import /test/player { play, routes, wait }
+import /test/player { go_near, play, routes, set_stillness, wait, watch }
 import ./breathing
 import ./game { ticks_per_second }
 import ./grid
@@ -56,6 +56,63 @@ test "where meteors strike doesn't depend on what she does" {
   var idle = start(level, 1)
   while not idle.station.meteors.is_empty() { idle.tick() }
   expect Set.of(play(level, 1).station.patched) == Set.of(idle.station.leaks)
+}
+
+fn wait_until(edit game: Game, seconds: Int) {
+  require game.ticks <= seconds * ticks_per_second
+
+  wait(edit game, seconds * ticks_per_second - game.ticks)
+}
+
+fn air_in(game: Game, module_id: Size) -> Int {
+  floor = grid.whole.spots().filter(spot => game.station.layout.tile(spot) == :floor(module_id))
+  floor.sum(spot => game.air.units[spot.cell()])
+}
+
+test "a sealed module keeps its air until a meteor holes it, and then its crumbs find the hole" {
+  var game = start(7, each(1, 2))
+  hole = game.station.meteors[0].panel.spot
+  :floor(id) = game.station.layout.tile(hole) else panic("a hole is beside a floor")
+
+  // If she sealed herself in much sooner, she'd faint before the crumbs got there.
+  wait_until(edit game, 26)
+  set_stillness(edit game, id, true)
+  sealed_in = air_in(game, id)
+  wait(edit game, 3 * ticks_per_second)
+  game.act(:crumble)
+  wait_until(edit game, 42)
+  hanging = game.crumbs
+  while game.ticks < 45 * ticks_per_second {
+    game.tick()
+    expect air_in(game, id) == sealed_in and game.crumbs == hanging
+  }
+
+  game.tick()
+  expect air_in(game, id) < sealed_in
+  for _ in 0..10 { expect watch(edit game, id) == hole }
+}
+
+test "a patch that's done before the strike misses, and prevents nothing" {
+  var game = start(6, 1)
+  meteor = game.station.meteors[0]
+  go_near(edit game, meteor.panel.spot)
+  wait_until(edit game, 40)
+  wait(edit game, each(0, ticks_per_second - 1))
+  game.act(:patch)
+  wait(edit game, 4 * ticks_per_second)
+  expect game.misses == 1 and game.station.leaks.size == 1
+  wait_until(edit game, 45)
+  expect game.station.leaks.has(meteor) and game.patch_seconds() == 8
+}
+
+test "a patch that's done at the very moment of the strike mends its hole" {
+  var game = start(6, 1)
+  meteor = game.station.meteors[0]
+  go_near(edit game, meteor.panel.spot)
+  wait_until(edit game, 41)
+  game.act(:patch)
+  wait_until(edit game, 45)
+  expect game.misses == 0 and game.station.leaks.size == 1 and game.station.patched == [meteor]
 }
 
 // The tanks outlast the test, and there's only the smallest hole left to draw in their fresh air.

@@ -2,7 +2,7 @@ import random
 import ./air { full_cell }
 import ./grid { Area }
 import ./level as levels { Level }
-import ./samples { at, panel, small_game, two_modules }
+import ./samples { at, panel, small_game, small_storm, two_modules }
 import ./station { Hole, Station }
 
 fn picture(game: Game) -> Text {
@@ -52,6 +52,23 @@ test "no character or color gives away where a hole is" (level: Level, seed: u32
   game = levels.start(level, seed)
   sound = Game.new(Station.new(game.station.layout, []), game.full_tanks, random.new(1))
   expect whole_frame(game).runs() == whole_frame(sound).runs()
+}
+
+test "a strike changes nothing in the picture" (seed: u32) {
+  set_time_limit(120s)
+  made = levels.start(6, seed).station
+  var struck = Game.new(made, 100 * full_cell, random.new(1))
+  var spared = Game.new(Station.new(made.layout, made.leaks), 100 * full_cell, random.new(1))
+  while struck.station.leaks == spared.station.leaks {
+    struck.tick()
+    spared.tick()
+  }
+
+  expect whole_frame(struck).runs() == whole_frame(spared).runs()
+}
+
+test "a lost game doesn't mark where a meteor would have struck" {
+  expect picture(small_storm(reserve: 0)) == picture(small_game(reserve_cells: 0))
 }
 
 test "a lost game shows where the hole was" {
@@ -186,11 +203,13 @@ test "a fan doesn't run into a module's name" {
   expect whole_frame(levels.start(1, 3)).text().contains("█CUPOLA█")
 }
 
-// A station with its first few holes patched. If the game is lost, the others are marked.
+// A station after any storm, with its first few holes patched. If the game is lost, the others are
+// marked.
 fn partly_mended(level: Level, seed: u32, patches: Size, is_lost: Bool) -> Game {
   made = levels.start(level, seed).station
-  var station = copy made
-  for hole in made.leaks.first_items(patches) { _ = station.patch(hole.panel.spot) }
+  holes = made.leaks + made.meteors
+  var station = Station.new(made.layout, holes)
+  for hole in holes.first_items(patches) { _ = station.patch(hole.panel.spot) }
   Game.new(station, if is_lost { 0 } else { full_cell }, random.new(1))
 }
 

@@ -1,3 +1,4 @@
+import /test/player as follower { go_near }
 import ./air { full_cell }
 import ./grid { Side }
 import ./level as levels { Level }
@@ -354,4 +355,62 @@ test "the tanks can run out between meteors, with no hole to mark" {
     "The tanks are empty, and the storm isn't over. Enter: try another station"
   )
   expect not screen.contains("!!")
+}
+
+test "left alone, a storm strikes at 0:45 and 1:30 of play, and ends with three holes marked" {
+  var player = Player.new(6, 1)
+  expect player.press("\r").contains("Meteors 2, next 45s")
+    and player.top_row().contains("Holes left 1")
+  _ = player.skip_to(20)
+  _ = player.press("?")
+  _ = player.wait(60 * ticks_per_second)
+  expect player.press("\r").contains("Meteors 2, next 25s")
+  expect player.wait(25 * ticks_per_second - 1).contains("Holes left 1")
+  expect player.wait(1).contains("Holes left 2")
+    and player.top_row().contains("Meteors 1, next 45s")
+  expect player.skip_to(90, ticks_early: 1).contains("Holes left 2")
+  expect player.wait(1).contains("Holes left 3") and not player.screen().contains("Meteors")
+  expect not player.skip_to(180).contains("The tanks are empty")
+  expect player.skip_to(300).contains("The tanks are empty")
+  expect player.screen().replace("!! marks", "").count("!!") == 3
+}
+
+// Has her finish a patch on the oldest hole at a time of play.
+fn Player.mend_at(edit self, seconds: Int) -> Text {
+  go_near(edit @app.game, @app.game.station.leaks[0].panel.spot)
+  _ = @skip_to(seconds - 4)
+  _ = @press("p")
+  @skip_to(seconds)
+}
+
+test "a storm is only won once its last meteor's hole is mended" {
+  var player = Player.new(6, 1)
+  _ = player.press("\r")
+  expect player.mend_at(30).contains("Holes left 0")
+  expect player.press("\r").contains("Meteors 2, next 5s   Level 6")
+  expect player.skip_to(35, ticks_early: 1).contains("Holes left 0")
+  expect player.wait(1).contains(bang)
+  expect player.mend_at(77).contains("Meteors 1, next 3s")
+  expect player.skip_to(80, ticks_early: 1).contains("Holes left 0")
+  expect player.wait(1).contains(bang)
+  expect player.mend_at(100).contains("Airtight in 1:40")
+  expect player.press("\r").contains("Meteors 3, next 45s  Level 7")
+}
+
+test "a meteor strikes during a faint, and M does nothing until she wakes" {
+  var player = Player.new(6, 1)
+  _ = player.press("\r")
+
+  // If the fans stop just then, she faints at 1:25.
+  _ = player.skip_to(29, ticks_early: 13)
+  _ = player.press("m")
+  expect not player.skip_to(85, ticks_early: 1).contains("You've fainted")
+  expect player.wait(1).contains("starts the fans... 15")
+  expect player.skip_to(90).contains(bang) and player.press("m").contains(bang)
+  expect player.skip_to(94, ticks_early: 1).contains(bang)
+  expect player.wait(1).contains("starts the fans... 6")
+  _ = player.skip_to(100, ticks_early: 1)
+  expect player.press("m").contains("TANKS: open, fan on") and not is_lit(player.app.game, "M all")
+  expect player.wait(1).contains("You come to")
+    and player.press("m").contains("TANKS: open, fan off")
 }

@@ -41,7 +41,7 @@ fn approach(edit game: Game, module_id: Size, goal: Spot) {
   for side in best.value { press(edit game, :move(side)) }
 }
 
-fn set_stillness(edit game: Game, module_id: Size, is_still: Bool) {
+pub fn set_stillness(edit game: Game, module_id: Size, is_still: Bool) {
   plan = game.station.layout
   approach(edit game, module_id, plan.modules[module_id].fan.spot)
   if game.station.is_fan_on(module_id) == is_still { press(edit game, :work_fan) }
@@ -74,7 +74,7 @@ fn vanished_from(before: [Crumb], afloat: [Crumb]) -> Spot? {
 
 // Returns where one of a module's crumbs vanishes, or none once they all hang still or the mechanic
 // faints.
-fn watch(edit game: Game, module_id: Size) -> Spot? {
+pub fn watch(edit game: Game, module_id: Size) -> Spot? {
   while game.activity is :free {
     before = crumbs_in(game, module_id)
     game.tick()
@@ -128,7 +128,7 @@ fn recover(edit game: Game) {
   while game.dizziness > 0 and game.outcome() is none { game.tick() }
 }
 
-fn go_near(edit game: Game, spot: Spot) {
+pub fn go_near(edit game: Game, spot: Spot) {
   :floor(module_id) = game.station.layout.tile(spot) else panic("she only aims for a floor")
   approach(edit game, module_id, spot)
 }
