@@ -5,6 +5,7 @@ import ./game { Game }
 import ./generate { ModuleCount, random_station }
 import ./station { HoleKind }
 
+pub const first_storm = 6
 pub const last = 8
 pub type Level = Int where 1 <= it <= last
 

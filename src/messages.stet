@@ -27,6 +27,27 @@ pub const briefing = """
   hatch and starts every fan, and the tanks drain while you're out.
   """
 
+pub const storm_briefing = """
+  From level 6 on, you're in a meteor storm. A meteor strikes every 45
+  seconds, or within 5 once you've mended the only leak. The top row shows
+  how many are due, and the time to the next.
+
+  Each one opens a hidden hole. It may be in any module, even one that you've
+  searched or sealed, and you can't patch it ahead of time. You win once every
+  meteor has struck and every hole is patched.
+
+  To search the whole station at once, follow the draft:
+
+    1. Leave the hatches open, and press M in TANKS to stop every fan. Now the
+       air only moves from the tanks' outlet, marked O2, to the holes.
+    2. Crumble a cracker by the outlet, follow the crumbs through the hatches,
+       and patch where they vanish. If they split up, each trail has a hole.
+    3. Press M in TANKS again before the air goes stale. If any fan is
+       stopped, it starts them all.
+
+  On a long trail, go ahead of the crumbs and crumble another cracker.
+  """
+
 // The one thing that the player most needs to know now.
 pub fn status(game: Game) -> (Tone, Text) {
   if game.outcome() is some(outcome) {

@@ -1,7 +1,7 @@
 // What the screen shows, and what each key does.
 import extra/term_ui as ui
 import extra/tui { Color, Frame, Run, Style }
-import ./app { App }
+import ./app { App, HelpPage }
 import ./breathing { max_dizziness }
 import ./game { Action, Game, ticks_per_second }
 import ./messages { Tone }
@@ -49,10 +49,12 @@ fn press(edit app: App, key: tui.Key) {
     } else {
       ui.quit()
     }
+  } else if app.mode is :briefing(shown) and key is :tab {
+    app.mode = :briefing(if shown is :basics { :storm } else { :basics })
   } else if app.mode is not :playing {
     app.mode = :playing
   } else if key is :char('?') | :escape {
-    app.mode = :briefing
+    app.mode = :briefing(:basics)
   } else if key is :enter {
     app.move_on()
   } else if action_for(key) is some(action) {
@@ -77,23 +79,36 @@ fn action_for(key: tui.Key) -> Action? {
 
 fn page(app: App) -> Frame {
   var frame = Frame.new((scene.width, min_rows))
-  frame.put_row(0, min_rows - 2, legend())
-  if app.mode is :briefing {
-    for row, line in messages.briefing.lines() { frame.put(0, 2 + row, line, Style {}) }
-    frame.put(0, 20, "Press any key to play, or Q to quit.", strong)
-    frame.put_row(0, 0, [heading(app.game), run("Level {app.level}, seed {app.seed}", faint)])
-    frame.put_row(0, min_rows - 1, rest_of_legend())
-    return frame
+  match app.mode {
+    :briefing(shown) => draw_help(edit frame, app, shown)
+    :playing | :confirming_quit => draw_game(edit frame, app)
   }
 
+  frame
+}
+
+fn draw_help(edit frame: Frame, app: App, shown: HelpPage) {
+  (text, other) = match shown {
+    :basics => (messages.briefing, "meteors and drafts")
+    :storm => (messages.storm_briefing, "the keys and stale air")
+  }
+
+  frame.put_row(0, 0, [heading(app.game), run("Level {app.level}, seed {app.seed}", faint)])
+  for row, line in text.lines() { frame.put(0, 2 + row, line, Style {}) }
+  frame.put(0, 20, "Press any key to play, Tab for {other}, or Q to quit.", strong)
+  frame.put_row(0, min_rows - 2, legend())
+  frame.put_row(0, min_rows - 1, rest_of_legend())
+}
+
+fn draw_game(edit frame: Frame, app: App) {
   frame.put_row(0, 0, [heading(app.game)] + supplies(app))
   frame.put_row(0, 1, surroundings(app.game))
   var map = Frame.new((scene.width, scene.height))
   scene.draw(edit map, app.game)
   frame.put_frame(0, 2, map)
   frame.put_row(0, min_rows - 3, [status(app)])
+  frame.put_row(0, min_rows - 2, legend())
   frame.put_row(0, min_rows - 1, key_help(app.game))
-  frame
 }
 
 fn run(text: Str, style: Style = Style {}) -> Run { Run { text, style } }

@@ -414,3 +414,36 @@ test "a meteor strikes during a faint, and M does nothing until she wakes" {
   expect player.wait(1).contains("You come to")
     and player.press("m").contains("TANKS: open, fan off")
 }
+
+test "Tab turns the help to a page on meteors, M and drafts, which fits and stops the clock too" {
+  var player = Player.new(8, 4_294_967_295)
+  expect player.screen().contains("Tab for meteors and drafts, or Q to quit.")
+  screen = player.press("\t")
+  expect messages.storm_briefing.lines().all(line => screen.contains(line))
+  expect screen.contains("Level 8, seed 4294967295") and screen.contains("or Q to quit.")
+  expect player.wait(5) == screen and player.app.game.ticks == 0
+  expect player.press("\t").contains("Stop or start all the fans, from anywhere in TANKS.")
+  expect player.press("\tm").contains("TANKS: open, fan on")
+}
+
+// Swaps the station for a small one, and wins that.
+fn Player.win(edit self) {
+  @app.game = small_game()
+  expect @mend_at(10).contains("Airtight")
+}
+
+fn Player.lose(edit self) {
+  @app.game = small_game(reserve_cells: 1)
+  expect @skip_to(10).contains("The tanks are empty")
+}
+
+test "the help opens by itself only when a win leads to level 6" {
+  (level, is_won) = (each(4..=6), each(true, false))
+  var player = Player.new(level)
+  _ = player.press("\r")
+  if is_won { player.win() } else { player.lose() }
+  is_help = level == 5 and is_won
+  expect player.press("\r").contains("meteor storm") == is_help
+  _ = player.wait(5)
+  expect player.app.game.ticks == if is_help { 0 } else { 5 }
+}
