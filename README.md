@@ -17,7 +17,7 @@ It needs a UTF-8 terminal of at least 80 by 24.
 | M | Anywhere in TANKS, start every fan if any is stopped, and otherwise stop them all |
 | P | Patch the wall beside you. It takes four seconds, plus four for each earlier miss on this station |
 | ? or Esc | Pause, and show the help and the station's seed. Tab turns its page |
-| Enter | After a win or a loss, go to a new station |
+| Enter | After a win or a loss, go to a new station. After a win at level 8, see how the run went |
 | Q | Quit. While a game is running, press it twice |
 
 Fans sweep crumbs into the vents. Stop a module's fan and shut its hatches, and only a leak can move

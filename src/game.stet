@@ -99,6 +99,9 @@ pub fn Game.outcome(self) -> Outcome? {
   if @air.reserve == 0 { :lost } else { none }
 }
 
+// This is rounded up, so that it's only 0 when they're empty.
+pub fn Game.tanks_percent(self) -> Size { (@air.reserve * 100).ceil_div(@full_tanks) }
+
 // This is none while the mechanic is in a hatchway.
 pub fn Game.current_module(self) -> Size? {
   if @station.layout.tile(@mechanic) is :floor(id) { id } else { none }

@@ -49,12 +49,13 @@ pub const storm_briefing = """
   """
 
 // The one thing that the player most needs to know now.
-pub fn status(game: Game) -> (Tone, Text) {
+pub fn status(game: Game, is_last_level: Bool) -> (Tone, Text) {
   if game.outcome() is some(outcome) {
+    next = if is_last_level { "see your run" } else { "next station" }
     return match outcome {
       :won => (
         :good,
-        "Airtight in {clock(game.ticks)}, with {game.crackers.with_noun("cracker", "crackers")} left to eat! Enter: next station",
+        "Airtight in {clock(game.ticks)}, with {game.crackers.with_noun("cracker", "crackers")} left to eat! Enter: {next}",
       )
       :lost if game.station.leaks.is_empty() =>
         (:urgent, "The tanks are empty, and the storm isn't over. Enter: try another station")
@@ -114,7 +115,7 @@ fn describe(event: Event, game: Game) -> (Tone, Text) {
   }
 }
 
-fn clock(ticks: Size) -> Text {
+pub fn clock(ticks: Size) -> Text {
   seconds = ticks / ticks_per_second
   "{seconds / 60}:{(seconds % 60).zero_pad(2)}"
 }

@@ -4,6 +4,7 @@ import extra/tui { Color, Frame, Run, Style }
 import ./app { App, HelpPage }
 import ./breathing { max_dizziness }
 import ./game { Action, Game, ticks_per_second }
+import ./level as levels
 import ./messages { Tone }
 import ./scene { Symbol, Tint }
 
@@ -49,6 +50,8 @@ fn press(edit app: App, key: tui.Key) {
     } else {
       ui.quit()
     }
+  } else if app.mode is :closing {
+    if key is :enter { app.start_over() }
   } else if app.mode is :briefing(shown) and key is :tab {
     app.mode = :briefing(if shown is :basics { :storm } else { :basics })
   } else if app.mode is not :playing {
@@ -82,6 +85,7 @@ fn page(app: App) -> Frame {
   match app.mode {
     :briefing(shown) => draw_help(edit frame, app, shown)
     :playing | :confirming_quit => draw_game(edit frame, app)
+    :closing => draw_closing(edit frame, app)
   }
 
   frame
@@ -111,6 +115,40 @@ fn draw_game(edit frame: Frame, app: App) {
   frame.put_row(0, min_rows - 1, key_help(app.game))
 }
 
+fn draw_closing(edit frame: Frame, app: App) {
+  frame.put_row(0, 0, [heading(app.game)])
+  frame.put(0, 2, "The storm has passed, and the station is airtight. Well done!", Style {
+    color: :green,
+    bold: true,
+  })
+
+  frame.put(
+    0,
+    4,
+    table_row(["Level", "Seed", "Time", "Tanks left", "Crackers left", "Misses"]),
+    strong,
+  )
+  for row, win in app.wins {
+    figures: List<Text> = [
+      "{win.level}",
+      "{win.seed}",
+      messages.clock(win.ticks),
+      "{win.tanks_percent}%",
+      "{win.crackers}",
+      "{win.misses}",
+    ]
+    frame.put(0, 5 + row, table_row(figures), Style {})
+  }
+
+  frame.put(0, 6 + app.wins.size, "{app.losses.with_noun("station", "stations")} lost.", Style {})
+  frame.put(0, 20, "Press Enter for a fresh run from level 1, or Q to quit.", strong)
+}
+
+fn table_row(cells: [Text]) -> Text {
+  widths = [5, 13, 9, 13, 16, 9]
+  List.filled_by(widths.size, column => cells[column].pad_start(widths[column])).join("")
+}
+
 fn run(text: Str, style: Style = Style {}) -> Run { Run { text, style } }
 
 // While meteors are due, their countdown takes the title's place.
@@ -132,7 +170,7 @@ fn status(app: App) -> Run {
     return run("Paused. Press Q again to quit, or any other key to go on.", strong)
   }
 
-  (tone, text) = messages.status(app.game)
+  (tone, text) = messages.status(app.game, is_last_level: app.level == levels.last)
   run(text, Style { color: color_of(tone), bold: true })
 }
 
@@ -151,7 +189,7 @@ fn supplies(app: App) -> List<Run> {
   [
     run("Level {app.level}  Tanks "),
     gauge(game.air.reserve, full, if game.air.reserve < full / 4 { :red } else { :cyan }),
-    run("{(game.air.reserve * 100).ceil_div(full)}%".pad_start(5), strong),
+    run("{game.tanks_percent()}%".pad_start(5), strong),
     run("  Holes left "),
     run("{game.station.leaks.size}", strong),
     run("  Crackers "),

@@ -76,7 +76,7 @@ test "each movement key takes the mechanic one cell its own way" {
 }
 
 test "a win leads to the next level, as far as the last" {
-  (level, next) = each((1, 2), (5, 6), (7, 8), (8, 8))
+  (level, next) = each((1, 2), (5, 6), (7, 8))
   var player = Player.new(level)
   player.app.game = small_game()
   expect player.press("\r\rdddDDD\x1b[Cww\x1b[Ap").contains("Patching... 4")
@@ -377,8 +377,9 @@ test "left alone, a storm strikes at 0:45 and 1:30 of play, and ends with three 
 
 // Has her finish a patch on the oldest hole at a time of play.
 fn Player.mend_at(edit self, seconds: Int) -> Text {
+  while @app.game.station.leaks.is_empty() and @app.game.outcome() is none { @app.game.tick() }
   go_near(edit @app.game, @app.game.station.leaks[0].panel.spot)
-  _ = @skip_to(seconds - 4)
+  _ = @skip_to(seconds - @app.game.patch_seconds())
   _ = @press("p")
   @skip_to(seconds)
 }
@@ -446,4 +447,73 @@ test "the help opens by itself only when a win leads to level 6" {
   expect player.press("\r").contains("meteor storm") == is_help
   _ = player.wait(5)
   expect player.app.game.ticks == if is_help { 0 } else { 5 }
+}
+
+// The closing page's lines from its table's head to its count of losses, with single spaces.
+fn Player.summary(edit self) -> List<Text> {
+  lines =
+    @screen().lines().filter(line => not line.is_blank()).map(line => line.words().list().join(" "))
+  lines[2..lines.size - 1]
+}
+
+const table_head = "Level Seed Time Tanks left Crackers left Misses"
+
+test "the closing page lists this run's wins as they ended, and counts its losses" {
+  var player = Player.new(7, 10)
+  _ = player.press("\r")
+  expect player.skip_to(300).contains("The tanks are empty")
+
+  _ = player.press("\r  ")
+  for seconds in [20, 45, 70, 95] { _ = player.mend_at(seconds) }
+  first_tanks = player.app.game.tanks_percent()
+  expect player.top_row().contains(" {first_tanks}%  Holes left 0  Crackers 14")
+
+  _ = player.press("\r ")
+  _ = player.mend_at(20)
+  _ = player.press("p")
+  _ = player.skip_to(24)
+  for seconds in [50, 80, 110, 140] { _ = player.mend_at(seconds) }
+  last_tanks = player.app.game.tanks_percent()
+  expect player.top_row().contains(" {last_tanks}%  Holes left 0  Crackers 15")
+  expect player.wait(40)
+    .contains("Airtight in 2:20, with 15 crackers left to eat! Enter: see your run")
+
+  _ = player.press("\r")
+  expect player.summary() == [
+    table_head,
+    "7 11 1:35 {first_tanks}% 14 0",
+    "8 12 2:20 {last_tanks}% 15 1",
+    "1 station lost.",
+  ]
+}
+
+test "Enter on the closing page starts a fresh run, which keeps nothing of the last" {
+  var player = Player.new(8, 4_294_967_286)
+  _ = player.press("\r")
+  player.lose()
+  _ = player.press("\r")
+  player.win()
+  expect player.press("\r\r").contains("Level 1  Tanks ██████████ 100%")
+
+  var expected: List<Text> = [table_head]
+  for level in 1..=8 {
+    if level == 6 { _ = player.press("\r") }
+    player.win()
+    _ = player.press("\r")
+    expected.push("{level} {4_294_967_287 + level} 0:10 98% 16 0")
+  }
+
+  expect player.summary() == expected + ["0 stations lost."]
+}
+
+test "on the closing page Q quits at once, and other keys do nothing" {
+  var player = Player.new(8, 1)
+  _ = player.press("\r")
+  player.win()
+  closing = player.press("\r")
+  expect closing.contains("Press Enter for a fresh run from level 1, or Q to quit.")
+  for key in ["?", "\x1b", "\t", " ", "m", "w"] { expect player.press(key) == closing }
+  expect not player.session.has_quit()
+  _ = player.press("q")
+  expect player.session.has_quit()
 }
