@@ -45,7 +45,7 @@ pub const storm_briefing = """
     3. Press M in TANKS again before the air goes stale. If any fan is
        stopped, it starts them all.
 
-  On a long trail, go ahead of the crumbs and crumble another cracker.
+  If you lose a long trail, pick it up again with another cracker.
   """
 
 // The one thing that the player most needs to know now.
