@@ -21,15 +21,21 @@ It needs a UTF-8 terminal of at least 80 by 24.
 | Q | Quit. While a game is running, press it twice |
 
 Fans sweep crumbs into the vents. Stop a module's fan and shut its hatches, and only a leak can move
-them: patch the spot where they vanish. Or stop several fans and leave the hatches open, and the crumbs
-will lead you from module to module. Either way the air goes stale, and if you linger you'll faint.
+them: patch the spot where they vanish. Or stop every fan with M and leave the hatches open, and the crumbs
+will lead you from the tanks to a hole. Either way the air goes stale, and if you linger you'll faint.
 With every hatch open and every fan running, the air stays good. The kit never runs out, but guessing
 soon makes patches too slow to beat the tanks.
 
+Levels 6 to 8 are in a meteor storm. Every 45 seconds, or within 5 of your mending the only leak, a meteor
+opens a hidden hole, even in a module that you've searched. The top row counts down to the next. You win
+once they've all struck and every hole is patched, and a win at level 8 ends the run.
+
 ## What's proved
 **Air**
-- No air appears or vanishes: the station's air, the tanks' and what has leaked always add up the same.
-- A module with all its hatches shut and no leak keeps exactly the air that it had.
+- No air appears or vanishes: the station's air, the tanks' and what has leaked always add up the same,
+  even as a meteor strikes.
+- A module with all its hatches shut and no leak keeps exactly the air that it had, until a meteor
+  holes it.
 - Any sealed module loses just what its own holes let out. Its air gets no fresher, and no staler than
   its own fumes and the mechanic's breath can make it.
 - No air, fresh or stale, passes a wall or a shut hatch, whatever else is open. It only moves between
@@ -55,22 +61,31 @@ soon makes patches too slow to beat the tanks.
 - She's always on a handrail, and never in a shut hatch. A move takes her exactly one cell if she's free
   and the way is open, and nothing else moves her.
 - A hatch or a fan only changes by its own key, from three cells away at most, or when she faints, which
-  opens and starts them all.
-- A game is won just when no hole leaks, and lost just when one does and the tanks are empty. After that
-  nothing in it changes.
-- A hole leaks until she patches it from beside it, a patch that she finishes there in time mends it,
-  and no new hole opens.
+  opens and starts them all. The one exception is M. Whenever she's free and in TANKS, it starts every
+  fan if any is stopped, and otherwise stops them all.
+- A game is won just when no hole leaks and no meteor is due, and lost just when the tanks are empty
+  before that. After that nothing in it changes.
+- A hole leaks until she patches it from beside it. A patch that she finishes there in time mends it,
+  even at the very moment that it opens.
 - P starts a patch whenever she's free and beside a wall. It takes four seconds, plus four for each
   earlier miss, unless she faints or the tanks run out first.
 - A miss is a finished patch that mends nothing. Nothing else changes their count, and a game starts with
   none.
 - She only gets dizzier while the air in her cell is over 3.5% stale or under 85% of normal pressure.
-- A station starts with the holes that were asked for, over three cells apart.
+- A station starts with the holes and meteors that were asked for, and all their holes are over three
+  cells apart.
+
+**Meteors**
+- A new hole opens only when a meteor strikes, one for each. They strike in the order and at the places
+  that the station was made with, and no key or patch changes those.
+- The wait for a meteor starts at 45 seconds, and again after each strike. It counts down with each tick
+  of play, whatever she's doing, and the meteor strikes just as it ends, unless the tanks have run out.
+  Only mending the only hole that leaks shortens it, to 5 seconds if it was longer.
 
 ## What's checked each time a station is made
 The proofs rely on these, and the program stops if one fails: modules meet only at their own hatches,
 each opening joins two neighboring cells, each fan, vent and tank outlet is in its own module's hull,
-each hole is in the hull, and the mechanic starts on a handrail.
+each hole, open or due, is in the hull, and the mechanic starts on a handrail.
 
 ## What's only tested
 - That air flows at all, and how fast: from fans to vents, and from the tanks to the holes.
@@ -85,10 +100,14 @@ each hole is in the hull, and the mechanic starts on a handrail.
 - That Space, F and H do their jobs at all. The proofs only limit what they may do.
 - The keys, the options and the screen, including that the picture gives no hole away, that names are
   whole and clear of symbols, and that crumbs and handrails show with 16 colors.
+- That pausing stops the storm, that the screen shows its countdown and each bang, and that the picture
+  gives no strike away.
+- What each level holds, how long its tanks last, the way from one to the next, and the closing page.
 - That a station can be made from any seed, that handrails reach every hole, and that holes face space
   and keep clear of the fittings.
 - That stations can be won. A simulated player who finds holes only by watching crumbs wins a sample
-  of them at every level.
+  of them at every level. In a storm she follows drafts from the tanks, and wins seeds 1 to 100 at each
+  of levels 6, 7 and 8.
 - That guessing is a poor plan. A player who patches the nearest untried wall wins at most 10 of the
   first 100 stations at level 1.
 
