@@ -21,6 +21,8 @@ test "a storm can be won when its draft is too long to follow without fainting" 
   expect play(level, seed).outcome() == :won
 }
 
+test "she goes to a hole that she saw just as she fainted" { expect play(6, 302).misses == 0 }
+
 test "a module whose crumbs have all gone isn't taken for a sound one" {
   expect play(1, each(59, 119)).outcome() == :won
 }

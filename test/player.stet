@@ -10,10 +10,14 @@ pub fn wait(edit game: Game, ticks: Int) {
   for _ in 0..ticks { game.tick() }
 }
 
+fn wait_until_free(edit game: Game) {
+  while game.activity is not :free and game.outcome() is none { game.tick() }
+}
+
 fn press(edit game: Game, action: Action) {
   game.act(action)
   wait(edit game, ticks_per_second / 5)
-  while game.activity is not :free and game.outcome() is none { game.tick() }
+  wait_until_free(edit game)
 }
 
 // The moves to each spot that she can get to, nearest first.
@@ -169,6 +173,7 @@ fn follow_drafts(edit game: Game) {
     wait(edit game, 2 * ticks_per_second)
     press(edit game, :crumble)
     found = watch_draft(edit game)
+    wait_until_free(edit game)
 
     // A long draft can outlast her, and then she picks it up again where she left off.
     trail = if found.holes.is_empty() { found.trail } else { outlet }
