@@ -1,5 +1,11 @@
 # Notes
 
+## Open question
+- Should O work in a sealed module? The ticket gives her a whiff wherever she is, but SPEC.md and rule 2
+  say that a sealed module without a leak keeps exactly what it had. So for now O is refused there, and
+  says to open a hatch. It's refused in a sealed module that leaks too, or else its light would give away
+  a hidden hole, and the very module that a meteor struck (rule 11). To allow it, rule 2 needs an exception.
+
 ## Rules that must always hold
 1. No air appears or vanishes: every whole unit is in the station, in the tanks or lost through a hole.
    No strike changes that.
@@ -15,6 +21,8 @@
 9. If I leave every hatch open and every fan running, stale air never makes me dizzy.
 10. A new hole opens only when a meteor strikes, one for each.
 11. Nothing but the air and the crumbs tells where a meteor struck, or will strike.
+12. She never gets more than three whiffs on a station, and a refused O spends nothing.
+13. A whiff never takes the last of the tanks' air.
 
 ## Other rules
 - The tanks top up the station at one outlet, which shuts while their module is sealed, so that rule 2
@@ -45,11 +53,20 @@
   narrowest module, six letters fill that plate, and only the handrails set it off from the walls.
 - A last patch that would be done at the very moment that the tanks run out is too late.
 - A win leads to the next level, as far as 8, and a loss to a new station at the same level. Each station
-  comes with full tanks, a full packet and no misses.
+  comes with full tanks, a full packet, three whiffs and no misses.
 - After a win at level 8, Enter shows the closing page, where only Q and Enter do anything. A fresh run
   starts at once, at level 1 with the next seed. Nothing is saved.
 - Tab turns the help's page. When a win leads to level 6, the help opens at the page about the storm.
 - The game pauses while the terminal is too small.
+
+### Whiffs
+- A whiff moves a hundredth of what the full tanks held into her own cell, as fresh air, and her dizziness
+  drops to nothing. It takes no time. From there it's ordinary air. A faint gives no whiff back.
+- A refused O gives the first reason that applies: none are left, she isn't dizzy, the tanks hold no more
+  than one whiff, or her module is sealed. It says nothing while she's patching or has fainted, or once the
+  game is over.
+- O works in a hatchway, and while TANKS is sealed with her outside it.
+- The key and its count are beside the Dizzy gauge, lit just when O would work, so not at the quit prompt.
 
 ### The storm
 - Levels 6, 7 and 8 have 4, 6 and 8 modules, 1, 1 and 2 holes at first, and 2, 3 and 3 meteors. Doing
