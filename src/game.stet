@@ -10,6 +10,7 @@ import ./station { Hole, HoleKind, Station }
 
 pub const ticks_per_second = 20
 pub const crackers_in_packet = 16
+const whiffs_per_station = 3
 const first_patch_seconds = 4
 const seconds_per_miss = 4
 const faint_ticks = 15 * ticks_per_second
@@ -22,9 +23,10 @@ const lull_ticks = 5 * ticks_per_second
 // How many cells away the mechanic can work a hatch or a fan.
 const reach = 3
 
-pub type Action = move(Side) | crumble | work_hatch | work_fan | work_master_switch | patch
+pub type Action = move(Side) | crumble | work_hatch | work_fan | work_master_switch | patch | whiff
 pub type Activity = free | patching(ticks_left: Size) | fainted(ticks_left: Size)
 pub type Outcome = won | lost
+pub type WhiffRefusal = none_left | not_dizzy | tanks_too_low | sealed_in
 
 // Something to tell the player.
 pub type Event =
@@ -43,6 +45,8 @@ pub type Event =
   | no_hull_in_reach
   | patched(HoleKind)
   | patch_missed
+  | whiff_taken
+  | whiff_refused(WhiffRefusal)
   | woke
   | meteor_struck
 
@@ -54,6 +58,7 @@ pub type Game {
   pub readonly activity: Activity = :free,
   pub readonly dizziness: Dizziness = 0,
   pub readonly crackers: Size = crackers_in_packet,
+  pub readonly whiffs: Size = whiffs_per_station,
   pub readonly crumbs: List<Crumb> = [],
   // How many finished patches have mended nothing.
   pub readonly misses: Size = 0,
@@ -130,6 +135,19 @@ pub fn Game.patch_seconds(self) -> Size {
   first_patch_seconds + seconds_per_miss * @misses
 }
 
+fn Game.whiff_units(self) -> Size { @full_tanks / 100 }
+
+// Why she can't have a whiff, even if she's free to act.
+pub fn Game.whiff_refusal(self) -> WhiffRefusal? {
+  if @whiffs == 0 { return :none_left }
+  if @dizziness == 0 { return :not_dizzy }
+  if @air.reserve <= @whiff_units() { return :tanks_too_low }
+
+  // A sealed module with no leak has to keep exactly the air that it had. One that leaks is refused
+  // too, or the answer would give its hole away.
+  if @current_module() is some(id) and @station.is_sealed(id) { :sealed_in } else { none }
+}
+
 // Whether the game is over, or the mechanic is patching or has fainted.
 pub fn Game.ignores_actions(self) -> Bool { @outcome() is not none or @activity is not :free }
 
@@ -142,8 +160,9 @@ spec fn Game.can_stand_at(self, spot: Spot) -> Bool {
 spec fn is_in_reach(a: Spot, b: Spot) -> Bool { (a.x - b.x).abs() + (a.y - b.y).abs() <= 3 }
 
 pub fn Game.act(edit self, action: Action) {
-  // Only time moves air, mends a hole or brings a meteor.
-  claim @air == old @air and @station.leaks == old @station.leaks
+  // Only time mends a hole or brings a meteor, and only time or a whiff moves air.
+  claim if action is not :whiff { @air == old @air }
+  claim @station.leaks == old @station.leaks
   claim @station.meteors == old @station.meteors and @ticks_to_strike == old @ticks_to_strike
 
   // A key takes the mechanic one cell the way that she chose, if she's free to go there, and
@@ -222,6 +241,7 @@ pub fn Game.act(edit self, action: Action) {
     :work_fan => @work_fan()
     :work_master_switch => @work_master_switch()
     :patch => @start_patch()
+    :whiff => @take_whiff()
   }
 }
 
@@ -264,6 +284,14 @@ fn Game.work_master_switch(edit self) {
 fn Game.start_patch(edit self) {
   if not @is_beside_hull() { return @report(:no_hull_in_reach) }
   @activity = :patching(@patch_seconds() * ticks_per_second)
+}
+
+fn Game.take_whiff(edit self) {
+  if @whiff_refusal() is some(reason) { return @report(:whiff_refused(reason)) }
+  @whiffs -= 1
+  _ = @air.refill(@mechanic.cell(), @whiff_units())
+  @dizziness = 0
+  @report(:whiff_taken)
 }
 
 // What a tick would make of the air with nobody aboard.

@@ -1,3 +1,4 @@
+import /test/player { routes }
 import ./air { full_cell }
 import ./level
 import ./samples { at, panel, small_game, small_storm, two_modules }
@@ -326,4 +327,190 @@ test "a meteor that's due just as the tanks run out doesn't strike" {
   game.wait(46)
   expect game.outcome() == :lost and game.ticks == idle.ticks + units_to_spare
   expect game.station.leaks.size == 1 + units_to_spare
+}
+
+fn with_fans_stopped(number: level.Level, seed: Int) -> Game {
+  var game = level.start(number, seed)
+  game.act(:work_master_switch)
+  game
+}
+
+fn Game.wait_until_dizzy(edit self, dizziness: Dizziness = 1) {
+  while @dizziness < dizziness {
+    expect @outcome() is none
+    @tick()
+  }
+}
+
+// This leaves out the air, her dizziness, her whiffs and the news.
+fn Game.is_otherwise_like(self, other: Game) -> Bool {
+  (@station, @ticks, @ticks_to_strike) == (other.station, other.ticks, other.ticks_to_strike)
+    and (@mechanic, @activity, @misses) == (other.mechanic, other.activity, other.misses)
+    and (@crackers, @crumbs) == (other.crackers, other.crumbs)
+}
+
+// Expects O to clear her head with this much fresh air from the tanks, and to do nothing else.
+fn Game.expect_whiff(edit self, units: Size) {
+  before = copy self
+  @act(:whiff)
+  cell = @mechanic.cell()
+  expect @air.reserve == before.air.reserve - units and @air.stale == before.air.stale
+  expect @air.units[cell] == before.air.units[cell] + units and @latest() == :whiff_taken
+  expect @dizziness == 0 and @whiffs == before.whiffs - 1 and @is_otherwise_like(before)
+}
+
+fn Game.expect_no_whiff(edit self) {
+  before = copy self
+  @act(:whiff)
+  expect @air.units == before.air.units and @air.stale == before.air.stale
+  expect (@air.reserve, @dizziness, @whiffs)
+    == (before.air.reserve, before.dizziness, before.whiffs)
+  expect @is_otherwise_like(before)
+}
+
+fn Game.expect_refusal(edit self, reason: WhiffRefusal) {
+  @expect_no_whiff()
+  expect @latest() == :whiff_refused(reason)
+}
+
+// Lets air out of the tanks and straight into space, until they hold this much.
+fn Game.drain_tanks_to(edit self, units: Size) {
+  outside = at(0, 0).cell()
+  drained = @air.refill(outside, @air.reserve - units)
+  expect @air.leak(outside, drained) == drained and @air.reserve == units
+}
+
+const level_1_whiff = full_cell * 15 / 10
+
+test "a whiff at 0:55 puts off the faint that would come at about 1:05" {
+  var game = with_fans_stopped(1, 3)
+  game.wait_until(55)
+  var without = copy game
+  without.wait_until(70)
+  expect without.activity is :fainted(_)
+
+  game.expect_whiff(level_1_whiff)
+  game.wait_until(70)
+  expect game.activity is :free and game.dizziness > 0
+  expect game.whiffs == 2 and game.station.stopped_fans.size == 3
+}
+
+test "there's no fourth whiff, even after a faint, and the meteors keep their times" {
+  var game = with_fans_stopped(6, 1), presses = 0, strikes = List<Size>()
+  while game.latest() != :woke or not game.station.meteors.is_empty() {
+    due = game.station.meteors.size
+    game.tick()
+    expect game.outcome() is none
+    if game.station.meteors.size < due { strikes.push(game.ticks) }
+    if game.dizziness >= max_dizziness / 2 and presses < 4 {
+      presses += 1
+      if presses < 4 {
+        game.expect_whiff(full_cell * 18 / 10)
+      } else {
+        game.expect_refusal(:none_left)
+      }
+    }
+  }
+
+  expect presses == 4 and game.whiffs == 0
+  expect strikes == [45 * ticks_per_second, 90 * ticks_per_second]
+}
+
+fn Game.follow(edit self, route: [Side]) {
+  for side in route { @act(:move(side)) }
+}
+
+test "a whiff reaches the module that's farthest from TANKS, and a hatchway" {
+  var game = with_fans_stopped(5, 3)
+  plan = copy game.station.layout
+  farthest =
+    routes(game).entry_list().last_where(way => plan.modules.any(room => room.hub == way.key))
+  game.follow((farthest else panic("every hatch is open")).value)
+  game.wait_until_dizzy()
+  game.expect_whiff(full_cell * 21 / 10)
+  expect game.current_module() is some(id) and id != tank_module
+
+  nearest = routes(game).entry_list().first_where(way => plan.tile(way.key) is :hatchway(_))
+  game.follow((nearest else panic("every module has a hatch")).value)
+  game.wait_until_dizzy()
+  game.expect_whiff(full_cell * 21 / 10)
+  expect game.current_module() is none and game.whiffs == 1
+}
+
+test "a whiff has to leave at least one unit in the tanks" {
+  var game = with_fans_stopped(1, 3)
+  game.wait_until(55)
+  game.drain_tanks_to(level_1_whiff + 1)
+  var short = copy game
+  short.drain_tanks_to(level_1_whiff)
+  short.expect_refusal(:tanks_too_low)
+
+  game.expect_whiff(level_1_whiff)
+  expect game.air.reserve == 1 and game.outcome() is none
+}
+
+test "a refused whiff gives the first reason that applies" {
+  var game = small_game()
+  game.go(:east, 2)
+  game.act(:work_hatch)
+  game.wait_until_dizzy()
+  game.expect_refusal(:sealed_in)
+  game.drain_tanks_to(1)
+  game.expect_refusal(:tanks_too_low)
+  game.dizziness = 0
+  game.expect_refusal(:not_dizzy)
+  game.whiffs = 0
+  game.expect_refusal(:none_left)
+}
+
+test "a sealed module gets no whiff until a hatch opens, whether it's sound or leaks" {
+  var game = small_game()
+  game.go(:east, each(3, 7))
+  game.act(:work_hatch)
+  game.wait_until_dizzy()
+  game.expect_refusal(:sealed_in)
+  game.act(:work_hatch)
+  game.expect_whiff(full_cell)
+}
+
+test "a whiff still comes when she has sealed TANKS from outside" {
+  var game = with_fans_stopped(1, 3)
+  game.go(:east, 9)
+  game.act(:work_hatch)
+  game.wait_until_dizzy()
+  expect game.station.is_sealed(tank_module)
+  game.expect_whiff(level_1_whiff)
+}
+
+test "O does nothing once the game is won or lost" {
+  var game = small_game()
+  game.act(:work_master_switch)
+  game.go_to_crack()
+  game.wait_until_dizzy(max_dizziness / 10)
+  outcome = each(Outcome.all)
+  if outcome is :won { game.act(:patch) } else { game.drain_tanks_to(1) }
+  game.wait(4)
+  last_news = game.news
+  game.expect_no_whiff()
+  expect game.outcome() == outcome and game.dizziness > 0 and game.news == last_news
+}
+
+test "crumbs still tell the truth if she opens a hatch for a whiff, and shuts it at once" {
+  var game = small_game(reserve_cells: 260)
+  game.act(:work_master_switch)
+  is_leaky = each(false, true)
+  game.go(:east, if is_leaky { 7 } else { 3 })
+  game.act(:work_hatch)
+  game.wait_until_dizzy()
+  for action in [Action.work_hatch, :whiff, :work_hatch, :crumble] { game.act(action) }
+  expect game.whiffs == 2
+
+  game.wait(3)
+  settled = copy game.crumbs
+  game.wait(15)
+  if is_leaky {
+    expect game.crumbs.is_empty() and game.station.is_sealed(1)
+  } else {
+    expect game.crumbs == settled and settled.size == crumbs_in_cracker
+  }
 }

@@ -110,6 +110,12 @@ fn describe(event: Event, game: Game) -> (Tone, Text) {
       :urgent,
       "The patch floats off. There's no hole here. The next will take {game.patch_seconds()} seconds.",
     )
+    :whiff_taken => (:good, "A whiff of fresh air clears your head.")
+    :whiff_refused(:none_left) => (:urgent, "You have no whiffs left.")
+    :whiff_refused(:not_dizzy) => (:plain, "You aren't dizzy, so you don't need a whiff.")
+    :whiff_refused(:tanks_too_low) => (:urgent, "The tanks are too low for a whiff.")
+    :whiff_refused(:sealed_in) =>
+      (:urgent, "A whiff can't get into a sealed module. Open a hatch first.")
     :woke => (:plain, "You come to, with a headache.")
     :meteor_struck => (:urgent, "Bang! A meteor has holed the station.")
   }
