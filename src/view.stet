@@ -76,6 +76,7 @@ fn action_for(key: tui.Key) -> Action? {
     :char('f') => :work_fan
     :char('m') => :work_master_switch
     :char('p') => :patch
+    :char('o') => :whiff
     else => none
   }
 }
@@ -106,7 +107,7 @@ fn draw_help(edit frame: Frame, app: App, shown: HelpPage) {
 
 fn draw_game(edit frame: Frame, app: App) {
   frame.put_row(0, 0, [heading(app.game)] + supplies(app))
-  frame.put_row(0, 1, surroundings(app.game))
+  frame.put_row(0, 1, surroundings(app.game) + [whiff_key(app)])
   var map = Frame.new((scene.width, scene.height))
   scene.draw(edit map, app.game)
   frame.put_frame(0, 2, map)
@@ -200,14 +201,21 @@ fn supplies(app: App) -> List<Run> {
 fn surroundings(game: Game) -> List<Run> {
   inhaled = breathing.sample(game.air, game.mechanic.cell())
   [
-    run(whereabouts(game).pad_end(28)),
+    run(whereabouts(game).pad_end(25)),
     run("Pressure "),
     reading("{(inhaled.pressure + 5) / 10}%".pad_end(5), inhaled.is_thin()),
     run(" Stale "),
     reading("{inhaled.staleness / 10}.{inhaled.staleness % 10}%".pad_end(6), inhaled.is_stale()),
-    run(" Dizzy "),
+    run("Dizzy "),
     gauge(game.dizziness, max_dizziness, :magenta),
   ]
+}
+
+// The bottom row has no room for this key.
+fn whiff_key(app: App) -> Run {
+  game = app.game
+  is_usable = app.mode is :playing and not game.ignores_actions() and game.whiff_refusal() is none
+  run(" O whiff {game.whiffs}", if is_usable { strong } else { faint })
 }
 
 fn whereabouts(game: Game) -> Text {

@@ -183,7 +183,7 @@ test "any keys leave the mechanic in sight and the air accounted for" (
   seed: u32,
   choices: [u8; 24],
 ) {
-  keys = ["w", "a", "s", "d", "wwww", "aaaa", "ssss", "dddd", " ", "h", "f", "m"]
+  keys = ["w", "a", "s", "d", "wwww", "aaaa", "ssss", "dddd", " ", "h", "f", "m", "o"]
   var player = Player.new(level, seed)
   _ = player.press("\r")
   for choice in choices {
@@ -516,4 +516,115 @@ test "on the closing page Q quits at once, and other keys do nothing" {
   expect not player.session.has_quit()
   _ = player.press("q")
   expect player.session.has_quit()
+}
+
+// The key's text on the screen, and whether it's lit.
+fn Player.whiff_light(self) -> (Text, Bool) {
+  row = page(@app).runs()[1]
+  key = row.first_where(each => each.text.contains("O whiff")) else panic("O isn't shown")
+  (key.text.trim(), key.style == strong)
+}
+
+const cleared = "A whiff of fresh air clears your head."
+const empty_gauge = "Dizzy ░░░░░░░░░░"
+
+test "play starts with 3 whiffs and O unlit, and O only says that she isn't dizzy" {
+  var player = Player.new(1, 3)
+  _ = player.press("\r")
+  expect player.whiff_light() == ("O whiff 3", false)
+  expect player.press("o").contains("You aren't dizzy")
+  expect player.whiff_light() == ("O whiff 3", false)
+  expect player.app.game.air.reserve == 150 * full_cell
+}
+
+test "O is lit while she's dizzy, and empties the gauge until no whiffs are left" {
+  var player = Player.new(1, 3)
+  _ = player.press("\rm")
+  expect not player.skip_to(55).contains(empty_gauge)
+  for left in [3, 2, 1] {
+    expect player.whiff_light() == ("O whiff {left}", true)
+    screen = player.press(if left == 2 { "O" } else { "o" })
+    expect screen.contains(cleared) and screen.contains(empty_gauge)
+    expect player.whiff_light() == ("O whiff {left - 1}", false)
+    while player.app.game.dizziness == 0 { player.app.game.tick() }
+  }
+
+  expect player.whiff_light() == ("O whiff 0", false)
+  expect player.press("o").contains("You have no whiffs left.")
+}
+
+test "O is unlit and does nothing during a patch or a faint" {
+  var player = Player.new(1, 3)
+  _ = player.press("\rm")
+  _ = player.skip_to(55)
+  patching = player.press("dddddwp")
+  expect patching.contains("Patching... 4") and player.press("o") == patching
+  _ = player.skip_to(59, ticks_early: 1)
+  expect player.press("o").contains("Patching... 1")
+  expect player.whiff_light() == ("O whiff 3", false)
+  _ = player.skip_to(59)
+  expect player.whiff_light() == ("O whiff 3", true)
+
+  while player.app.game.activity is :free { player.app.game.tick() }
+  fainted = player.screen()
+  expect fainted.contains("You've fainted") and player.press("o") == fainted
+  expect player.whiff_light() == ("O whiff 3", false)
+}
+
+test "O is unlit and says why when the tanks are too low" {
+  var game = small_game(reserve_cells: 12)
+  game.act(:work_master_switch)
+  while game.air.reserve > game.full_tanks / 100 { game.tick() }
+  var player = Player.resume(game)
+  expect player.whiff_light() == ("O whiff 3", false)
+  expect player.press("o").contains("The tanks are too low for a whiff.")
+}
+
+test "O looks and answers the same in a sealed module, whether it's sound or leaks" {
+  var player = Player.resume(small_game())
+  _ = player.press(each("dddh", "dddddddh"))
+  _ = player.skip_to(35)
+  expect player.whiff_light() == ("O whiff 3", false)
+  expect player.press("o").contains("A whiff can't get into a sealed module. Open a hatch first.")
+  _ = player.press("h")
+  expect player.whiff_light() == ("O whiff 3", true)
+}
+
+test "at the quit prompt O is unlit, and only goes back to the game" {
+  var player = Player.new(1, 3)
+  _ = player.press("\rm")
+  _ = player.skip_to(55)
+  _ = player.press("q")
+  expect player.whiff_light() == ("O whiff 3", false)
+  _ = player.press("o")
+  expect player.whiff_light() == ("O whiff 3", true)
+}
+
+test "O is lit just when it would give a whiff" (steps: [Step; 24]) {
+  var player = Player.resume(small_storm())
+  _ = player.press("mddd")
+  _ = player.skip_to(40)
+  for step in steps {
+    var after = copy player.app.game
+    after.act(:whiff)
+    left = player.app.game.whiffs
+    expect player.whiff_light() == ("O whiff {left}", after.whiffs < left)
+    take_step(edit player.app.game, step)
+  }
+}
+
+test "each station starts with 3 whiffs, however many she took on the last" {
+  var player = Player.new(1, 3)
+  _ = player.press("\rm")
+  for seconds in [55, 70] {
+    _ = player.skip_to(seconds)
+    expect player.press("o").contains(cleared)
+  }
+
+  _ = player.press("m")
+  _ = player.mend_at(85)
+  expect player.mend_at(100).contains("Airtight") and player.whiff_light() == ("O whiff 1", false)
+  expect player.press("\r").contains("Level 2") and player.whiff_light() == ("O whiff 3", false)
+  expect player.skip_to(240).contains("The tanks are empty")
+  expect player.press("\r").contains("100%  Holes") and player.whiff_light() == ("O whiff 3", false)
 }
