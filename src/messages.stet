@@ -12,15 +12,15 @@ pub const briefing = """
 
     Arrows or WASD   Move along the handrails.
     Space            Crumble a cracker. The crumbs go where the air goes.
-    F                Stop or start a fan that's near you.
+    F, H             Stop or start a fan near you, or shut or open a hatch.
     M                Stop or start all the fans, from anywhere in TANKS.
-    H                Shut or open a hatch that's near you.
     P                Patch the wall right beside you. It takes 4 seconds,
                      plus 4 for each earlier miss on this station.
+    O                Clear a dizzy head with a whiff of air: 1% of full tanks.
+                     You get 3 a station. It won't work in a sealed module.
 
   Fans sweep crumbs into the vents. Stop a module's fan and shut its hatches,
-  and only a leak can move them: patch the spot where they vanish. If they
-  hang still, that module is sound.
+  then patch where the crumbs vanish. If they hang still, it has no leak.
 
   Still air goes stale and tints the floor. Gray is a warning, purple makes
   you dizzy, and red does it faster. If you faint, the alarm opens every
@@ -43,7 +43,7 @@ pub const storm_briefing = """
     2. Crumble a cracker by the outlet, follow the crumbs through the hatches,
        and patch where they vanish. If they split up, each trail has a hole.
     3. Press M in TANKS again before the air goes stale. If any fan is
-       stopped, it starts them all.
+       stopped, it starts them all. If you get dizzy on the way, press O.
 
   If you lose a long trail, pick it up again with another cracker.
   """

@@ -628,3 +628,15 @@ test "each station starts with 3 whiffs, however many she took on the last" {
   expect player.skip_to(240).contains("The tanks are empty")
   expect player.press("\r").contains("100%  Holes") and player.whiff_light() == ("O whiff 3", false)
 }
+
+test "the help explains O, and the closing page leaves it out" {
+  var player = Player.new(8, 1)
+  help = player.screen()
+  expect help.contains("O                Clear a dizzy head with a whiff of air: 1% of full tanks.")
+  expect help.contains("You get 3 a station. It won't work in a sealed module.")
+  expect player.press("\t").contains("If you get dizzy on the way, press O.")
+  _ = player.press("\r")
+  player.win()
+  closing = player.press("\r")
+  expect closing.contains("The storm has passed") and not closing.contains("whiff")
+}
