@@ -4,7 +4,7 @@ import ./air { Air, only_leaks }
 import ./airflow { Currents, fumes_in_module, is_gap, is_open_duct, tight_modules_keep_air }
 import ./breathing { Dizziness, max_dizziness }
 import ./crumb { Crumb, are_accounted_for, drift_all, none_cross_a_seal }
-import ./grid { Side, Spot }
+import ./grid { Cell, Side, Spot }
 import ./layout { tank_module }
 import ./station { Hole, HoleKind, Station }
 
@@ -80,6 +80,7 @@ pub type Game {
 pub fn Game.new(take station: Station, reserve: Size, take rng: Rng) -> Game {
   claim result.misses == 0 and result.activity is :free
   claim result.ticks_to_strike == 45 * ticks_per_second
+  claim result.whiffs == 3 and result.full_tanks == result.air.reserve
 
   mechanic = station.layout.modules[tank_module].hub
   if not (station.layout.has_rail(mechanic) and station.is_open(mechanic)) {
@@ -157,13 +158,46 @@ spec fn Game.can_stand_at(self, spot: Spot) -> Bool {
   @station.layout.has_rail(spot) and @station.is_open(spot)
 }
 
+spec fn Game.can_whiff(self) -> Bool {
+  @can_act()
+    and @whiffs > 0
+    and @dizziness > 0
+    and 100 * @air.reserve > @full_tanks
+    and not (@station.layout.tile(@mechanic) is :floor(id) and @station.is_sealed(id))
+}
+
 spec fn is_in_reach(a: Spot, b: Spot) -> Bool { (a.x - b.x).abs() + (a.y - b.y).abs() <= 3 }
 
 pub fn Game.act(edit self, action: Action) {
-  // Only time mends a hole or brings a meteor, and only time or a whiff moves air.
-  claim if action is not :whiff { @air == old @air }
-  claim @station.leaks == old @station.leaks
+  // No key takes any time, mends a hole or brings a meteor.
+  claim @ticks == old @ticks and @station.leaks == old @station.leaks
   claim @station.meteors == old @station.meteors and @ticks_to_strike == old @ticks_to_strike
+
+  // O spends a whiff to clear her head, and moves a hundredth of the full tanks to her cell as
+  // fresh air. No other key does any of that, and nor does an O that's refused.
+  claim if action is :whiff and (old self).can_whiff() {
+    (cell, whiff) = (@mechanic.cell(), @full_tanks / 100)
+    @whiffs == old @whiffs - 1
+      and @dizziness == 0
+      and @air.reserve == old @air.reserve - whiff
+      and @air.units == (old @air.units).with_item_at(cell, (old @air.units)[cell] + whiff)
+      and @air.stale == old @air.stale
+  } else {
+    @whiffs == old @whiffs and @dizziness == old @dizziness and @air == old @air
+  }
+
+  claim @full_tanks == old @full_tanks
+
+  // No key takes the last of the tanks' air, or makes any air appear or vanish.
+  claim if old @air.reserve > 0 { @air.reserve > 0 }
+  claim @air.total() == (old @air).total()
+
+  // No key changes the air in a sealed module.
+  claim every cell: Cell {
+    if @station.layout.tiles[cell] is :floor(id) and (old @station).is_sealed(id) {
+      @air.units[cell] == old @air.units[cell] and @air.stale[cell] == old @air.stale[cell]
+    }
+  }
 
   // A key takes the mechanic one cell the way that she chose, if she's free to go there, and
   // otherwise nowhere. So she can't jump a shut hatch.
@@ -447,6 +481,9 @@ pub fn Game.tick(edit self) {
   // Time doesn't move the mechanic or the walls, or change what's in her packet.
   claim @mechanic == old @mechanic and @crackers == old @crackers
   claim identical(@station.layout, old @station.layout)
+
+  // No whiff comes back, even after a faint, and their size stays the same.
+  claim @whiffs == old @whiffs and @full_tanks == old @full_tanks
 
   claim if (old self).outcome() is not none { identical(self, old self) }
 
