@@ -16,6 +16,7 @@ It needs a UTF-8 terminal of at least 80 by 24.
 | F, H | Work a nearby fan or hatch |
 | M | Anywhere in TANKS, start every fan if any is stopped, and otherwise stop them all |
 | P | Patch the wall beside you. It takes four seconds, plus four for each earlier miss on this station |
+| O | Clear a dizzy head with a whiff of air from the tanks. You get three on each station |
 | ? or Esc | Pause, and show the help and the station's seed. Tab turns its page |
 | Enter | After a win or a loss, go to a new station. After a win at level 8, see how the run went |
 | Q | Quit. While a game is running, press it twice |
@@ -26,6 +27,10 @@ will lead you from the tanks to a hole. Either way the air goes stale, and if yo
 With every hatch open and every fan running, the air stays good. The kit never runs out, but guessing
 soon makes patches too slow to beat the tanks.
 
+A whiff costs a hundredth of what the full tanks held, and comes out where you are, so it may stir the
+crumbs. It works anywhere but in a sealed module, and never takes the last of the tanks' air. The count
+is beside the Dizzy gauge, and is lit when O would work.
+
 Levels 6 to 8 are in a meteor storm. Every 45 seconds, or within 5 of your mending the only leak, a meteor
 opens a hidden hole, even in a module that you've searched. The top row counts down to the next. You win
 once they've all struck and every hole is patched, and a win at level 8 ends the run.
@@ -33,17 +38,27 @@ once they've all struck and every hole is patched, and a win at level 8 ends the
 ## What's proved
 **Air**
 - No air appears or vanishes: the station's air, the tanks' and what has leaked always add up the same,
-  even as a meteor strikes.
+  even as a meteor strikes or she takes a whiff.
 - A module with all its hatches shut and no leak keeps exactly the air that it had, until a meteor
   holes it.
 - Any sealed module loses just what its own holes let out. Its air gets no fresher, and no staler than
   its own fumes and the mechanic's breath can make it.
 - No air, fresh or stale, passes a wall or a shut hatch, whatever else is open. It only moves between
   open cells that are side by side, or from a vent to a running fan in the same module or beyond an open
-  hatch. It only leaves by a hole, and only comes in at the tanks' outlet. This is claimed of each call
-  to Air's `move`, `mingle`, `leak` and `refill`, so a new way to move air needs a claim of its own.
+  hatch. It only leaves by a hole, and only comes in at the tanks' outlet or as a whiff. This is claimed
+  of each of a tick's calls to Air's `move`, `mingle`, `leak` and `refill`, so a new way to move air needs
+  a claim of its own.
 - With every hatch open and every fan running, the air is just as if the mechanic weren't aboard,
-  wherever she stands. That it then stays good is only tested.
+  wherever she stands, unless she takes a whiff. That it then stays good is only tested.
+
+**Whiffs**
+- O gives a whiff just when the game is on, she's free and dizzy, she has one left, the tanks hold more
+  than one, and she isn't in a sealed module. Otherwise it spends no whiff and no air, and she's as dizzy
+  as before.
+- A whiff drops her dizziness to nothing, and moves a hundredth of what the tanks started with, rounded
+  down to a whole unit, to her cell as fresh air. It takes no time, and changes no fan, hatch or meteor.
+- A game starts with three, each whiff uses one, and nothing gives any back.
+- A whiff never takes the last of the tanks' air.
 
 **Currents and crumbs**
 - In each of a tick's passes, the currents out of a cell add up to just the air that it lost.
@@ -98,6 +113,8 @@ each hole, open or due, is in the hull, and the mechanic starts on a handrail.
 - That a station that's left open and running never gets stale enough to make her dizzy. It's tried on
   drawn stations for two minutes, and on the worst aired ones that are known for ten.
 - That Space, F and H do their jobs at all. The proofs only limit what they may do.
+- Which reason a refused O gives, that O is lit just when it would work, and that crumbs still settle or
+  find the hole in a module that's sealed just after a whiff.
 - The keys, the options and the screen, including that the picture gives no hole away, that names are
   whole and clear of symbols, and that crumbs and handrails show with 16 colors.
 - That pausing stops the storm, that the screen shows its countdown and each bang, and that the picture
