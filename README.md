@@ -124,7 +124,8 @@ each hole, open or due, is in the hull, and the mechanic starts on a handrail.
   and keep clear of the fittings.
 - That stations can be won. A simulated player who finds holes only by watching crumbs wins a sample
   of them at every level. In a storm she follows drafts from the tanks, and wins seeds 1 to 100 at each
-  of levels 6, 7 and 8.
+  of levels 6, 7 and 8. Those 300 storms are slow, so they're run by hand:
+  `stet build slow/storms.stet -o tmp/storms && tmp/storms`.
 - That guessing is a poor plan. A player who patches the nearest untried wall wins at most 10 of the
   first 100 stations at level 1.
 

@@ -1,7 +1,7 @@
 // Checks that following the crumbs wins the first 100 storms at each level. This is a script so
 // that its 300 games can use every core.
 import cores
-import ./player
+import /test/player
 
 fn main() {
   seeds = List.filled_by(100, index => index + 1)
