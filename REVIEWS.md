@@ -1,0 +1,39 @@
+# Reviews
+
+## 2027-01-08, at 5aa95cd
+### Bug: a whiff can empty the tanks at once, and lose a game that she'd have won
+- **Input.** Run `tmp/main --level 1 --seed 3`. Press Enter, and then `dddddddddwwp`, which mends the
+  puncture. When that's done, press `ssaaaass` to stand at the tanks' outlet. Press M when Tanks reads 9%
+  (8:49). When it reads 2% (9:29), her head is swimming and O is lit. Press O.
+- **Right answer.** The tanks hold 2.996 cells of air, and a whiff is 1.5. So about 1.5 should be left,
+  which is six seconds of this leak, or else O should be refused. The ticket says that a whiff is exactly a
+  hundredth of the full tanks, and that it "never takes the last of the tanks' air" (rule 13 in NOTES.md).
+- **What it did.** The key takes 1.5 cells, and the other 1.496 are gone within 0.2 seconds: "The tanks are
+  empty." Without O they last 12 seconds more, and `wwddddssdddddp` at five keys a second wins at 9:36. She
+  also wins if she takes the whiff at the end of that walk. The loss and the win without O were seen both
+  in the built program and in a Session.
+- **How far it goes.** Within a second of O, the tanks can be 2.4 to 2.7 whiffs lower than in the same game
+  without it. That's the worst spot on 12 stations, at each of the eight levels. At 0:55 in the ticket's
+  case 2, it's 1.4 whiffs where she stands, 2.1 at the outlet, and under 1.2 in the other modules.
+
+### For the owner to decide
+None of these breaks a rule. Each is at level 1, seed 3.
+- **Holding O can spend all three whiffs.** Press M at once, and at 0:55 press O three times, 50 ms apart,
+  as a repeating key does. She's a trace dizzy again by each press, so all three go in a tenth of a second.
+- **O is refused in a sealed module,** which is where the help sends her to search (NOTES.md's open
+  question). Press `dddddh`, and O at 0:35. H, O, H gets her the whiff at no extra cost.
+- **The Tanks gauge gives no warning while TANKS is sealed.** Press `ddddd`, and H when it reads 15%. Forty
+  seconds later it still reads 15%. Press H, and the game is lost in 1.7 seconds.
+- **One Q in the help ends a game that's under way.** In play it takes two.
+
+### What else was tried, with nothing found
+- At each level, 20,000 seeds and the least and greatest: every station is made, with every hole in reach.
+- At each level, the simulated player won all of 200 new seeds, and 50 games of random keys had no panic.
+- At each level, 100 stations left alone had good air at every handrail until the end. On 100 more, with
+  the fans stopped and whiffs allowed, a crumb from the outlet reached a hole before she fainted.
+- In 2,600 modules that were opened and sealed again, 650 of them just after a whiff, crumbs hung still
+  just when there was no hole.
+- Shutting both leaks away and waiting by the fan in TANKS kept the tanks at 100% for half an hour
+  (level 1, seed 4), as NOTES.md allows.
+- On a real terminal: sizes from 1 by 1 to 300 by 90, a flood of keys, odd keys, an empty packet and both
+  pages of help. Also options out of range, and no terminal.
