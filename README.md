@@ -36,32 +36,33 @@ opens a hidden hole, even in a module that you've searched. The top row counts d
 once they've all struck and every hole is patched, and a win at level 8 ends the run.
 
 ## What's proved
+A module is *sealed* when all its hatches are shut. The mechanic is *free* when she isn't patching and
+hasn't fainted. Time passes in *ticks*, 20 to a second, and the air moves in several *passes* each tick.
+
 **Air**
 - No air appears or vanishes: the station's air, the tanks' and what has leaked always add up the same,
   even as a meteor strikes or she takes a whiff.
-- A module with all its hatches shut and no leak keeps exactly the air that it had, until a meteor
-  holes it.
+- A sealed module with no leak keeps exactly the air that it had, until a meteor holes it.
 - Any sealed module loses just what its own holes let out. Its air gets no fresher, and no staler than
   its own fumes and the mechanic's breath can make it.
 - No air, fresh or stale, passes a wall or a shut hatch, whatever else is open. It only moves between
   open cells that are side by side, or from a vent to a running fan in the same module or beyond an open
-  hatch. It only leaves by a hole, and only comes in at the tanks' outlet or as a whiff. This is claimed
-  of each of a tick's calls to Air's `move`, `mingle`, `leak` and `refill`, so a new way to move air needs
-  a claim of its own.
+  hatch. It only leaves by a hole, and only comes in at the tanks' outlet or as a whiff.
 - With every hatch open and every fan running, the air is just as if the mechanic weren't aboard,
   wherever she stands, unless she takes a whiff. That it then stays good is only tested.
 
 **Whiffs**
 - O gives a whiff just when the game is on, she's free and dizzy, she has one left, the tanks hold more
-  than one, and she isn't in a sealed module. Otherwise it spends no whiff and no air, and she's as dizzy
-  as before.
+  than one whiff, and she isn't in a sealed module. Otherwise it spends no whiff and no air, and she's as
+  dizzy as before.
 - A whiff drops her dizziness to nothing, and moves a hundredth of what the tanks started with, rounded
   down to a whole unit, to her cell as fresh air. It takes no time, and changes no fan, hatch or meteor.
 - A game starts with three, each whiff uses one, and nothing gives any back.
-- A whiff never takes the last of the tanks' air.
+- A whiff never takes the last of the tanks' air. This and its cost are proved only for the moment that O
+  is pressed. Just after it the tanks can lose more, and even run out, which is a bug (see REVIEWS.md).
 
 **Currents and crumbs**
-- In each of a tick's passes, the currents out of a cell add up to just the air that it lost.
+- In each pass, the currents out of a cell add up to just the air that it lost.
 - What leaves one open cell enters the next. No current crosses a wall or a shut hatch, except out by a
   hole or by a vent that a running fan draws from, or in from a running fan or the tanks.
 - A crumb at rest stays put if no current crosses its cell. Any draft through the cell stirs it, however
@@ -75,9 +76,9 @@ once they've all struck and every hole is patched, and a win at level 8 ends the
 **The mechanic and the holes**
 - She's always on a handrail, and never in a shut hatch. A move takes her exactly one cell if she's free
   and the way is open, and nothing else moves her.
-- A hatch or a fan only changes by its own key, from three cells away at most, or when she faints, which
-  opens and starts them all. The one exception is M. Whenever she's free and in TANKS, it starts every
-  fan if any is stopped, and otherwise stops them all.
+- Whenever she's free and in TANKS, M starts every fan if any is stopped, and otherwise stops them all.
+- A faint opens every hatch and starts every fan. Apart from that and M, a hatch or a fan only changes by
+  its own key, from three cells away at most.
 - A game is won just when no hole leaks and no meteor is due, and lost just when the tanks are empty
   before that. After that nothing in it changes.
 - A hole leaks until she patches it from beside it. A patch that she finishes there in time mends it,
@@ -109,7 +110,7 @@ each hole, open or due, is in the hull, and the mechanic starts on a handrail.
 - Which way a crumb turns once it's moving, and where crumbs end up. On drawn stations that were just
   sealed and stilled, crumbs tossed from every cell hang still within three seconds in a sound module,
   and all reach a hole within two minutes in one that has one or more.
-- How fast stale air collects and clears, and when she faints.
+- How fast stale air collects and clears, that good air clears her head, and when she faints and wakes.
 - That a station that's left open and running never gets stale enough to make her dizzy. It's tried on
   drawn stations for two minutes, and on the worst aired ones that are known for ten.
 - That Space, F and H do their jobs at all. The proofs only limit what they may do.
@@ -133,3 +134,6 @@ each hole, open or due, is in the hull, and the mechanic starts on a handrail.
 In src/, `layout`, `generate` and `station` make the station. `air` counts the air, `airflow` moves it,
 and `crumb` rides on it. `game`, `breathing` and `level` have the rules of play, and `app`, `view`,
 `scene`, `nameplate` and `messages` put them on the screen.
+
+That no air passes a wall or a shut hatch is claimed of each of a tick's calls to Air's `move`, `mingle`,
+`leak` and `refill`, so a new way to move air needs a claim of its own.
