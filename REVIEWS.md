@@ -37,3 +37,45 @@ None of these breaks a rule. Each is at level 1, seed 3.
   (level 1, seed 4), as NOTES.md allows.
 - On a real terminal: sizes from 1 by 1 to 300 by 90, a flood of keys, odd keys, an empty packet and both
   pages of help. Also options out of range, and no terminal.
+
+## 2027-01-08, a second look, at f420ffc
+The code is as it was, so the whiff's bug above is still open, and is the worse of the two.
+
+### Bug (minor): at the quit prompt, the bottom row lights keys that don't work
+- **Input.** Run `tmp/main --level 1 --seed 3`. Press Enter and `dddddq`, and then H.
+- **Right answer.** NOTES.md says that a key in the bottom row "is lit just when it would do something". At
+  the prompt, every key there but Q only goes back to the game. So H should be unlit, as NOTES.md has O.
+- **What it did.** Arrows, Space, M, H and ? stay lit, while F and P are unlit. H leaves the hatch open, and
+  ? shows no help. This was seen in the built program.
+
+### For the owner to decide
+Each was seen in the built program.
+- **A second Enter throws the closing page away.** Win at level 8, and press Enter twice, 50 ms apart.
+  Level 1 is already running, and nothing brings the run's figures back.
+- **A faint can end the game at once,** though NOTES.md says that it "never loses the game". At level 1,
+  seed 3, press `ddddd`, and H when Tanks reads 15%. She faints 43 seconds later, still at 15%. The alarm
+  opens the hatch, and the tanks are empty in 1.5 seconds. It's the tanks that lose it, as rule 6 says, so
+  this may only need other words. It's the still gauge from above, but here she presses nothing.
+- **A module that was left sealed can make her faint twice running.** NOTES.md only says that such air
+  "takes a while to clear". At level 1, seed 3, press `dddddddddwwp`. When that's done, press
+  `wdddddhaaaaasssssddd` to seal STORES and stand by a fan. After 400 seconds, press `aaawwwwwdddddhwwwww`
+  to go in. With everything open and running, she faints at 3 seconds, wakes at 18 and, if she stays, faints
+  again at 29. After only 180 seconds sealed, she faints once, at 10 seconds.
+- **Alt-Q ends a running game in one press,** since it's read as Esc and then a Q in the help.
+
+### What else was tried, with nothing found
+- Whether the fans drain the tanks as a whiff does, on 60 stations at each level. One M or F in TANKS cost
+  under 1% of the tanks within a second, and 40 presses of M in two seconds cost about 2% at most. The
+  alarm's opening of a sealed, leaking module overfilled the station by 0.12% of the tanks at most.
+- On those stations, open and running, with all but one of the first holes mended, the worst handrail
+  leveled off at about 2% stale.
+- A cracker from every handrail of 200 sealed, leaking modules. The dots never stood still for over 0.3
+  seconds, so none looks sound, and a crumb reached a hole within 21 seconds, before any faint.
+- "If they split up, each trail has a hole": in 800 drafts at levels 5 to 8, no crumb entered a dead-end
+  module that had no hole, open or due.
+- A cleverer guesser, who seals each module, reads Pressure, and only patches in one where it falls. She
+  won 6 of the first 100 stations at level 1.
+- The names on 4,000 lost stations, each with two patches and its other holes marked.
+- On a real terminal: the meteors' clock kept time for 30 seconds of steady keys at level 8, with the whole
+  packet crumbled. Also Ctrl-Z and `fg`, Ctrl-S, a hangup, a paste, a capital letter, keys typed while the
+  screen is too small, NO_COLOR, LC_ALL=C, and TERM as vt100 and dumb.
