@@ -514,3 +514,21 @@ test "crumbs still tell the truth if she opens a hatch for a whiff, and shuts it
     expect game.crumbs == settled and settled.size == crumbs_in_cracker
   }
 }
+
+test "a whiff at the outlet at 0:55 costs at most 1.8 cells by 1:00, and keeps her awake" {
+  var game = with_fans_stopped(1, 3)
+  game.wait_until(54)
+  game.go(:east, 5)
+  game.go(:south, 2)
+  game.wait_until(55)
+  var without = copy game
+  game.expect_whiff(level_1_whiff)
+  while game.ticks < 60 * ticks_per_second {
+    game.tick()
+    without.tick()
+    expect without.air.reserve - game.air.reserve <= full_cell * 18 / 10
+  }
+
+  game.wait_until(70)
+  expect game.activity is :free and game.mechanic == game.station.layout.tank_outlet.spot
+}

@@ -640,3 +640,47 @@ test "the help explains O, and the closing page leaves it out" {
   closing = player.press("\r")
   expect closing.contains("The storm has passed") and not closing.contains("whiff")
 }
+
+// Presses five keys a second, and waits for any patch to be done.
+fn Player.type_steadily(edit self, keys: Str) -> Text {
+  for key in keys.chars {
+    _ = @press("{key}")
+    _ = @wait(ticks_per_second / 5)
+  }
+
+  while @app.game.activity is :patching(_) and @app.game.outcome() is none { @app.game.tick() }
+  @screen()
+}
+
+fn Player.skip_to_tanks(edit self, percent: Int) {
+  while @app.game.tanks_percent() > percent { @app.game.tick() }
+}
+
+// She has one hole left to mend, and is dizzy at the tanks' outlet as they first read this much.
+fn Player.dizzy_at_outlet(tanks_percent: Int) -> Player {
+  var player = Player.new(1, 3)
+  _ = player.press("\rdddddddddwwp")
+  _ = player.skip_to(4)
+  _ = player.press("ssaaaass")
+  player.skip_to_tanks(9)
+  _ = player.press("m")
+  player.skip_to_tanks(tanks_percent)
+  player
+}
+
+const way_to_last_hole = "wwddddssdddddp"
+
+test "with Tanks at 2%, O is refused, and she can still win" {
+  var player = Player.dizzy_at_outlet(tanks_percent: 2)
+  expect player.whiff_light() == ("O whiff 3", false)
+  expect player.press("o").contains("The tanks are too low for a whiff.")
+  expect player.whiff_light() == ("O whiff 3", false)
+  expect player.type_steadily(way_to_last_hole).contains("Airtight")
+}
+
+test "with Tanks at 3%, a whiff at the outlet leaves 2%, and she can still win" {
+  var player = Player.dizzy_at_outlet(tanks_percent: 3)
+  expect player.press("o").contains(cleared)
+  expect player.wait(ticks_per_second).contains("   2%  Holes left 1")
+  expect player.type_steadily(way_to_last_hole).contains("Airtight")
+}
