@@ -188,8 +188,8 @@ pub fn Game.act(edit self, action: Action) {
 
   claim @full_tanks == old @full_tanks
 
-  // No key takes the last of the tanks' air, or makes any air appear or vanish.
-  claim if old @air.reserve > 0 { @air.reserve > 0 }
+  // A key always leaves more in the tanks than it takes, and makes no air appear or vanish.
+  claim if old @air.reserve > 0 { @air.reserve > old @air.reserve - @air.reserve }
   claim @air.total() == (old @air).total()
 
   // No key changes the air in a sealed module.

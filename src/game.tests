@@ -532,3 +532,51 @@ test "a whiff at the outlet at 0:55 costs at most 1.8 cells by 1:00, and keeps h
   game.wait_until(70)
   expect game.activity is :free and game.mechanic == game.station.layout.tank_outlet.spot
 }
+
+fn Game.go_anywhere(edit self, edit rng: Rng) {
+  @follow(rng.choice(routes(self).values()) else panic("she can always stay where she is"))
+}
+
+// She's just dizzy, on any handrail but a sealed module's. She has worked some hatches and fans,
+// and the air may still be rushing about.
+fn ready_for_whiff(number: level.Level, seed: Int) -> Game {
+  var game = level.start(number, seed), rng = random.new(seed)
+  if rng.chance(0.5) { game.act(:work_master_switch) }
+  game.wait(2)
+  for _ in 0..rng.below(6) {
+    game.wait(rng.below(4))
+    game.go_anywhere(edit rng)
+    game.act(:work_fan)
+    game.station.toggle_hatch(rng.below(game.station.layout.hatches.size))
+    if game.current_module() is not some(id) or game.station.is_sealed(id) {
+      game.station.ventilate()
+    }
+  }
+
+  for _ in 0..rng.below(10) { game.tick() }
+  game.go_anywhere(edit rng)
+  if rng.chance(0.3) and routes(game).get(game.station.layout.tank_outlet.spot) is some(route) {
+    game.follow(route)
+  }
+
+  game.dizziness = 1
+  game
+}
+
+test "wherever she is, a whiff costs the tanks at most 1.2 whiffs for five seconds" (
+  number: level.Level,
+  seed: u32,
+  is_short_of_air: Bool,
+) {
+  set_time_limit(120s)
+  var game = ready_for_whiff(number, seed)
+  whiff = game.full_tanks / 100
+  if is_short_of_air { game.drain_tanks_to(2 * whiff + 1) }
+  var without = copy game
+  game.expect_whiff(whiff)
+  for _ in 0..5 * ticks_per_second {
+    game.tick()
+    without.tick()
+    expect without.air.reserve - game.air.reserve <= whiff * 12 / 10
+  }
+}
