@@ -22,7 +22,7 @@
 10. A new hole opens only when a meteor strikes, one for each.
 11. Nothing but the air and the crumbs tells where a meteor struck, or will strike.
 12. She never gets more than three whiffs on a station, and a refused O spends nothing.
-13. A whiff never takes the last of the tanks' air.
+13. A whiff never takes the last of the tanks' air, at once or in the moments after it.
 
 ## Other rules
 - The tanks top up the station at one outlet, which shuts while their module is sealed, so that rule 2
@@ -61,9 +61,13 @@
 
 ### Whiffs
 - A whiff moves a hundredth of what the full tanks held into her own cell, as fresh air, and her dizziness
-  drops to nothing. It takes no time. From there it's ordinary air. A faint gives no whiff back.
+  drops to nothing. It takes no time. A faint gives no whiff back.
+- It pushes the old air away from her at once, so that every cell that's open to hers gains the same. From
+  there it's ordinary air, and the outlet's draft may drop until the extra has leaked away.
+- For five seconds after a whiff, with no other key and no faint, the tanks are at most 1.2 whiffs below
+  those of the same game without it. Leaks can still empty tanks that were about to run out.
 - A refused O gives the first reason that applies: none are left, she isn't dizzy, the tanks hold no more
-  than one whiff, or her module is sealed. It says nothing while she's patching or has fainted, or once the
+  than two whiffs, or her module is sealed. It says nothing while she's patching or has fainted, or once the
   game is over.
 - O works in a hatchway, and while TANKS is sealed with her outside it.
 - The key and its count are beside the Dizzy gauge, lit just when O would work, so not at the quit prompt.

@@ -27,9 +27,9 @@ will lead you from the tanks to a hole. Either way the air goes stale, and if yo
 With every hatch open and every fan running, the air stays good. The kit never runs out, but guessing
 soon makes patches too slow to beat the tanks.
 
-A whiff costs a hundredth of what the full tanks held, and comes out where you are, so it may stir the
-crumbs. It works anywhere but in a sealed module, and never takes the last of the tanks' air. The count
-is beside the Dizzy gauge, and is lit when O would work.
+A whiff costs a hundredth of what the full tanks held, and freshens the air where you are. It may stir the
+crumbs. It works anywhere but in a sealed module, as long as the tanks read over 2%. The count is beside
+the Dizzy gauge, and is lit when O would work.
 
 Levels 6 to 8 are in a meteor storm. Every 45 seconds, or within 5 of your mending the only leak, a meteor
 opens a hidden hole, even in a module that you've searched. The top row counts down to the next. You win
@@ -53,13 +53,14 @@ hasn't fainted. Time passes in *ticks*, 20 to a second, and the air moves in sev
 
 **Whiffs**
 - O gives a whiff just when the game is on, she's free and dizzy, she has one left, the tanks hold more
-  than one whiff, and she isn't in a sealed module. Otherwise it spends no whiff and no air, and she's as
+  than two whiffs, and she isn't in a sealed module. Otherwise it spends no whiff and no air, and she's as
   dizzy as before.
 - A whiff drops her dizziness to nothing, and moves a hundredth of what the tanks started with, rounded
-  down to a whole unit, to her cell as fresh air. It takes no time, and changes no fan, hatch or meteor.
+  down to a whole unit, into the station as fresh air. It comes out in her cell, which is left with no less
+  air and no more that's stale. No sealed module gains any. It takes no time, and changes no fan, hatch or
+  meteor.
 - A game starts with three, each whiff uses one, and nothing gives any back.
-- A whiff never takes the last of the tanks' air. This and its cost are proved only for the moment that O
-  is pressed. Just after it the tanks can lose more, and even run out, which is a bug (see REVIEWS.md).
+- As O is pressed, a whiff leaves more in the tanks than it takes. What it costs after that is only tested.
 
 **Currents and crumbs**
 - In each pass, the currents out of a cell add up to just the air that it lost.
@@ -114,6 +115,10 @@ each hole, open or due, is in the hull, and the mechanic starts on a handrail.
 - That a station that's left open and running never gets stale enough to make her dizzy. It's tried on
   drawn stations for two minutes, and on the worst aired ones that are known for ten.
 - That Space, F and H do their jobs at all. The proofs only limit what they may do.
+- That for five seconds after a whiff, the tanks are at most 1.2 whiffs below those of the same game without
+  it. It's tried on every handrail of one station at each level, and on drawn stations with some hatches
+  shut and fans stopped.
+- How much fresher a whiff makes the air where she is.
 - Which reason a refused O gives, that O is lit just when it would work, and that crumbs still settle or
   find the hole in a module that's sealed just after a whiff.
 - The keys, the options and the screen, including that the picture gives no hole away, that names are
@@ -131,9 +136,9 @@ each hole, open or due, is in the hull, and the mechanic starts on a handrail.
   first 100 stations at level 1.
 
 ## The code
-In src/, `layout`, `generate` and `station` make the station. `air` counts the air, `airflow` moves it,
-and `crumb` rides on it. `game`, `breathing` and `level` have the rules of play, and `app`, `view`,
-`scene`, `nameplate` and `messages` put them on the screen.
+In src/, `layout`, `generate` and `station` make the station. `air` counts the air, `airflow` and
+`whiff` move it, and `crumb` rides on it. `game`, `breathing` and `level` have the rules of play, and `app`,
+`view`, `scene`, `nameplate` and `messages` put them on the screen.
 
-That no air passes a wall or a shut hatch is claimed of each of a tick's calls to Air's `move`, `mingle`,
-`leak` and `refill`, so a new way to move air needs a claim of its own.
+That no air passes a wall or a shut hatch is claimed of each call that a tick or a key makes to Air's
+`move`, `mingle`, `leak` and `refill`, so a new way to move air needs a claim of its own.

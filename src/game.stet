@@ -7,6 +7,7 @@ import ./crumb { Crumb, are_accounted_for, drift_all, none_cross_a_seal }
 import ./grid { Cell, Side, Spot }
 import ./layout { tank_module }
 import ./station { Hole, HoleKind, Station }
+import ./whiff { let_out_whiff }
 
 pub const ticks_per_second = 20
 pub const crackers_in_packet = 16
@@ -142,7 +143,7 @@ fn Game.whiff_units(self) -> Size { @full_tanks / 100 }
 pub fn Game.whiff_refusal(self) -> WhiffRefusal? {
   if @whiffs == 0 { return :none_left }
   if @dizziness == 0 { return :not_dizzy }
-  if @air.reserve <= @whiff_units() { return :tanks_too_low }
+  if @air.reserve <= 2 * @whiff_units() { return :tanks_too_low }
 
   // A sealed module with no leak has to keep exactly the air that it had. One that leaks is refused
   // too, or the answer would give its hole away.
@@ -162,7 +163,7 @@ spec fn Game.can_whiff(self) -> Bool {
   @can_act()
     and @whiffs > 0
     and @dizziness > 0
-    and 100 * @air.reserve > @full_tanks
+    and @air.reserve > 2 * (@full_tanks / 100)
     and not (@station.layout.tile(@mechanic) is :floor(id) and @station.is_sealed(id))
 }
 
@@ -173,15 +174,18 @@ pub fn Game.act(edit self, action: Action) {
   claim @ticks == old @ticks and @station.leaks == old @station.leaks
   claim @station.meteors == old @station.meteors and @ticks_to_strike == old @ticks_to_strike
 
-  // O spends a whiff to clear her head, and moves a hundredth of the full tanks to her cell as
-  // fresh air. No other key does any of that, and nor does an O that's refused.
+  // O spends a whiff to clear her head, and moves a hundredth of the full tanks into the station.
+  // Her cell is left with no less air, and no more that's stale. No other key does any of that, and
+  // nor does an O that's refused.
   claim if action is :whiff and (old self).can_whiff() {
     (cell, whiff) = (@mechanic.cell(), @full_tanks / 100)
     @whiffs == old @whiffs - 1
       and @dizziness == 0
       and @air.reserve == old @air.reserve - whiff
-      and @air.units == (old @air.units).with_item_at(cell, (old @air.units)[cell] + whiff)
-      and @air.stale == old @air.stale
+      and @air.units.sum() == old @air.units.sum() + whiff
+      and @air.stale.sum() == old @air.stale.sum()
+      and @air.units[cell] >= old @air.units[cell]
+      and @air.stale[cell] <= old @air.stale[cell]
   } else {
     @whiffs == old @whiffs and @dizziness == old @dizziness and @air == old @air
   }
@@ -191,6 +195,10 @@ pub fn Game.act(edit self, action: Action) {
   // A key always leaves more in the tanks than it takes, and makes no air appear or vanish.
   claim if old @air.reserve > 0 { @air.reserve > old @air.reserve - @air.reserve }
   claim @air.total() == (old @air).total()
+
+  // A whiff comes out in her own cell, and passes no wall or shut hatch as it spreads.
+  claim before Air.refill(_, to, _) { Spot.of_cell(to) == old @mechanic }
+  claim before Air.move(_, from, to, _, _) { is_gap(old @station, from, to) }
 
   // No key changes the air in a sealed module.
   claim every cell: Cell {
@@ -323,7 +331,7 @@ fn Game.start_patch(edit self) {
 fn Game.take_whiff(edit self) {
   if @whiff_refusal() is some(reason) { return @report(:whiff_refused(reason)) }
   @whiffs -= 1
-  _ = @air.refill(@mechanic.cell(), @whiff_units())
+  let_out_whiff(@station, edit @air, @mechanic.cell(), @whiff_units())
   @dizziness = 0
   @report(:whiff_taken)
 }

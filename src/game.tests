@@ -354,8 +354,14 @@ fn Game.expect_whiff(edit self, units: Size) {
   before = copy self
   @act(:whiff)
   cell = @mechanic.cell()
-  expect @air.reserve == before.air.reserve - units and @air.stale == before.air.stale
-  expect @air.units[cell] == before.air.units[cell] + units and @latest() == :whiff_taken
+  expect @air.reserve == before.air.reserve - units and @air.stale.sum() == before.air.stale.sum()
+  expect @air.units.sum() == before.air.units.sum() + units and @latest() == :whiff_taken
+
+  // Her air is as fresh as if the whole whiff had been mixed into it. Rounding can leave a stale
+  // unit behind for each cell that shares it.
+  mixed = @air.units[cell] * before.air.stale[cell] / (before.air.units[cell] + units)
+  expect mixed <= @air.stale[cell] <= mixed + grid.cell_count
+  expect @air.units[cell] > before.air.units[cell]
   expect @dizziness == 0 and @whiffs == before.whiffs - 1 and @is_otherwise_like(before)
 }
 
@@ -437,16 +443,16 @@ test "a whiff reaches the module that's farthest from TANKS, and a hatchway" {
   expect game.current_module() is none and game.whiffs == 1
 }
 
-test "a whiff has to leave at least one unit in the tanks" {
+test "the tanks have to hold a unit more than two whiffs" {
   var game = with_fans_stopped(1, 3)
   game.wait_until(55)
-  game.drain_tanks_to(level_1_whiff + 1)
+  game.drain_tanks_to(2 * level_1_whiff + 1)
   var short = copy game
-  short.drain_tanks_to(level_1_whiff)
+  short.drain_tanks_to(2 * level_1_whiff)
   short.expect_refusal(:tanks_too_low)
 
   game.expect_whiff(level_1_whiff)
-  expect game.air.reserve == 1 and game.outcome() is none
+  expect game.air.reserve == level_1_whiff + 1 and game.outcome() is none
 }
 
 test "a refused whiff gives the first reason that applies" {
