@@ -684,3 +684,24 @@ test "with Tanks at 3%, a whiff at the outlet leaves 2%, and she can still win" 
   expect player.wait(ticks_per_second).contains("   2%  Holes left 1")
   expect player.type_steadily(way_to_last_hole).contains("Airtight")
 }
+
+test "holding O takes one whiff, and no more until two seconds of play have passed" {
+  var player = Player.new(1, 3)
+  _ = player.press("\rm")
+  _ = player.skip_to(55)
+  _ = player.press("o")
+  for _ in 1..2 * ticks_per_second {
+    _ = player.wait(1)
+    expect player.press("o").contains(cleared) and player.whiff_light() == ("O whiff 2", false)
+  }
+
+  _ = player.press("?")
+  _ = player.wait(10 * ticks_per_second)
+  _ = player.press("\r")
+  expect player.whiff_light() == ("O whiff 2", false)
+
+  _ = player.wait(1)
+  expect player.app.game.ticks == 57 * ticks_per_second
+  expect player.whiff_light() == ("O whiff 2", true)
+  expect player.press("o").contains(empty_gauge) and player.whiff_light() == ("O whiff 1", false)
+}
