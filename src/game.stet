@@ -59,7 +59,6 @@ pub type Game {
   pub readonly activity: Activity = :free,
   pub readonly dizziness: Dizziness = 0,
   pub readonly crackers: Size = crackers_in_packet,
-  pub readonly whiffs: Size = whiffs_per_station,
   pub readonly crumbs: List<Crumb> = [],
   // How many finished patches have mended nothing.
   pub readonly misses: Size = 0,
@@ -68,6 +67,8 @@ pub type Game {
   pub readonly ticks_to_strike: Size = ticks_between_meteors,
   // The latest event, and the tick that it came at.
   pub readonly news: (Event, Size)? = none,
+  // The tick at which she took each whiff.
+  whiffs_taken: List<Size> = [],
   currents: Currents,
   rng: Rng,
 }
@@ -77,11 +78,16 @@ pub type Game {
   claim every each in @crumbs { @station.is_open(each.spot()) }
   // No meteor is overdue, or more than 45 seconds away.
   claim 0 < @ticks_to_strike <= 45 * ticks_per_second
+  // She never gets more than three whiffs, or two that are under two seconds of play apart.
+  claim @whiffs_taken.size <= 3
+  claim every later in 1..@whiffs_taken.size {
+    @whiffs_taken[later] - @whiffs_taken[later - 1] >= 2 * ticks_per_second
+  }
 
 pub fn Game.new(take station: Station, reserve: Size, take rng: Rng) -> Game {
   claim result.misses == 0 and result.activity is :free
   claim result.ticks_to_strike == 45 * ticks_per_second
-  claim result.whiffs == 3 and result.full_tanks == result.air.reserve
+  claim result.whiffs_left() == 3 and result.full_tanks == result.air.reserve
 
   mechanic = station.layout.modules[tank_module].hub
   if not (station.layout.has_rail(mechanic) and station.is_open(mechanic)) {
@@ -137,11 +143,13 @@ pub fn Game.patch_seconds(self) -> Size {
   first_patch_seconds + seconds_per_miss * @misses
 }
 
+pub fn Game.whiffs_left(self) -> Size { whiffs_per_station - @whiffs_taken.size }
+
 fn Game.whiff_units(self) -> Size { @full_tanks / 100 }
 
 // Why she can't have a whiff, even if she's free to act.
 pub fn Game.whiff_refusal(self) -> WhiffRefusal? {
-  if @whiffs == 0 { return :none_left }
+  if @whiffs_left() == 0 { return :none_left }
   if @dizziness == 0 { return :not_dizzy }
   if @air.reserve <= 2 * @whiff_units() { return :tanks_too_low }
 
@@ -161,7 +169,7 @@ spec fn Game.can_stand_at(self, spot: Spot) -> Bool {
 
 spec fn Game.can_whiff(self) -> Bool {
   @can_act()
-    and @whiffs > 0
+    and @whiffs_taken.size < 3
     and @dizziness > 0
     and @air.reserve > 2 * (@full_tanks / 100)
     and not (@station.layout.tile(@mechanic) is :floor(id) and @station.is_sealed(id))
@@ -179,7 +187,7 @@ pub fn Game.act(edit self, action: Action) {
   // nor does an O that's refused.
   claim if action is :whiff and (old self).can_whiff() {
     (cell, whiff) = (@mechanic.cell(), @full_tanks / 100)
-    @whiffs == old @whiffs - 1
+    @whiffs_taken == old @whiffs_taken + [@ticks]
       and @dizziness == 0
       and @air.reserve == old @air.reserve - whiff
       and @air.units.sum() == old @air.units.sum() + whiff
@@ -187,7 +195,7 @@ pub fn Game.act(edit self, action: Action) {
       and @air.units[cell] >= old @air.units[cell]
       and @air.stale[cell] <= old @air.stale[cell]
   } else {
-    @whiffs == old @whiffs and @dizziness == old @dizziness and @air == old @air
+    @whiffs_taken == old @whiffs_taken and @dizziness == old @dizziness and @air == old @air
   }
 
   claim @full_tanks == old @full_tanks
@@ -330,7 +338,7 @@ fn Game.start_patch(edit self) {
 
 fn Game.take_whiff(edit self) {
   if @whiff_refusal() is some(reason) { return @report(:whiff_refused(reason)) }
-  @whiffs -= 1
+  @whiffs_taken.push(@ticks)
   let_out_whiff(@station, edit @air, @mechanic.cell(), @whiff_units())
   @dizziness = 0
   @report(:whiff_taken)
@@ -491,9 +499,14 @@ pub fn Game.tick(edit self) {
   claim identical(@station.layout, old @station.layout)
 
   // No whiff comes back, even after a faint, and their size stays the same.
-  claim @whiffs == old @whiffs and @full_tanks == old @full_tanks
+  claim @whiffs_taken == old @whiffs_taken and @full_tanks == old @full_tanks
 
-  claim if (old self).outcome() is not none { identical(self, old self) }
+  // The clock counts each tick of play, and then nothing changes.
+  claim if (old self).outcome() is none {
+    @ticks == old @ticks + 1
+  } else {
+    identical(self, old self)
+  }
 
   if @outcome() is not none { return }
   @ticks += 1

@@ -362,15 +362,17 @@ fn Game.expect_whiff(edit self, units: Size) {
   mixed = @air.units[cell] * before.air.stale[cell] / (before.air.units[cell] + units)
   expect mixed <= @air.stale[cell] <= mixed + grid.cell_count
   expect @air.units[cell] > before.air.units[cell]
-  expect @dizziness == 0 and @whiffs == before.whiffs - 1 and @is_otherwise_like(before)
+  expect @dizziness == 0
+    and @whiffs_left() == before.whiffs_left() - 1
+    and @is_otherwise_like(before)
 }
 
 fn Game.expect_no_whiff(edit self) {
   before = copy self
   @act(:whiff)
   expect @air.units == before.air.units and @air.stale == before.air.stale
-  expect (@air.reserve, @dizziness, @whiffs)
-    == (before.air.reserve, before.dizziness, before.whiffs)
+  expect (@air.reserve, @dizziness, @whiffs_left())
+    == (before.air.reserve, before.dizziness, before.whiffs_left())
   expect @is_otherwise_like(before)
 }
 
@@ -398,7 +400,7 @@ test "a whiff at 0:55 puts off the faint that would come at about 1:05" {
   game.expect_whiff(level_1_whiff)
   game.wait_until(70)
   expect game.activity is :free and game.dizziness > 0
-  expect game.whiffs == 2 and game.station.stopped_fans.size == 3
+  expect game.whiffs_left() == 2 and game.station.stopped_fans.size == 3
 }
 
 test "there's no fourth whiff, even after a faint, and the meteors keep their times" {
@@ -418,7 +420,7 @@ test "there's no fourth whiff, even after a faint, and the meteors keep their ti
     }
   }
 
-  expect presses == 4 and game.whiffs == 0
+  expect presses == 4 and game.whiffs_left() == 0
   expect strikes == [45 * ticks_per_second, 90 * ticks_per_second]
 }
 
@@ -440,7 +442,7 @@ test "a whiff reaches the module that's farthest from TANKS, and a hatchway" {
   game.follow((nearest else panic("every module has a hatch")).value)
   game.wait_until_dizzy()
   game.expect_whiff(full_cell * 21 / 10)
-  expect game.current_module() is none and game.whiffs == 1
+  expect game.current_module() is none and game.whiffs_left() == 1
 }
 
 test "the tanks have to hold a unit more than two whiffs" {
@@ -465,7 +467,7 @@ test "a refused whiff gives the first reason that applies" {
   game.expect_refusal(:tanks_too_low)
   game.dizziness = 0
   game.expect_refusal(:not_dizzy)
-  game.whiffs = 0
+  game.whiffs_taken = [0, 40, 80]
   game.expect_refusal(:none_left)
 }
 
@@ -509,7 +511,7 @@ test "crumbs still tell the truth if she opens a hatch for a whiff, and shuts it
   game.act(:work_hatch)
   game.wait_until_dizzy()
   for action in [Action.work_hatch, :whiff, :work_hatch, :crumble] { game.act(action) }
-  expect game.whiffs == 2
+  expect game.whiffs_left() == 2
 
   game.wait(3)
   settled = copy game.crumbs

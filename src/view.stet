@@ -215,7 +215,7 @@ fn surroundings(game: Game) -> List<Run> {
 fn whiff_key(app: App) -> Run {
   game = app.game
   is_usable = app.mode is :playing and not game.ignores_actions() and game.whiff_refusal() is none
-  run(" O whiff {game.whiffs}", if is_usable { strong } else { faint })
+  run(" O whiff {game.whiffs_left()}", if is_usable { strong } else { faint })
 }
 
 fn whereabouts(game: Game) -> Text {

@@ -607,8 +607,8 @@ test "O is lit just when it would give a whiff" (steps: [Step; 24]) {
   for step in steps {
     var after = copy player.app.game
     after.act(:whiff)
-    left = player.app.game.whiffs
-    expect player.whiff_light() == ("O whiff {left}", after.whiffs < left)
+    left = player.app.game.whiffs_left()
+    expect player.whiff_light() == ("O whiff {left}", after.whiffs_left() < left)
     take_step(edit player.app.game, step)
   }
 }
