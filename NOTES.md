@@ -23,6 +23,7 @@
 11. Nothing but the air and the crumbs tells where a meteor struck, or will strike.
 12. She never gets more than three whiffs on a station, and a refused O spends nothing.
 13. A whiff never takes the last of the tanks' air, at once or in the moments after it.
+14. She never gets two whiffs less than two seconds of play apart.
 
 ## Other rules
 - The tanks top up the station at one outlet, which shuts while their module is sealed, so that rule 2
@@ -69,6 +70,8 @@
 - A refused O gives the first reason that applies: none are left, she isn't dizzy, the tanks hold no more
   than two whiffs, or her module is sealed. It says nothing while she's patching or has fainted, or once the
   game is over.
+- For two seconds of play after a whiff, O does and says nothing, even if none are left. Pressing it
+  doesn't lengthen the wait, and a new station starts without one.
 - O works in a hatchway, and while TANKS is sealed with her outside it.
 - The key and its count are beside the Dizzy gauge, lit just when O would work, so not at the quit prompt.
 

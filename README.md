@@ -29,7 +29,8 @@ soon makes patches too slow to beat the tanks.
 
 A whiff costs a hundredth of what the full tanks held, and freshens the air where you are. It may stir the
 crumbs. It works anywhere but in a sealed module, as long as the tanks read over 2%. The count is beside
-the Dizzy gauge, and is lit when O would work.
+the Dizzy gauge, and is lit when O would work. O does nothing for two seconds of play after a whiff, but
+holding it for longer takes another.
 
 Levels 6 to 8 are in a meteor storm. Every 45 seconds, or within 5 of your mending the only leak, a meteor
 opens a hidden hole, even in a module that you've searched. The top row counts down to the next. You win
@@ -52,9 +53,11 @@ hasn't fainted. Time passes in *ticks*, 20 to a second, and the air moves in sev
   wherever she stands, unless she takes a whiff. That it then stays good is only tested.
 
 **Whiffs**
-- O gives a whiff just when the game is on, she's free and dizzy, she has one left, the tanks hold more
-  than two whiffs, and she isn't in a sealed module. Otherwise it spends no whiff and no air, and she's as
-  dizzy as before.
+- O gives a whiff just when the game is on, she's free and dizzy, she has one left, any earlier one was
+  at least two seconds ago, the tanks hold more than two whiffs, and she isn't in a sealed module. Otherwise
+  it spends no whiff and no air, and she's as dizzy as before.
+- She never gets two whiffs under two seconds of play apart. In that time O changes nothing, not even the
+  news or the wait.
 - A whiff drops her dizziness to nothing, and moves a hundredth of what the tanks started with, rounded
   down to a whole unit, into the station as fresh air. It comes out in her cell, which is left with no less
   air and no more that's stale. No sealed module gains any. It takes no time, and changes no fan, hatch or

@@ -12,6 +12,7 @@ import ./whiff { let_out_whiff }
 pub const ticks_per_second = 20
 pub const crackers_in_packet = 16
 const whiffs_per_station = 3
+const ticks_between_whiffs = 2 * ticks_per_second
 const first_patch_seconds = 4
 const seconds_per_miss = 4
 const faint_ticks = 15 * ticks_per_second
@@ -147,7 +148,12 @@ pub fn Game.whiffs_left(self) -> Size { whiffs_per_station - @whiffs_taken.size 
 
 fn Game.whiff_units(self) -> Size { @full_tanks / 100 }
 
-// Why she can't have a whiff, even if she's free to act.
+// O is ignored just after a whiff, so that a repeating key doesn't spend the rest.
+pub fn Game.has_just_whiffed(self) -> Bool {
+  @whiffs_taken.last() is some(at) and @ticks - at < ticks_between_whiffs
+}
+
+// Why she can't have a whiff, even if O isn't ignored.
 pub fn Game.whiff_refusal(self) -> WhiffRefusal? {
   if @whiffs_left() == 0 { return :none_left }
   if @dizziness == 0 { return :not_dizzy }
@@ -167,9 +173,14 @@ spec fn Game.can_stand_at(self, spot: Spot) -> Bool {
   @station.layout.has_rail(spot) and @station.is_open(spot)
 }
 
+spec fn Game.is_too_soon_to_whiff(self) -> Bool {
+  @whiffs_taken.last() is some(at) and @ticks < at + 2 * ticks_per_second
+}
+
 spec fn Game.can_whiff(self) -> Bool {
   @can_act()
     and @whiffs_taken.size < 3
+    and not @is_too_soon_to_whiff()
     and @dizziness > 0
     and @air.reserve > 2 * (@full_tanks / 100)
     and not (@station.layout.tile(@mechanic) is :floor(id) and @station.is_sealed(id))
@@ -199,6 +210,9 @@ pub fn Game.act(edit self, action: Action) {
   }
 
   claim @full_tanks == old @full_tanks
+
+  // For two seconds after a whiff, O does and says nothing, and doesn't lengthen the wait.
+  claim if action is :whiff and (old self).is_too_soon_to_whiff() { identical(self, old self) }
 
   // A key always leaves more in the tanks than it takes, and makes no air appear or vanish.
   claim if old @air.reserve > 0 { @air.reserve > old @air.reserve - @air.reserve }
@@ -337,6 +351,7 @@ fn Game.start_patch(edit self) {
 }
 
 fn Game.take_whiff(edit self) {
+  if @has_just_whiffed() { return }
   if @whiff_refusal() is some(reason) { return @report(:whiff_refused(reason)) }
   @whiffs_taken.push(@ticks)
   let_out_whiff(@station, edit @air, @mechanic.cell(), @whiff_units())

@@ -440,6 +440,7 @@ test "a whiff reaches the module that's farthest from TANKS, and a hatchway" {
 
   nearest = routes(game).entry_list().first_where(way => plan.tile(way.key) is :hatchway(_))
   game.follow((nearest else panic("every module has a hatch")).value)
+  game.wait(2)
   game.wait_until_dizzy()
   game.expect_whiff(full_cell * 21 / 10)
   expect game.current_module() is none and game.whiffs_left() == 1

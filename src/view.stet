@@ -214,7 +214,10 @@ fn surroundings(game: Game) -> List<Run> {
 // The bottom row has no room for this key.
 fn whiff_key(app: App) -> Run {
   game = app.game
-  is_usable = app.mode is :playing and not game.ignores_actions() and game.whiff_refusal() is none
+  is_usable = app.mode is :playing
+    and not game.ignores_actions()
+    and not game.has_just_whiffed()
+    and game.whiff_refusal() is none
   run(" O whiff {game.whiffs_left()}", if is_usable { strong } else { faint })
 }
 

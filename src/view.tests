@@ -546,7 +546,12 @@ test "O is lit while she's dizzy, and empties the gauge until no whiffs are left
     screen = player.press(if left == 2 { "O" } else { "o" })
     expect screen.contains(cleared) and screen.contains(empty_gauge)
     expect player.whiff_light() == ("O whiff {left - 1}", false)
-    while player.app.game.dizziness == 0 { player.app.game.tick() }
+
+    // She isn't dizzy, and may have none left, but O doesn't say so yet.
+    expect player.press("o") == screen
+    waiting = player.wait(2 * ticks_per_second - 1)
+    expect player.press("o") == waiting
+    _ = player.wait(1)
   }
 
   expect player.whiff_light() == ("O whiff 0", false)
@@ -704,4 +709,15 @@ test "holding O takes one whiff, and no more until two seconds of play have pass
   expect player.app.game.ticks == 57 * ticks_per_second
   expect player.whiff_light() == ("O whiff 2", true)
   expect player.press("o").contains(empty_gauge) and player.whiff_light() == ("O whiff 1", false)
+}
+
+test "the wait after a whiff doesn't carry over to a new station" {
+  var player = Player.resume(small_game(reserve_cells: 4))
+  _ = player.press("mdddddddh")
+  _ = player.skip_to(35)
+
+  // The lab has lost more air than the tanks hold.
+  expect player.press("ho").contains(cleared)
+  expect player.wait(2 * ticks_per_second - 1).contains("The tanks are empty")
+  expect player.press("\ro").contains("You aren't dizzy")
 }
