@@ -18,8 +18,9 @@ fn Player.screen(edit self) -> Text {
   @session.render((edit provider) => with ui.View = edit provider { show(edit app) }).text()
 }
 
+// As in main, Alt and a letter are read as Esc and then that letter.
 fn Player.press(edit self, keys: Str) -> Text {
-  @session.send_keys(keys)
+  @session.send_keys(keys, uses_alt: false)
   @screen()
 }
 
@@ -720,4 +721,54 @@ test "the wait after a whiff doesn't carry over to a new station" {
   expect player.press("ho").contains(cleared)
   expect player.wait(2 * ticks_per_second - 1).contains("The tanks are empty")
   expect player.press("\ro").contains("You aren't dizzy")
+}
+
+const asks_to_quit = "Paused. Press Q again to quit, or any other key to go on."
+
+fn Player.resize(edit self, columns: Int, rows: Int) -> Text {
+  @session.resize((columns, rows))
+  @screen()
+}
+
+// Expects the usual quit prompt, and tries both answers.
+fn Player.expect_quit_prompt(edit self) {
+  ticks = @app.game.ticks
+  screen = @wait(5)
+  expect not @session.has_quit() and @app.game.ticks == ticks
+  expect screen.contains(asks_to_quit) and screen.contains("Holes left")
+  if each(true, false) {
+    _ = @press("q")
+    expect @session.has_quit()
+  } else {
+    expect not @press("x").contains(asks_to_quit)
+    _ = @wait(5)
+    expect not @session.has_quit() and @app.game.ticks == ticks + 5
+  }
+}
+
+test "Q asks first on either page of the help, and so does Alt-Q" {
+  var player = Player.new(1, 3)
+  _ = player.press("\rdd")
+  _ = player.press(each("?q", "?\tQ", "\x1bq"))
+  player.expect_quit_prompt()
+}
+
+test "Q asks first in the help that opens on reaching level 6" {
+  var player = Player.new(5, 3)
+  _ = player.press("\r")
+  player.win()
+  expect player.press("\r").contains("meteor storm")
+  _ = player.press("q")
+  player.expect_quit_prompt()
+}
+
+test "Q asks first on a small screen, and another key withdraws the question" {
+  var player = Player.new(1, 3)
+  _ = player.press("\rdd")
+  usual = player.resize(79, 24)
+  expect player.press("q").trim() == asks_to_quit and not player.session.has_quit()
+  expect player.press(each("x", "\r", "\t", "\x1b[A", "\x1b[1;5A", "\x18")) == usual
+  expect player.press("Q").trim() == asks_to_quit and not player.session.has_quit()
+  _ = player.press("q")
+  expect player.session.has_quit()
 }
