@@ -772,3 +772,60 @@ test "Q asks first on a small screen, and another key withdraws the question" {
   _ = player.press("q")
   expect player.session.has_quit()
 }
+
+table Input | keys: Str {
+  q         | "q"
+  capital_q | "Q"
+  alt_q     | "\x1bq"
+  enter     | "\r"
+  escape    | "\x1b"
+  help      | "?"
+  tab       | "\t"
+  n         | "n"
+  x         | "x"
+}
+
+type Turn = press(Input) | resize | win | lose
+
+fn Player.take_turn(edit self, turn: Turn) {
+  is_running = @app.mode is :playing and @app.game.outcome() is none
+  match turn {
+    :press(input) => _ = @press(input.keys)
+    :resize => _ = @resize(if @is_small() { 80 } else { 79 }, 24)
+    :win | :lose if not is_running or @is_small() => {}
+    :win => @win()
+    :lose => @lose()
+  }
+}
+
+fn Player.is_small(edit self) -> Bool { @screen().starts_with("Paused.") }
+
+test "whatever came before, a key quits just if it's a Q that was asked for or can lose no game" (
+  level: Level,
+  turns: [Turn; 16],
+) {
+  var player = Player.new(level), has_seen_game = false
+  for turn in turns {
+    screen = player.screen()
+    if screen.contains("Holes left") { has_seen_game = true }
+    is_under_way = has_seen_game and player.app.game.outcome() is none
+    for input in Input.all {
+      var trial = copy player
+      shown = trial.press(input.keys)
+      match input {
+        :q | :capital_q => {
+          expect trial.session.has_quit() == (screen.contains(asks_to_quit) or not is_under_way)
+          expect trial.session.has_quit() or shown.contains(asks_to_quit)
+        }
+        :alt_q => if is_under_way {
+          expect not trial.session.has_quit() and shown.contains(asks_to_quit)
+        }
+        else => expect not trial.session.has_quit() and not shown.contains(asks_to_quit)
+      }
+    }
+
+    var next = copy player
+    next.take_turn(turn)
+    if not next.session.has_quit() { player = next }
+  }
+}
