@@ -24,6 +24,7 @@
 12. She never gets more than three whiffs on a station, and a refused O spends nothing.
 13. A whiff never takes the last of the tanks' air, at once or in the moments after it.
 14. She never gets two whiffs less than two seconds of play apart.
+15. No single key quits a game that's under way.
 
 ## Other rules
 - The tanks top up the station at one outlet, which shuts while their module is sealed, so that rule 2
@@ -58,7 +59,12 @@
 - After a win at level 8, Enter shows the closing page, where only Q and Enter do anything. A fresh run
   starts at once, at level 1 with the next seed. Nothing is saved.
 - Tab turns the help's page. When a win leads to level 6, the help opens at the page about the storm.
-- The game pauses while the terminal is too small.
+- The game pauses while the terminal is too small. There Q's question takes the place of the usual words,
+  and any other key withdraws it, leaving the game or the help as it was. Resizing doesn't withdraw it.
+- Q in the help shows the usual quit prompt, from which another key goes on with the game. Alt and a letter
+  are read as Esc and then that letter, so Alt-Q asks too, even at the prompt.
+- One Q quits before play has first begun, while the game is won or lost, and on the closing page.
+- Ctrl-C is the terminal's interrupt, and not a key of the game, so it ends the program without asking.
 
 ### Whiffs
 - A whiff moves a hundredth of what the full tanks held into her own cell, as fresh air, and her dizziness

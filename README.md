@@ -19,7 +19,7 @@ It needs a UTF-8 terminal of at least 80 by 24.
 | O | Clear a dizzy head with a whiff of air from the tanks. You get three on each station |
 | ? or Esc | Pause, and show the help and the station's seed. Tab turns its page |
 | Enter | After a win or a loss, go to a new station. After a win at level 8, see how the run went |
-| Q | Quit. While a game is running, press it twice |
+| Q | Quit. While a game is under way, even in the help or on too small a terminal, press it twice |
 
 Fans sweep crumbs into the vents. Stop a module's fan and shut its hatches, and only a leak can move
 them: patch the spot where they vanish. Or stop every fan with M and leave the hatches open, and the crumbs
@@ -101,6 +101,11 @@ hasn't fainted. Time passes in *ticks*, 20 to a second, and the air moves in sev
 - The wait for a meteor starts at 45 seconds, and again after each strike. It counts down with each tick
   of play, whatever she's doing, and the meteor strikes just as it ends, unless the tanks have run out.
   Only mending the only hole that leaks shortens it, to 5 seconds if it was longer.
+
+**Quitting**
+- The game itself only quits at a Q. Once play has begun, and until the station is won or lost, Q asks
+  first, on any page and at any size. Only Q brings up the question, and only Q at the question quits.
+  Ctrl-C and signals are outside this, and end the program at once.
 
 ## What's checked each time a station is made
 The proofs rely on these, and the program stops if one fails: modules meet only at their own hatches,

@@ -4,8 +4,17 @@ import ./level as levels { Level }
 
 pub type HelpPage = basics | storm
 
+pub fn HelpPage.other(self) -> HelpPage {
+  if self is :basics { :storm } else { :basics }
+}
+
 // Time only passes while playing.
-pub type Mode = briefing(HelpPage) | playing | confirming_quit | closing
+pub type Mode =
+  | opening(HelpPage)  // the help, before play has first begun
+  | briefing(HelpPage)
+  | playing
+  | confirming_quit(HelpPage?)  // with any page of help that the question took the place of
+  | closing
 
 // A station that was won, with the figures that it ended on.
 pub data Win {
@@ -21,7 +30,7 @@ pub data App {
   level: Level,
   seed: u32,
   game: Game,
-  mode: Mode = :briefing(:basics),
+  mode: Mode = :opening(:basics),
   wins: List<Win> = [],
   losses: Size = 0,
 }
@@ -64,3 +73,28 @@ fn App.record_win(edit self) {
 }
 
 pub fn App.start_over(edit self) { self = App { ..App.new(1, @seed +% 1), mode: :playing } }
+
+// Returns whether to quit now. A game that's under way is paused at the question first.
+pub fn App.ask_to_quit(edit self) -> Bool {
+  claim result
+    == (old @mode is :opening(_) | :confirming_quit(_) | :closing or @game.outcome() is not none)
+  claim result or @mode is :confirming_quit(_)
+  claim identical(self, App { ..old self, mode: @mode })
+
+  if @game.outcome() is not none { return true }
+  match @mode {
+    :opening(_) | :confirming_quit(_) | :closing => return true
+    :briefing(shown) => @mode = :confirming_quit(shown)
+    :playing => @mode = :confirming_quit(none)
+  }
+
+  false
+}
+
+pub fn App.withdraw_question(edit self) {
+  claim @mode is not :confirming_quit(_)
+  claim (@mode is :opening(_)) == (old @mode is :opening(_))
+
+  :confirming_quit(help) = @mode else return
+  @mode = if help is some(shown) { :briefing(shown) } else { :playing }
+}

@@ -19,6 +19,14 @@ test "q quits, and the terminal is put back" {
   expect Stdout.out.contains("Crackers")
 }
 
+test "Alt-Q only asks" {
+  run_as_written()
+  Stdin.after(1s, "\rdd")
+  Stdin.after(2s, "\x1bq")
+  Stdin.after(3s, "\x03")
+  expect main() == 130 and Stdout.out.contains("Press Q again")
+}
+
 test "the level and the seed choose the station" {
   run_as_written()
   Env.arguments = ["--level=4", "--seed=31"]

@@ -12,22 +12,34 @@ const min_columns = 80
 const min_rows = 24
 const tick = 1s / ticks_per_second
 
+const quit_question = "Paused. Press Q again to quit, or any other key to go on."
+
 const faint = Style { dim: true }
 const strong = Style { bold: true }
 
 pub fn show(edit app: App) {
+  claim never uses ui.quit except [handle_key]
+
   ui.with_size((columns, rows) => {
-    if columns < min_columns or rows < min_rows {
-      ui.text("Paused. The game needs {min_columns} columns and {min_rows} rows. Q quits.")
-      if ui.is_pressed(:char('q')) or ui.is_pressed(:char('Q')) { ui.quit() }
+    is_too_small = columns < min_columns or rows < min_rows
+    ui.intercept_keys(event => {
+      :key(key, mods) = event else return false
+      handle_key(edit app, key, mods, is_too_small)
+
+      // Ctrl-C, Ctrl-L and Ctrl-Z are left to the library.
+      mods is :plain
+    })
+
+    if is_too_small {
+      ui.text(
+        if app.mode is :confirming_quit(_) {
+          quit_question
+        } else {
+          "Paused. The game needs {min_columns} columns and {min_rows} rows. Q quits."
+        }
+      )
       return
     }
-
-    ui.intercept_keys(event => {
-      :key(key, :plain) = event else return false
-      press(edit app, if key is :char(letter) { :char(letter.lower_ascii()) } else { key })
-      true
-    })
 
     if app.mode is :playing and app.game.outcome() is none and ui.every("tick", tick) {
       app.game.tick()
@@ -43,17 +55,38 @@ pub fn show(edit app: App) {
   })
 }
 
+fn handle_key(edit app: App, key: tui.Key, mods: tui.Mods, is_too_small: Bool) {
+  // Only Q quits, and only at the question if a game is under way.
+  claim before ui.quit() {
+    key is :char('q' | 'Q')
+      and (old app.mode is :opening(_) | :confirming_quit(_) | :closing
+        or (old app.game).outcome() is not none)
+  }
+
+  // Only Q leaves the question standing, and no key goes back to before play began.
+  claim if app.mode is :confirming_quit(_)
+      and (mods is :plain or old app.mode is not :confirming_quit(_)) {
+    key is :char('q' | 'Q')
+  }
+
+  claim if app.mode is :opening(_) { old app.mode is :opening(_) }
+
+  if mods is :plain and key is :char('q' | 'Q') {
+    if app.ask_to_quit() { ui.quit() }
+  } else if is_too_small {
+    app.withdraw_question()
+  } else if mods is :plain {
+    press(edit app, if key is :char(letter) { :char(letter.lower_ascii()) } else { key })
+  }
+}
+
 fn press(edit app: App, key: tui.Key) {
-  if key == :char('q') {
-    if app.mode is :playing and app.game.outcome() is none {
-      app.mode = :confirming_quit
-    } else {
-      ui.quit()
-    }
-  } else if app.mode is :closing {
+  if app.mode is :closing {
     if key is :enter { app.start_over() }
+  } else if app.mode is :opening(shown) and key is :tab {
+    app.mode = :opening(shown.other())
   } else if app.mode is :briefing(shown) and key is :tab {
-    app.mode = :briefing(if shown is :basics { :storm } else { :basics })
+    app.mode = :briefing(shown.other())
   } else if app.mode is not :playing {
     app.mode = :playing
   } else if key is :char('?') | :escape {
@@ -84,8 +117,8 @@ fn action_for(key: tui.Key) -> Action? {
 fn page(app: App) -> Frame {
   var frame = Frame.new((scene.width, min_rows))
   match app.mode {
-    :briefing(shown) => draw_help(edit frame, app, shown)
-    :playing | :confirming_quit => draw_game(edit frame, app)
+    :opening(shown) | :briefing(shown) => draw_help(edit frame, app, shown)
+    :playing | :confirming_quit(_) => draw_game(edit frame, app)
     :closing => draw_closing(edit frame, app)
   }
 
@@ -167,9 +200,7 @@ table color_of(tone: Tone) -> Color {
 }
 
 fn status(app: App) -> Run {
-  if app.mode is :confirming_quit {
-    return run("Paused. Press Q again to quit, or any other key to go on.", strong)
-  }
+  if app.mode is :confirming_quit(_) { return run(quit_question, strong) }
 
   (tone, text) = messages.status(app.game, is_last_level: app.level == levels.last)
   run(text, Style { color: color_of(tone), bold: true })

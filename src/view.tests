@@ -159,13 +159,14 @@ test "mending a hole leaves a patch's time as it was, and a new station starts i
   expect player.press("aaaawp").contains("Patching... 4")
 }
 
-test "Esc pauses, and Q quits even on a small screen" {
+test "Esc pauses, and a second Q quits even on a small screen" {
   var player = Player.new()
   _ = player.press("\r")
   _ = player.press("\x1b")
   expect player.wait(5).contains("Press any key")
   player.session.resize((80, 23))
   _ = player.screen()
+  expect player.press("q").contains(asks_to_quit) and not player.session.has_quit()
   _ = player.press("q")
   expect player.session.has_quit()
 }
@@ -771,6 +772,23 @@ test "Q asks first on a small screen, and another key withdraws the question" {
   expect player.press("Q").trim() == asks_to_quit and not player.session.has_quit()
   _ = player.press("q")
   expect player.session.has_quit()
+}
+
+test "a question that's withdrawn on a small screen leaves the game or the help as it was" {
+  var player = Player.new(1, 3)
+  before = player.press(each("\rdd", "\r?", "\r?\t"))
+  _ = player.resize(79, 24)
+  _ = player.press("qx")
+  expect player.resize(80, 24) == before
+}
+
+test "a question that's asked on a small screen still stands when it grows" {
+  var player = Player.new(1, 3)
+  _ = player.press(each("\rdd", "\r?"))
+  _ = player.resize(79, 24)
+  _ = player.press("q")
+  _ = player.resize(80, 24)
+  player.expect_quit_prompt()
 }
 
 table Input | keys: Str {
