@@ -847,3 +847,20 @@ test "whatever came before, a key quits just if it's a Q that was asked for or c
     if not next.session.has_quit() { player = next }
   }
 }
+
+test "five quick Enters after the last win leave the closing page up, and N starts a fresh run" {
+  var player = Player.new(8, 207)
+  _ = player.press("\r")
+  for seconds in [20, 45, 70, 95, 120] { _ = player.mend_at(seconds) }
+  tanks = player.app.game.tanks_percent()
+  for _ in 0..5 {
+    _ = player.press("\r")
+    expect player.wait(1).contains("The storm has passed")
+  }
+
+  expect player.summary() == [table_head, "8 207 2:00 {tanks}% 16 0", "0 stations lost."]
+  expect player.screen().contains("Press N for a fresh run from level 1, or Q to quit.")
+  expect player.press(each("n", "N")).contains("Level 1  Tanks ██████████ 100%")
+  expect player.press("?").contains("Level 1, seed 208")
+  expect player.press("q").contains(asks_to_quit)
+}
