@@ -81,6 +81,15 @@ fn handle_key(edit app: App, key: tui.Key, mods: tui.Mods, is_too_small: Bool) {
 }
 
 fn press(edit app: App, key: tui.Key) {
+  // A run's wins are kept until N is pressed on the closing page, and N never opens that page. So
+  // no key can lose them by repeating.
+  claim (old app.wins).is_prefix_of(app.wins) or (old app.mode is :closing and key is :char('n'))
+  claim if key is :char('n') {
+    app.mode is not :closing
+  } else if old app.mode is :closing {
+    identical(app, old app)
+  }
+
   if app.mode is :closing {
     if key is :enter { app.start_over() }
   } else if app.mode is :opening(shown) and key is :tab {
