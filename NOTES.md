@@ -56,8 +56,8 @@
 - A last patch that would be done at the very moment that the tanks run out is too late.
 - A win leads to the next level, as far as 8, and a loss to a new station at the same level. Each station
   comes with full tanks, a full packet, three whiffs and no misses.
-- After a win at level 8, Enter shows the closing page, where only Q and Enter do anything. A fresh run
-  starts at once, at level 1 with the next seed. Nothing is saved.
+- After a win at level 8, Enter shows the closing page, where only Q and N do anything. N starts a fresh
+  run at once, at level 1 with the next seed. Nothing is saved.
 - Tab turns the help's page. When a win leads to level 6, the help opens at the page about the storm.
 - The game pauses while the terminal is too small. There Q's question takes the place of the usual words,
   and any other key withdraws it, leaving the game or the help as it was. Resizing doesn't withdraw it.

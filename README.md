@@ -19,6 +19,7 @@ It needs a UTF-8 terminal of at least 80 by 24.
 | O | Clear a dizzy head with a whiff of air from the tanks. You get three on each station |
 | ? or Esc | Pause, and show the help and the station's seed. Tab turns its page |
 | Enter | After a win or a loss, go to a new station. After a win at level 8, see how the run went |
+| N | On the closing page, start a fresh run |
 | Q | Quit. While a game is under way, even in the help or on too small a terminal, press it twice |
 
 Fans sweep crumbs into the vents. Stop a module's fan and shut its hatches, and only a leak can move
@@ -102,10 +103,12 @@ hasn't fainted. Time passes in *ticks*, 20 to a second, and the air moves in sev
   of play, whatever she's doing, and the meteor strikes just as it ends, unless the tanks have run out.
   Only mending the only hole that leaks shortens it, to 5 seconds if it was longer.
 
-**Quitting**
+**Quitting and starting over**
 - The game itself only quits at a Q. Once play has begun, and until the station is won or lost, Q asks
   first, on any page and at any size. Only Q brings up the question, and only Q at the question quits.
   Ctrl-C and signals are outside this, and end the program at once.
+- No key drops a run's wins but N on the closing page, and N never opens that page. Other keys leave the
+  page as it is, unless they quit.
 
 ## What's checked each time a station is made
 The proofs rely on these, and the program stops if one fails: modules meet only at their own hatches,

@@ -71,6 +71,16 @@ fn handle_key(edit app: App, key: tui.Key, mods: tui.Mods, is_too_small: Bool) {
 
   claim if app.mode is :opening(_) { old app.mode is :opening(_) }
 
+  // A run's wins are kept until N is pressed on the closing page, and N never opens that page. So
+  // no key can lose them by repeating.
+  spec is_n = key is :char('n' | 'N') and mods is :plain and not is_too_small
+  claim (old app.wins).is_prefix_of(app.wins) or (old app.mode is :closing and is_n)
+  claim if is_n {
+    app.mode is not :closing
+  } else if old app.mode is :closing {
+    identical(app, old app)
+  }
+
   if mods is :plain and key is :char('q' | 'Q') {
     if app.ask_to_quit() { ui.quit() }
   } else if is_too_small {
@@ -81,17 +91,8 @@ fn handle_key(edit app: App, key: tui.Key, mods: tui.Mods, is_too_small: Bool) {
 }
 
 fn press(edit app: App, key: tui.Key) {
-  // A run's wins are kept until N is pressed on the closing page, and N never opens that page. So
-  // no key can lose them by repeating.
-  claim (old app.wins).is_prefix_of(app.wins) or (old app.mode is :closing and key is :char('n'))
-  claim if key is :char('n') {
-    app.mode is not :closing
-  } else if old app.mode is :closing {
-    identical(app, old app)
-  }
-
   if app.mode is :closing {
-    if key is :enter { app.start_over() }
+    if key is :char('n') { app.start_over() }
   } else if app.mode is :opening(shown) and key is :tab {
     app.mode = :opening(shown.other())
   } else if app.mode is :briefing(shown) and key is :tab {
@@ -184,7 +185,7 @@ fn draw_closing(edit frame: Frame, app: App) {
   }
 
   frame.put(0, 6 + app.wins.size, "{app.losses.with_noun("station", "stations")} lost.", Style {})
-  frame.put(0, 20, "Press Enter for a fresh run from level 1, or Q to quit.", strong)
+  frame.put(0, 20, "Press N for a fresh run from level 1, or Q to quit.", strong)
 }
 
 fn table_row(cells: [Text]) -> Text {

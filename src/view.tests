@@ -489,13 +489,13 @@ test "the closing page lists this run's wins as they ended, and counts its losse
   ]
 }
 
-test "Enter on the closing page starts a fresh run, which keeps nothing of the last" {
+test "N on the closing page starts a fresh run, which keeps nothing of the last" {
   var player = Player.new(8, 4_294_967_286)
   _ = player.press("\r")
   player.lose()
   _ = player.press("\r")
   player.win()
-  expect player.press("\r\r").contains("Level 1  Tanks ██████████ 100%")
+  expect player.press("\rn").contains("Level 1  Tanks ██████████ 100%")
 
   var expected: List<Text> = [table_head]
   for level in 1..=8 {
@@ -513,8 +513,8 @@ test "on the closing page Q quits at once, and other keys do nothing" {
   _ = player.press("\r")
   player.win()
   closing = player.press("\r")
-  expect closing.contains("Press Enter for a fresh run from level 1, or Q to quit.")
-  for key in ["?", "\x1b", "\t", " ", "m", "w"] { expect player.press(key) == closing }
+  expect closing.contains("Press N for a fresh run from level 1, or Q to quit.")
+  for key in ["\r", "?", "\x1b", "\t", " ", "m", "w"] { expect player.press(key) == closing }
   expect not player.session.has_quit()
   _ = player.press("q")
   expect player.session.has_quit()
