@@ -864,3 +864,18 @@ test "five quick Enters after the last win leave the closing page up, and N star
   expect player.press("?").contains("Level 1, seed 208")
   expect player.press("q").contains(asks_to_quit)
 }
+
+// The first word of each entry that's lit in the bottom row.
+fn Player.lit_keys(self) -> List<Text> {
+  lit = page(@app).runs()[min_rows - 1].filter(each => each.style == strong)
+  entries = lit.map(each => each.text).join("").split_text("  ").filter(each => not each.is_blank())
+  entries.map(each => "{each.cut(' ').0}")
+}
+
+test "at the quit prompt only Q is lit, and H only goes back to the game" {
+  var player = Player.new(1, 3)
+  _ = player.press("\rdddddq")
+  expect player.lit_keys() == ["Q"]
+  expect player.press("h").contains("TANKS: open")
+  expect player.lit_keys() == ["Arrows", "Space", "M", "H", "?", "Q"]
+}
