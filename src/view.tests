@@ -228,11 +228,16 @@ test "M works all eight fans from TANKS, and none from a hatchway" {
 }
 
 // A refusal is only news.
+fn is_changed(game: Game, after: Game) -> Bool {
+  (after.mechanic, after.crackers, after.activity) != (game.mechanic, game.crackers, game.activity)
+    or after.station != game.station
+    or after.whiffs_left() != game.whiffs_left()
+}
+
 fn has_effect(game: Game, action: Action) -> Bool {
   var after = copy game
   after.act(action)
-  (after.mechanic, after.crackers, after.activity) != (game.mechanic, game.crackers, game.activity)
-    or after.station != game.station
+  is_changed(game, after)
 }
 
 type Step = act(Action) | walk(Side) | wait
@@ -878,4 +883,36 @@ test "at the quit prompt only Q is lit, and H only goes back to the game" {
   expect player.lit_keys() == ["Q"]
   expect player.press("h").contains("TANKS: open")
   expect player.lit_keys() == ["Arrows", "Space", "M", "H", "?", "Q"]
+}
+
+// Whether a key does anything that X, which has no job, doesn't.
+fn Player.has_job(self, keys: Str) -> Bool {
+  var pressed = copy self, idle = copy self
+  _ = pressed.press(keys)
+  _ = idle.press("x")
+  pressed.session.has_quit()
+    or pressed.app.mode != idle.app.mode
+    or is_changed(idle.app.game, pressed.app.game)
+}
+
+test "in play or at the quit prompt, a key is lit just when pressing it does its job" (
+  steps: [Step; 8],
+  is_short_of_air: Bool,
+) {
+  var player = Player.resume(small_game(reserve_cells: if is_short_of_air { 11 } else { 100 }))
+  _ = player.press("mddd")
+  _ = player.skip_to(40)
+  for step in steps {
+    take_step(edit player.app.game, step)
+    for first in ["", "q"] {
+      var shown = copy player
+      _ = shown.press(first)
+      if shown.session.has_quit() { continue }
+      lit = shown.lit_keys()
+      expect lit.has("Arrows") == ["w", "a", "s", "d"].any(key => shown.has_job(key))
+      expect lit.has("Space") == shown.has_job(" ")
+      for key in ["F", "M", "H", "P", "?", "Q"] { expect lit.has(key) == shown.has_job(key) }
+      expect shown.whiff_light().1 == shown.has_job("o")
+    }
+  }
 }
