@@ -43,7 +43,7 @@
 - A patch that's done at the very moment that she faints still counts, whether it mends or misses.
 - News of what she has just done shows for four seconds, in place of any warning about the air. The
   gauges always show.
-- A key in the bottom row is lit just when it would do something.
+- A key in the bottom row is lit just when it would do its own job, so only Q is lit at the quit prompt.
 - M works wherever the screen says that she's in TANKS, which includes its tunnels but no hatchway.
 - She reaches a hatch, or her module's fan, from three cells away, and can do nothing else while patching.
 - Crumbs go the way that the air does, but faint drafts are sped up so that they can be seen.

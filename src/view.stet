@@ -156,7 +156,7 @@ fn draw_game(edit frame: Frame, app: App) {
   frame.put_frame(0, 2, map)
   frame.put_row(0, min_rows - 3, [status(app)])
   frame.put_row(0, min_rows - 2, legend())
-  frame.put_row(0, min_rows - 1, key_help(app.game))
+  frame.put_row(0, min_rows - 1, key_help(app))
 }
 
 fn draw_closing(edit frame: Frame, app: App) {
@@ -252,13 +252,12 @@ fn surroundings(game: Game) -> List<Run> {
   ]
 }
 
+fn takes_actions(app: App) -> Bool { app.mode is :playing and not app.game.ignores_actions() }
+
 // The bottom row has no room for this key.
 fn whiff_key(app: App) -> Run {
   game = app.game
-  is_usable = app.mode is :playing
-    and not game.ignores_actions()
-    and not game.has_just_whiffed()
-    and game.whiff_refusal() is none
+  is_usable = takes_actions(app) and not game.has_just_whiffed() and game.whiff_refusal() is none
   run(" O whiff {game.whiffs_left()}", if is_usable { strong } else { faint })
 }
 
@@ -292,8 +291,9 @@ fn rest_of_legend() -> List<Run> {
 }
 
 // A key lights up when it would do something.
-fn key_help(game: Game) -> List<Run> {
-  is_free = not game.ignores_actions()
+fn key_help(app: App) -> List<Run> {
+  game = app.game
+  is_free = takes_actions(app)
   is_in_hatchway = game.current_module() is none
   keys = [
     ("Arrows move", is_free),
@@ -302,7 +302,7 @@ fn key_help(game: Game) -> List<Run> {
     ("M all", is_free and game.is_switch_in_reach()),
     ("H hatch", is_free and game.hatch_in_reach() is not none and not is_in_hatchway),
     ("P patch {game.patch_seconds()}s", is_free and game.is_beside_hull()),
-    ("? help", true),
+    ("? help", app.mode is :playing),
     ("Q quit", true),
   ]
 

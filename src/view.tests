@@ -198,7 +198,8 @@ test "any keys leave the mechanic in sight and the air accounted for" (
 }
 
 fn is_lit(game: Game, text: Str) -> Bool {
-  key_help(game).any(each => each.text.starts_with(text) and each.style == strong)
+  app = App { level: 1, seed: 1, game, mode: :playing }
+  key_help(app).any(each => each.text.starts_with(text) and each.style == strong)
 }
 
 test "H isn't lit in a hatchway, nor Space during a patch" {
