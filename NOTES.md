@@ -1,11 +1,5 @@
 # Notes
 
-## Open question
-- Should O work in a sealed module? The ticket gives her a whiff wherever she is, but SPEC.md and rule 2
-  say that a sealed module without a leak keeps exactly what it had. So for now O is refused there, and
-  says to open a hatch. It's refused in a sealed module that leaks too, or else its light would give away
-  a hidden hole, and the very module that a meteor struck (rule 11). To allow it, rule 2 needs an exception.
-
 ## Rules that must always hold
 1. No air appears or vanishes: every whole unit is in the station, in the tanks or lost through a hole.
    No strike changes that.
@@ -30,13 +24,16 @@
 - The tanks top up the station at one outlet, which shuts while their module is sealed, so that rule 2
   holds there too. Sealing off the tanks or a leak saves the reserve only until the hatch opens.
   That may stop the tanks from draining for good, but she can't win by hiding.
+- The Tanks gauge stands still while TANKS is sealed, unless she takes a whiff outside it. When its hatch
+  opens, even by the alarm, the tanks make up all that has leaked, and may run out.
 - A fan draws from its own module's vent, and from its neighbors' while the hatches to them are open.
   Only air from a neighbor is scrubbed, so a sealed module goes stale even with its fan on.
 - Air goes stale slowly everywhere. It goes stale faster around the mechanic while any hatch is shut or
   any fan is stopped. Air that's stale already takes a while to clear, and can still make her dizzy.
 - She gets dizzy in air that's over 3.5% stale or under 85% of normal pressure, and recovers in good air.
 - A faint lasts 15 seconds, spoils a patch that's under way, opens every hatch and starts every fan.
-  It never loses the game.
+  It doesn't end the game by itself, but the tanks may run out while she's out.
+- A module that was long sealed may make her faint twice running.
 - The kit never runs out, and a patch's time has no ceiling.
 - A miss is a finished patch that mends nothing, also where she has patched before. A refused P isn't
   one, nor is a patch that a faint spoils. A patch that mends a hole leaves the time as it was.
@@ -78,6 +75,8 @@
   game is over.
 - For two seconds of play after a whiff, O does and says nothing, even if none are left. Pressing it
   doesn't lengthen the wait, and a new station starts without one.
+- O is refused in every sealed module, leaking or not, and rule 2 has no exception for it. If it worked in
+  one that leaks, its light would give the hole away (rule 11).
 - O works in a hatchway, and while TANKS is sealed with her outside it.
 - The key and its count are beside the Dizzy gauge, lit just when O would work, so not at the quit prompt.
 

@@ -28,6 +28,9 @@ will lead you from the tanks to a hole. Either way the air goes stale, and if yo
 With every hatch open and every fan running, the air stays good. The kit never runs out, but guessing
 soon makes patches too slow to beat the tanks.
 
+Beware of sealing TANKS. The Tanks gauge stands still, but the station goes on leaking. When the hatch
+opens, even by the alarm that a faint sets off, the tanks make up all that has leaked, and may run out.
+
 A whiff costs a hundredth of what the full tanks held, and freshens the air where you are. It may stir the
 crumbs. It works anywhere but in a sealed module, as long as the tanks read over 2%. The count is beside
 the Dizzy gauge, and is lit when O would work. O does nothing for two seconds of play after a whiff, but

@@ -1,5 +1,8 @@
 # Reviews
 
+Each review describes the commit that it names. Both bugs below have since been fixed, and the owner has
+decided each question, as NOTES.md says.
+
 ## 2027-01-08, at 5aa95cd
 ### Bug: a whiff can empty the tanks at once, and lose a game that she'd have won
 - **Input.** Run `tmp/main --level 1 --seed 3`. Press Enter, and then `dddddddddwwp`, which mends the

@@ -917,3 +917,13 @@ test "in play or at the quit prompt, a key is lit just when pressing it does its
     }
   }
 }
+
+test "the Tanks gauge stands still while TANKS is sealed, and the alarm can then empty the tanks" {
+  var player = Player.new(1, 3)
+  _ = player.press("\rddddd")
+  player.skip_to_tanks(15)
+  expect player.press("h").contains("TANKS: sealed")
+  while player.app.game.activity is :free { player.app.game.tick() }
+  expect player.top_row().contains(" 15%")
+  expect player.wait(2 * ticks_per_second).contains("The tanks are empty")
+}
