@@ -154,5 +154,6 @@ In src/, `layout`, `generate` and `station` make the station. `air` counts the a
 `whiff` move it, and `crumb` rides on it. `game`, `breathing` and `level` have the rules of play, and `app`,
 `view`, `scene`, `nameplate` and `messages` put them on the screen.
 
-That no air passes a wall or a shut hatch is claimed of each call that a tick or a key makes to Air's
-`move`, `mingle`, `leak` and `refill`, so a new way to move air needs a claim of its own.
+That no air passes a wall or a shut hatch is claimed of each of a tick's calls to Air's `move`, `mingle`,
+`leak` and `refill`, and of a key's calls to `move` and `refill`. So a new way to move air needs a claim of
+its own.

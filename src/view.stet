@@ -63,12 +63,17 @@ fn handle_key(edit app: App, key: tui.Key, mods: tui.Mods, is_too_small: Bool) {
         or (old app.game).outcome() is not none)
   }
 
-  // Only Q leaves the question standing, and no key goes back to before play began.
+  // A Q that doesn't quit asks. No other key asks, and any other plain key ends the question.
+  claim if mods is :plain and key is :char('q' | 'Q') {
+    ui.quit called or (app.mode is :confirming_quit(_) and old app.mode is not :confirming_quit(_))
+  }
+
   claim if app.mode is :confirming_quit(_)
       and (mods is :plain or old app.mode is not :confirming_quit(_)) {
     key is :char('q' | 'Q')
   }
 
+  // No key goes back to before play began.
   claim if app.mode is :opening(_) { old app.mode is :opening(_) }
 
   // A run's wins are kept until N is pressed on the closing page, and N never opens that page. So
