@@ -927,3 +927,114 @@ test "the Tanks gauge stands still while TANKS is sealed, and the alarm can then
   expect player.top_row().contains(" 15%")
   expect player.wait(2 * ticks_per_second).contains("The tanks are empty")
 }
+
+fn Player.frame(edit self) -> Frame {
+  edit app = @app
+  @session.render((edit provider) => with ui.View = edit provider { show(edit app) })
+}
+
+fn Player.status_row(edit self) -> Text { @screen().lines()[21].trim() }
+
+// The style of some text, which has to be in that row of the screen.
+fn Player.style_of(edit self, text: Str, row: Int) -> Style {
+  runs = @frame().runs()[row]
+  found = runs.first_where(run => run.text.contains(text)) else panic("{text} isn't in row {row}")
+  found.style
+}
+
+test "H, F and P say what they did or why they can't, and that shows for four seconds" {
+  var player = Player.new(1, 3)
+  _ = player.press("\r")
+  for (keys, news) in [
+    ("h", "There's no hatch within reach."),
+    ("f", "There's no fan within reach."),
+    ("p", "Move next to a wall to patch it."),
+    ("dddddh", "The hatch clangs shut."),
+    ("h", "The hatch swings open."),
+    ("ddh", "Get out of the hatchway first."),
+  ] {
+    _ = player.press(keys)
+    expect player.status_row() == news
+  }
+
+  _ = player.wait(4 * ticks_per_second - 1)
+  expect player.status_row() == "Get out of the hatchway first."
+  _ = player.wait(1)
+  expect player.status_row() == ""
+}
+
+test "the count of crackers turns red at 2, and at 0 Space is unlit and says why" {
+  var player = Player.new(1, 3)
+  _ = player.press("\r")
+  for (presses, count, color) in [(13, "3", Color.usual), (1, "2", :red), (2, "0", :red)] {
+    expect player.press(" ".repeat(presses)).contains("Crackers {count}")
+    expect player.frame().runs()[0].last()
+      == Run { text: count, style: Style { color, bold: true } }
+  }
+
+  expect not is_lit(player.app.game, "Space")
+  _ = player.press(" ")
+  expect player.status_row() == "The packet is empty."
+}
+
+test "a patch names the hole that it mends, and a win counts a last cracker in the singular" {
+  var player = Player.new(1, 3)
+  _ = player.press("\r")
+  _ = player.press(" ".repeat(15) + "dddddddddwwp")
+  _ = player.wait(4 * ticks_per_second)
+  expect player.status_row() == "The patch sucks tight over a puncture!"
+  _ = player.press("ssssdddddp")
+  _ = player.wait(4 * ticks_per_second)
+  expect player.status_row() == "Airtight in 0:08, with 1 cracker left to eat! Enter: next station"
+}
+
+test "sealed in with a leak, she's warned of thin air, and is shown as z once she faints" {
+  var player = Player.new(1, 3)
+  _ = player.press("\rdddddddddh")
+  expect player.skip_to(40).contains("The air here is getting thin.")
+  awake = player.skip_to(70)
+  expect awake.contains("Your head is swimming. Get to fresh air!")
+  fainted = player.skip_to(80)
+  expect fainted.contains("You've fainted!")
+
+  (column, row) = (1 + 2 * player.app.game.mechanic.x, 2 + player.app.game.mechanic.y)
+  expect awake.lines()[row].char_list()[column] == '@'
+  expect fainted.lines()[row].char_list()[column] == 'z'
+}
+
+test "the Tanks gauge is cyan at 26%, and red at 24%" {
+  var player = Player.new(1, 3)
+  _ = player.press("\r")
+  for (percent, color) in [(26, Color.cyan), (24, :red)] {
+    player.skip_to_tanks(percent)
+    expect player.top_row().contains("Tanks ███░░░░░░░  {percent}%")
+    expect player.style_of("███░░░░░░░", row: 0).color == color
+  }
+}
+
+test "on a terminal of 120 by 40, the whole picture moves 20 columns right and 8 rows down" {
+  var player = Player.new(1, 3)
+  _ = player.press("\r")
+  var moved = Frame.new((120, 40))
+  moved.put_frame(20, 8, player.frame())
+  _ = player.resize(120, 40)
+  expect player.frame().runs() == moved.runs()
+}
+
+test "N, Tab and Enter do nothing in the middle of a game" {
+  var player = Player.new(1, 3)
+  screen = player.press("\rdd")
+  before = copy player.app.game
+  for key in ["n", "\t", "\r"] { expect player.press(key) == screen }
+  after = player.app.game
+  expect after.mechanic == before.mechanic and after.news is none
+  expect after.station == before.station and player.app.mode is :playing
+}
+
+test "seed 0 comes after the greatest" {
+  var player = Player.new(1, 4_294_967_295)
+  _ = player.press("\r")
+  expect not player.skip_to(210).contains("The tanks are empty")
+  expect player.skip_to(220).contains("The tanks are empty")
+  expect player.press("\r?").contains("Level 1, seed 0")
+}
