@@ -1,65 +1,57 @@
-import /test/player { routes }
+import /test/controls { follow, go, routes, tick, wait, wait_until }
 import ./air { full_cell }
 import ./level
 import ./samples { at, panel, small_game, small_storm, two_modules }
 import ./station { Hole }
 
-fn Game.go(edit self, side: Side, steps: Int) {
-  for _ in 0..steps { @act(:move(side)) }
-}
-
-fn Game.wait(edit self, seconds: Int) {
-  for _ in 0..seconds * ticks_per_second { @tick() }
-}
-
 fn Game.latest(self) -> Event? { @news.map(news => news.0) }
 
 fn Game.go_to_crack(edit self) {
-  @go(:east, 7)
-  @go(:north, 3)
+  go(edit self, :east, 7)
+  go(edit self, :north, 3)
 }
 
 test "the mechanic keeps to the handrails, and stops at a shut hatch" {
   var game = small_game()
-  game.go(:north, 1)
+  go(edit game, :north, 1)
   expect game.mechanic == at(4, 4)
-  game.go(:east, 2)
+  go(edit game, :east, 2)
   game.act(:work_hatch)
-  game.go(:east, 9)
+  go(edit game, :east, 9)
   expect game.mechanic == at(8, 4)
   game.act(:work_hatch)
-  game.go(:east, 9)
+  go(edit game, :east, 9)
   expect game.mechanic == at(14, 4) and game.current_module() == 1
 }
 
 test "a hatch can't be shut from too far away, or from inside it" {
   var game = small_game()
-  game.go(:east, 1)
+  go(edit game, :east, 1)
   game.act(:work_hatch)
   expect game.latest() == :no_hatch_in_reach
-  game.go(:east, 4)
+  go(edit game, :east, 4)
   game.act(:work_hatch)
   expect game.latest() == :in_hatchway and not game.station.is_shut(0)
 }
 
 test "a fan can only be worked from nearby, in its own module" {
   var game = small_game()
-  game.go(:east, 3)
-  game.go(:north, 2)
+  go(edit game, :east, 3)
+  go(edit game, :north, 2)
   game.act(:work_fan)
   expect game.latest() == :no_fan_in_reach
-  game.go(:south, 2)
-  game.go(:east, 5)
+  go(edit game, :south, 2)
+  go(edit game, :east, 5)
   game.act(:work_fan)
   expect game.station.stopped_fans.is_empty()
-  game.go(:west, 1)
+  go(edit game, :west, 1)
   game.act(:work_fan)
   expect game.latest() == :fan_stopped and game.station.stopped_fans.keys() == [1]
 }
 
 test "the master switch works as far as the end of TANKS' tunnel, and moves no hatch" {
   var game = small_game()
-  game.go(:east, 4)
+  go(edit game, :east, 4)
   game.act(:work_hatch)
   game.act(:work_master_switch)
   expect game.station.stopped_fans.keys() == [0, 1] and game.station.is_shut(0)
@@ -67,14 +59,14 @@ test "the master switch works as far as the end of TANKS' tunnel, and moves no h
   expect game.station.stopped_fans.is_empty() and game.station.is_shut(0)
 
   game.act(:work_hatch)
-  game.go(:east, each(1, 2))
+  go(edit game, :east, each(1, 2))
   game.act(:work_master_switch)
   expect game.station.stopped_fans.is_empty() and game.latest() == :no_switch_in_reach
 }
 
 test "the master switch does nothing during a patch" {
   var game = small_game()
-  game.go(:east, 4)
+  go(edit game, :east, 4)
   game.act(:patch)
   game.act(:work_master_switch)
   expect game.station.stopped_fans.is_empty() and game.latest() is none
@@ -88,13 +80,13 @@ test "the packet runs out" {
 
 test "a closing hatch crushes only the crumbs in its way" {
   var game = small_game()
-  game.go(:east, 5)
+  go(edit game, :east, 5)
   game.act(:crumble)
-  game.go(:east, 1)
+  go(edit game, :east, 1)
   game.act(:crumble)
   game.act(:work_hatch)
   expect game.crumbs.size == crumbs_in_cracker
-  game.wait(1)
+  wait(edit game, 1s)
   expect not game.crumbs.is_empty() and game.crumbs.all(each => each.spot().x > 9)
 }
 
@@ -102,10 +94,10 @@ test "a patch needs a wall, and a wrong guess only costs time" {
   var game = small_game()
   game.act(:patch)
   expect game.latest() == :no_hull_in_reach
-  game.go(:east, 4)
+  go(edit game, :east, 4)
   game.act(:patch)
-  game.go(:west, 1)
-  game.wait(4)
+  go(edit game, :west, 1)
+  wait(edit game, 4s)
   expect game.mechanic == at(8, 4) and game.latest() == :patch_missed and game.outcome() is none
 }
 
@@ -113,56 +105,56 @@ test "patching the last hole wins, and stops the clock" {
   var game = small_game()
   game.go_to_crack()
   game.act(:patch)
-  game.wait(9)
+  wait(edit game, 9s)
   expect game.outcome() == :won and game.latest() == :patched(:crack)
   expect game.ticks == 4 * ticks_per_second
 }
 
 test "the last patch has to be done before the tanks run out" {
   var idle = small_game(reserve_cells: 1)
-  idle.wait(9)
+  wait(edit idle, 9s)
   expect idle.outcome() == :lost and idle.air.reserve == 0
 
   ticks_to_spare = each(0, 1)
   var game = small_game(reserve_cells: 1)
   game.go_to_crack()
-  for _ in 0..idle.ticks - 4 * ticks_per_second - ticks_to_spare { game.tick() }
+  wait_until(edit game, tick * (idle.ticks - ticks_to_spare) - 4s)
   game.act(:patch)
-  game.wait(9)
+  wait(edit game, 9s)
   expect game.outcome() == if ticks_to_spare > 0 { Outcome.won } else { Outcome.lost }
 }
 
 test "the mechanic's head stays clear while the air circulates" {
   var game = small_game()
-  game.wait(120)
+  wait(edit game, 120s)
   expect game.dizziness == 0
 }
 
 test "sealed in, she faints, and wakes with the hatches open and the fans running" {
   var game = small_game()
-  game.go(:east, 7)
+  go(edit game, :east, 7)
   game.act(:work_fan)
-  game.go(:west, 4)
+  go(edit game, :west, 4)
   game.act(:work_hatch)
-  game.wait(25)
+  wait(edit game, 25s)
   expect game.dizziness > 0 and game.activity is :free
 
-  game.wait(25)
-  game.go(:north, 1)
+  wait(edit game, 25s)
+  go(edit game, :north, 1)
   expect game.activity is :fainted(_) and game.mechanic == at(7, 4)
   expect not game.station.is_shut(0) and game.station.is_fan_on(1)
 
-  game.wait(15)
+  wait(edit game, 15s)
   expect game.activity is :free and game.latest() == :woke
-  game.wait(60)
+  wait(edit game, 60s)
   expect game.dizziness == 0
 }
 
 test "a faint spoils a patch that's under way, and she wakes clear-headed 15 seconds later" {
   var game = small_game()
-  game.go(:east, 7)
+  go(edit game, :east, 7)
   game.act(:work_hatch)
-  game.go(:north, 3)
+  go(edit game, :north, 3)
   while game.dizziness < max_dizziness - 200 { game.tick() }
   game.act(:patch)
   expect game.activity is :patching(_)
@@ -191,9 +183,9 @@ fn Game.time_patch(edit self) -> F64 {
 
 test "a patch takes four seconds, plus four for each earlier miss" (walks: [Side?; 8]) {
   var game = game_with_three_holes(), misses = 0
-  game.go(:east, 7)
+  go(edit game, :east, 7)
   for walk in walks {
-    if walk is some(side) { game.go(side, 6) }
+    if walk is some(side) { go(edit game, side, 6) }
     (holes, is_refused) = (game.station.leaks.size, not game.is_beside_hull())
     expect game.time_patch() == if is_refused { 0.0 } else { F64(4 + 4 * misses) }
     if game.outcome() is not none { break }
@@ -203,8 +195,8 @@ test "a patch takes four seconds, plus four for each earlier miss" (walks: [Side
 
 test "three misses at one wall take 4, 8 and 12 seconds" {
   var game = level.start(1, 3)
-  game.go(:east, 5)
-  game.go(:north, 1)
+  go(edit game, :east, 5)
+  go(edit game, :north, 1)
   for seconds in [4.0, 8.0, 12.0] {
     expect game.time_patch() == seconds and game.latest() == :patch_missed
   }
@@ -215,8 +207,8 @@ test "three misses at one wall take 4, 8 and 12 seconds" {
 test "a refused patch isn't a miss" {
   var game = level.start(1, 3)
   expect game.time_patch() == 0.0 and game.latest() == :no_hull_in_reach
-  game.go(:east, 5)
-  game.go(:north, 1)
+  go(edit game, :east, 5)
+  go(edit game, :north, 1)
   expect game.time_patch() == 4.0
 }
 
@@ -230,25 +222,25 @@ test "patching a mended hole again is a miss" {
 
 test "a patch that a faint spoils isn't a miss, but one that's done just as she faints is" {
   var game = small_game()
-  game.go(:east, 4)
+  go(edit game, :east, 4)
   expect game.time_patch() == 4.0 and game.latest() == :patch_missed
   game.act(:work_hatch)
   var idle = copy game
   while idle.activity is :free { idle.tick() }
 
   (ticks_late, next_seconds) = each((1, 8.0), (0, 12.0))
-  while game.ticks < idle.ticks - 8 * ticks_per_second + ticks_late { game.tick() }
+  wait_until(edit game, tick * (idle.ticks + ticks_late) - 8s)
   _ = game.time_patch()
   expect game.activity is :fainted(_)
-  game.wait(15)
+  wait(edit game, 15s)
   expect game.time_patch() == next_seconds
 }
 
 test "with everything open and running, she stays well in a corner that the fans don't sweep" {
   var game = level.start(2, 64)
-  game.go(:west, 21)
-  game.go(:north, 2)
-  game.go(:west, 9)
+  go(edit game, :west, 21)
+  go(edit game, :north, 2)
+  go(edit game, :west, 9)
   expect game.mechanic == at(1, 2)
   while game.outcome() is none {
     game.tick()
@@ -258,12 +250,12 @@ test "with everything open and running, she stays well in a corner that the fans
 
 test "in a sealed, still module she faints in 40 to 65 seconds" {
   var game = level.start(1, 3)
-  game.go(:east, 5)
-  game.go(:south, 2)
-  game.go(:west, 8)
+  go(edit game, :east, 5)
+  go(edit game, :south, 2)
+  go(edit game, :west, 8)
   game.act(:work_fan)
-  game.go(:east, 8)
-  game.go(:north, 2)
+  go(edit game, :east, 8)
+  go(edit game, :north, 2)
   game.act(:work_hatch)
   expect game.station.is_sealed(tank_module) and not game.station.is_fan_on(tank_module)
   while game.activity is :free { game.tick() }
@@ -272,40 +264,36 @@ test "in a sealed, still module she faints in 40 to 65 seconds" {
 
 test "her breath collects as soon as any hatch is shut or any fan is stopped" {
   var game = small_game()
-  game.go(:east, 7)
+  go(edit game, :east, 7)
   game.act(each(Action.work_fan, :work_hatch))
-  game.go(:east, 3)
+  go(edit game, :east, 3)
   game.tick()
   expect game.air.stale[game.mechanic.cell()] > breathing.breath
-}
-
-fn Game.wait_until(edit self, seconds: Int, ticks_early: Int = 0) {
-  for _ in @ticks..seconds * ticks_per_second - ticks_early { @tick() }
 }
 
 fn Game.leaking_spots(self) -> List<Spot> { @station.leaks.map(hole => hole.panel.spot) }
 
 test "each meteor opens its own hole, 45 seconds after the one before" {
   var game = small_storm()
-  game.wait_until(45, ticks_early: 1)
+  wait_until(edit game, 45s - tick)
   expect game.leaking_spots() == [at(11, 1)]
   game.tick()
   expect game.leaking_spots() == [at(11, 1), at(17, 1)] and game.latest() == :meteor_struck
-  game.wait_until(90, ticks_early: 1)
+  wait_until(edit game, 90s - tick)
   expect game.station.leaks.size == 2
   game.tick()
   expect game.leaking_spots() == [at(11, 1), at(17, 1), at(7, 1)]
-  game.wait(46)
+  wait(edit game, 46s)
   expect game.station.leaks.size == 3 and game.outcome() is none
 }
 
 test "mending the only hole cuts a longer wait to 5 seconds, and doesn't win" {
-  (mended_at, struck_at) = each((4, 9), (39, 44), (40, 45), (43, 45))
+  (mended_at, struck_at) = each((4s, 9s), (39s, 44s), (40s, 45s), (43s, 45s))
   var game = small_storm()
   game.go_to_crack()
-  game.wait_until(mended_at - 4)
+  wait_until(edit game, mended_at - 4s)
   game.act(:patch)
-  game.wait_until(struck_at, ticks_early: 1)
+  wait_until(edit game, struck_at - tick)
   expect game.station.leaks.is_empty() and game.outcome() is none
   game.tick()
   expect game.leaking_spots() == [at(17, 1)] and game.ticks_to_strike == 45 * ticks_per_second
@@ -314,17 +302,17 @@ test "mending the only hole cuts a longer wait to 5 seconds, and doesn't win" {
 test "a hole that's mended just as another opens wasn't the only one, and doesn't hide the bang" {
   var game = small_storm()
   game.go_to_crack()
-  game.wait_until(41)
+  wait_until(edit game, 41s)
   expect game.time_patch() == 4.0 and game.latest() == :meteor_struck
   expect game.leaking_spots() == [at(17, 1)] and game.ticks_to_strike == 45 * ticks_per_second
 }
 
 test "a meteor that's due just as the tanks run out doesn't strike" {
   var idle = small_storm()
-  idle.wait(45)
+  wait(edit idle, 45s)
   units_to_spare = each(0, 1)
   var game = small_storm(idle.full_tanks - idle.air.reserve + units_to_spare)
-  game.wait(46)
+  wait(edit game, 46s)
   expect game.outcome() == :lost and game.ticks == idle.ticks + units_to_spare
   expect game.station.leaks.size == 1 + units_to_spare
 }
@@ -392,13 +380,13 @@ const level_1_whiff = full_cell * 15 / 10
 
 test "a whiff at 0:55 puts off the faint that would come at about 1:05" {
   var game = with_fans_stopped(1, 3)
-  game.wait_until(55)
+  wait_until(edit game, 55s)
   var without = copy game
-  without.wait_until(70)
+  wait_until(edit without, 70s)
   expect without.activity is :fainted(_)
 
   game.expect_whiff(level_1_whiff)
-  game.wait_until(70)
+  wait_until(edit game, 70s)
   expect game.activity is :free and game.dizziness > 0
   expect game.whiffs_left() == 2 and game.station.stopped_fans.size == 3
 }
@@ -424,23 +412,19 @@ test "there's no fourth whiff, even after a faint, and the meteors keep their ti
   expect strikes == [45 * ticks_per_second, 90 * ticks_per_second]
 }
 
-fn Game.follow(edit self, route: [Side]) {
-  for side in route { @act(:move(side)) }
-}
-
 test "a whiff reaches the module that's farthest from TANKS, and a hatchway" {
   var game = with_fans_stopped(5, 3)
   plan = copy game.station.layout
   farthest =
     routes(game).entry_list().last_where(way => plan.modules.any(room => room.hub == way.key))
-  game.follow((farthest else panic("every hatch is open")).value)
+  follow(edit game, (farthest else panic("every hatch is open")).value)
   game.wait_until_dizzy()
   game.expect_whiff(full_cell * 21 / 10)
   expect game.current_module() is some(id) and id != tank_module
 
   nearest = routes(game).entry_list().first_where(way => plan.tile(way.key) is :hatchway(_))
-  game.follow((nearest else panic("every module has a hatch")).value)
-  game.wait(2)
+  follow(edit game, (nearest else panic("every module has a hatch")).value)
+  wait(edit game, 2s)
   game.wait_until_dizzy()
   game.expect_whiff(full_cell * 21 / 10)
   expect game.current_module() is none and game.whiffs_left() == 1
@@ -448,7 +432,7 @@ test "a whiff reaches the module that's farthest from TANKS, and a hatchway" {
 
 test "the tanks have to hold a unit more than two whiffs" {
   var game = with_fans_stopped(1, 3)
-  game.wait_until(55)
+  wait_until(edit game, 55s)
   game.drain_tanks_to(2 * level_1_whiff + 1)
   var short = copy game
   short.drain_tanks_to(2 * level_1_whiff)
@@ -460,7 +444,7 @@ test "the tanks have to hold a unit more than two whiffs" {
 
 test "a refused whiff gives the first reason that applies" {
   var game = small_game()
-  game.go(:east, 2)
+  go(edit game, :east, 2)
   game.act(:work_hatch)
   game.wait_until_dizzy()
   game.expect_refusal(:sealed_in)
@@ -474,7 +458,7 @@ test "a refused whiff gives the first reason that applies" {
 
 test "a sealed module gets no whiff until a hatch opens, whether it's sound or leaks" {
   var game = small_game()
-  game.go(:east, each(3, 7))
+  go(edit game, :east, each(3, 7))
   game.act(:work_hatch)
   game.wait_until_dizzy()
   game.expect_refusal(:sealed_in)
@@ -484,7 +468,7 @@ test "a sealed module gets no whiff until a hatch opens, whether it's sound or l
 
 test "a whiff still comes when she has sealed TANKS from outside" {
   var game = with_fans_stopped(1, 3)
-  game.go(:east, 9)
+  go(edit game, :east, 9)
   game.act(:work_hatch)
   game.wait_until_dizzy()
   expect game.station.is_sealed(tank_module)
@@ -498,7 +482,7 @@ test "O does nothing once the game is won or lost" {
   game.wait_until_dizzy(max_dizziness / 10)
   outcome = each(Outcome.all)
   if outcome is :won { game.act(:patch) } else { game.drain_tanks_to(1) }
-  game.wait(4)
+  wait(edit game, 4s)
   last_news = game.news
   game.expect_no_whiff()
   expect game.outcome() == outcome and game.dizziness > 0 and game.news == last_news
@@ -508,15 +492,15 @@ test "crumbs still tell the truth if she opens a hatch for a whiff, and shuts it
   var game = small_game(reserve_cells: 260)
   game.act(:work_master_switch)
   is_leaky = each(false, true)
-  game.go(:east, if is_leaky { 7 } else { 3 })
+  go(edit game, :east, if is_leaky { 7 } else { 3 })
   game.act(:work_hatch)
   game.wait_until_dizzy()
   for action in [Action.work_hatch, :whiff, :work_hatch, :crumble] { game.act(action) }
   expect game.whiffs_left() == 2
 
-  game.wait(3)
+  wait(edit game, 3s)
   settled = copy game.crumbs
-  game.wait(15)
+  wait(edit game, 15s)
   if is_leaky {
     expect game.crumbs.is_empty() and game.station.is_sealed(1)
   } else {
@@ -526,10 +510,10 @@ test "crumbs still tell the truth if she opens a hatch for a whiff, and shuts it
 
 test "a whiff at the outlet at 0:55 costs at most 1.8 cells by 1:00, and keeps her awake" {
   var game = with_fans_stopped(1, 3)
-  game.wait_until(54)
-  game.go(:east, 5)
-  game.go(:south, 2)
-  game.wait_until(55)
+  wait_until(edit game, 54s)
+  go(edit game, :east, 5)
+  go(edit game, :south, 2)
+  wait_until(edit game, 55s)
   var without = copy game
   game.expect_whiff(level_1_whiff)
   while game.ticks < 60 * ticks_per_second {
@@ -538,12 +522,15 @@ test "a whiff at the outlet at 0:55 costs at most 1.8 cells by 1:00, and keeps h
     expect without.air.reserve - game.air.reserve <= full_cell * 18 / 10
   }
 
-  game.wait_until(70)
+  wait_until(edit game, 70s)
   expect game.activity is :free and game.mechanic == game.station.layout.tank_outlet.spot
 }
 
 fn Game.go_anywhere(edit self, edit rng: Rng) {
-  @follow(rng.choice(routes(self).values()) else panic("she can always stay where she is"))
+  follow(
+    edit self,
+    rng.choice(routes(self).values()) else panic("she can always stay where she is"),
+  )
 }
 
 // She's just dizzy, on any handrail but a sealed module's. She has worked some hatches and fans,
@@ -551,9 +538,9 @@ fn Game.go_anywhere(edit self, edit rng: Rng) {
 fn ready_for_whiff(number: level.Level, seed: Int) -> Game {
   var game = level.start(number, seed), rng = random.new(seed)
   if rng.chance(0.5) { game.act(:work_master_switch) }
-  game.wait(2)
+  wait(edit game, 2s)
   for _ in 0..rng.below(6) {
-    game.wait(rng.below(4))
+    wait(edit game, 1s * rng.below(4))
     game.go_anywhere(edit rng)
     game.act(:work_fan)
     game.station.toggle_hatch(rng.below(game.station.layout.hatches.size))
@@ -562,10 +549,10 @@ fn ready_for_whiff(number: level.Level, seed: Int) -> Game {
     }
   }
 
-  for _ in 0..rng.below(10) { game.tick() }
+  wait(edit game, tick * rng.below(10))
   game.go_anywhere(edit rng)
   if rng.chance(0.3) and routes(game).get(game.station.layout.tank_outlet.spot) is some(route) {
-    game.follow(route)
+    follow(edit game, route)
   }
 
   game.dizziness = 1

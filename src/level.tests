@@ -1,4 +1,5 @@
-import /test/player { go_near, play, routes, set_stillness, wait, watch }
+import /test/controls { follow, routes, tick, wait, wait_until }
+import /test/player { go_near, play, set_stillness, watch }
 import ./breathing
 import ./game { ticks_per_second }
 import ./grid
@@ -30,7 +31,7 @@ test "a module whose crumbs have all gone isn't taken for a sound one" {
 test "before the storm, a player who does nothing loses after about three minutes" {
   set_time_limit(120s)
   var game = start(each(1..=5), 1)
-  wait(edit game, 240 * ticks_per_second)
+  wait(edit game, 240s)
   expect game.outcome() == :lost and game.ticks > 160 * ticks_per_second and game.dizziness == 0
 }
 
@@ -42,7 +43,7 @@ test "in a storm, a player who does nothing loses in three to five minutes" (
 ) {
   set_time_limit(120s)
   var game = start(level, seed)
-  wait(edit game, 300 * ticks_per_second)
+  wait(edit game, 300s)
   expect game.outcome() == :lost and game.ticks >= 180 * ticks_per_second and game.dizziness == 0
 }
 
@@ -60,12 +61,6 @@ test "where meteors strike doesn't depend on what she does" {
   expect Set.of(play(level, 1).station.patched) == Set.of(idle.station.leaks)
 }
 
-fn wait_until(edit game: Game, seconds: Int) {
-  require game.ticks <= seconds * ticks_per_second
-
-  wait(edit game, seconds * ticks_per_second - game.ticks)
-}
-
 fn air_in(game: Game, module_id: Size) -> Int {
   floor = grid.whole.spots().filter(spot => game.station.layout.tile(spot) == :floor(module_id))
   floor.sum(spot => game.air.units[spot.cell()])
@@ -77,12 +72,12 @@ test "a sealed module keeps its air until a meteor holes it, and then its crumbs
   :floor(id) = game.station.layout.tile(hole) else panic("a hole is beside a floor")
 
   // If she sealed herself in much sooner, she'd faint before the crumbs got there.
-  wait_until(edit game, 26)
+  wait_until(edit game, 26s)
   set_stillness(edit game, id, true)
   sealed_in = air_in(game, id)
-  wait(edit game, 3 * ticks_per_second)
+  wait(edit game, 3s)
   game.act(:crumble)
-  wait_until(edit game, 42)
+  wait_until(edit game, 42s)
   hanging = game.crumbs
   while game.ticks < 45 * ticks_per_second {
     game.tick()
@@ -98,12 +93,12 @@ test "a patch that's done before the strike misses, and prevents nothing" {
   var game = start(6, 1)
   meteor = game.station.meteors[0]
   go_near(edit game, meteor.panel.spot)
-  wait_until(edit game, 40)
-  wait(edit game, each(0, ticks_per_second - 1))
+  wait_until(edit game, 40s)
+  wait(edit game, each(0s, 1s - tick))
   game.act(:patch)
-  wait(edit game, 4 * ticks_per_second)
+  wait(edit game, 4s)
   expect game.misses == 1 and game.station.leaks.size == 1
-  wait_until(edit game, 45)
+  wait_until(edit game, 45s)
   expect game.station.leaks.has(meteor) and game.patch_seconds() == 8
 }
 
@@ -111,9 +106,9 @@ test "a patch that's done at the very moment of the strike mends its hole" {
   var game = start(6, 1)
   meteor = game.station.meteors[0]
   go_near(edit game, meteor.panel.spot)
-  wait_until(edit game, 41)
+  wait_until(edit game, 41s)
   game.act(:patch)
-  wait_until(edit game, 45)
+  wait_until(edit game, 45s)
   expect game.misses == 0 and game.station.leaks.size == 1 and game.station.patched == [meteor]
 }
 
@@ -126,9 +121,9 @@ fn nearly_mended(level: Level, seed: Int) -> Game {
 // Goes to the handrail with the worst air, and expects the air to be good everywhere as she waits.
 fn wait_in_worst_air(edit game: Game, seconds: Int) {
   worst = routes(game).entry_list().max_by(entry => game.air.stale[entry.key.cell()])
-  for side in (worst else panic("she's on a handrail")).value { game.act(:move(side)) }
+  follow(edit game, (worst else panic("she's on a handrail")).value)
   for _ in 0..seconds {
-    wait(edit game, ticks_per_second)
+    wait(edit game, 1s)
     expect game.dizziness == 0 and game.outcome() is none
     for cell in 0..grid.cell_count { expect not breathing.sample(game.air, cell).is_stale() }
   }

@@ -1,4 +1,5 @@
 import random
+import /test/controls { go, wait }
 import ./air { full_cell }
 import ./grid { Area }
 import ./level as levels { Level }
@@ -27,7 +28,7 @@ test "a station is drawn with its hole hidden" {
 
 test "a shut hatch, a stopped fan and crumbs can be seen without color" {
   var game = small_game()
-  for _ in 0..7 { game.act(:move(:east)) }
+  go(edit game, :east, 7)
   game.act(:work_hatch)
   game.act(:work_fan)
   game.act(:crumble)
@@ -79,7 +80,7 @@ test "a lost game shows where the hole was" {
 
 test "the floor is tinted where the air is stale" {
   var game = small_game()
-  for _ in 0..2 { game.act(:move(:east)) }
+  go(edit game, :east, 2)
   game.act(:work_hatch)
   expect haze(game, game.mechanic) == :numbered(234)
   while not breathing.sample(game.air, game.mechanic.cell()).is_stale() { game.tick() }
@@ -88,7 +89,7 @@ test "the floor is tinted where the air is stale" {
 
 test "crumbs aren't yellow on yellow in stale air, on a terminal with 16 colors" {
   var game = small_game()
-  for _ in 0..2 { game.act(:move(:east)) }
+  go(edit game, :east, 2)
   game.act(:work_hatch)
   while not breathing.sample(game.air, game.mechanic.cell()).is_stale() { game.tick() }
   game.act(:crumble)
@@ -117,7 +118,7 @@ table hue(color: Color) -> Color {
 
 test "with 16 colors, nothing that has a shape is in its background's hue, however stale the air" {
   var game = small_game(), tints = Set<Color>()
-  for _ in 0..2 { game.act(:move(:east)) }
+  go(edit game, :east, 2)
   game.act(:work_hatch)
   while game.activity is :free {
     var shown = copy game
@@ -128,7 +129,7 @@ test "with 16 colors, nothing that has a shape is in its background's hue, howev
     }
 
     tints.add(haze(game, game.mechanic))
-    for _ in 0..20 { game.tick() }
+    wait(edit game, 1s)
   }
 
   expect tints.size == 4
@@ -141,7 +142,7 @@ test "crumbs in one character share it" {
 
 test "handrails aren't dark gray on stale air" {
   var game = small_game()
-  for _ in 0..2 { game.act(:move(:east)) }
+  go(edit game, :east, 2)
   game.act(:work_hatch)
   while not breathing.sample(game.air, game.mechanic.cell()).is_stale() { game.tick() }
   row = tui.format_runs(whole_frame(game).runs()[game.mechanic.y], :ansi16)
@@ -178,7 +179,7 @@ fn contrast(light: Color, dark: Color) -> F64 {
 test "handrails stand out from every tint, and crumbs from the handrails" {
   (has_256_colors, least_contrast) = each((true, 4.5), (false, 2.0))
   var game = small_game(), tints = Set<Color>()
-  for _ in 0..2 { game.act(:move(:east)) }
+  go(edit game, :east, 2)
   game.act(:work_hatch)
   while game.activity is :free {
     var shown = copy game
@@ -192,7 +193,7 @@ test "handrails stand out from every tint, and crumbs from the handrails" {
       tints.add(rails.style.background)
     }
 
-    for _ in 0..20 { game.tick() }
+    wait(edit game, 1s)
   }
 
   // With 16 colors, the two grays are both black.

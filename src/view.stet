@@ -10,7 +10,7 @@ import ./scene { Symbol, Tint }
 
 const min_columns = 80
 const min_rows = 24
-const tick = 1s / ticks_per_second
+const tick_length = 1s / ticks_per_second
 
 const quit_question = "Paused. Press Q again to quit, or any other key to go on."
 
@@ -41,7 +41,7 @@ pub fn show(edit app: App) {
       return
     }
 
-    if app.mode is :playing and app.game.outcome() is none and ui.every("tick", tick) {
+    if app.mode is :playing and app.game.outcome() is none and ui.every("tick", tick_length) {
       app.game.tick()
     }
 

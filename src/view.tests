@@ -1,3 +1,4 @@
+import /test/controls { go, tick, ticks_in, wait, wait_until, wait_until_free }
 import /test/player as follower { go_near }
 import ./air { full_cell }
 import ./grid { Side }
@@ -24,8 +25,8 @@ fn Player.press(edit self, keys: Str) -> Text {
   @screen()
 }
 
-fn Player.wait(edit self, ticks: Int) -> Text {
-  for _ in 0..ticks {
+fn Player.wait(edit self, time: Duration) -> Text {
+  for _ in 0..ticks_in(time) {
     @session.advance(tick)
     _ = @screen()
   }
@@ -42,20 +43,20 @@ test "the key that closes the briefing does nothing else" {
 
 test "time stands still in the briefing, at the quit prompt and on a small screen" {
   var player = Player.new()
-  _ = player.wait(5)
+  _ = player.wait(tick * 5)
   expect player.press("\rq").contains("Press Q again") and not player.session.has_quit()
-  _ = player.wait(5)
+  _ = player.wait(tick * 5)
   expect player.press("x?").contains("seed 1")
-  _ = player.wait(5)
+  _ = player.wait(tick * 5)
   _ = player.press("x")
   player.session.resize((79, 24))
   expect player.screen().contains("needs 80 columns")
-  _ = player.wait(5)
+  _ = player.wait(tick * 5)
   expect player.app.game.ticks == 0
 
   player.session.resize((120, 40))
   _ = player.screen()
-  _ = player.wait(5)
+  _ = player.wait(tick * 5)
   expect player.app.game.ticks == 5
 }
 
@@ -81,7 +82,7 @@ test "a win leads to the next level, as far as the last" {
   var player = Player.new(level)
   player.app.game = small_game()
   expect player.press("\r\rdddDDD\x1b[Cww\x1b[Ap").contains("Patching... 4")
-  expect player.wait(80).contains("Airtight in 0:04, with 16 crackers left")
+  expect player.wait(4s).contains("Airtight in 0:04, with 16 crackers left")
   expect player.screen().contains("Holes left 0")
   expect player.press("\r").contains("Level {next}") and player.app.game.outcome() is none
   expect player.app.game.station == levels.start(next, 2).station
@@ -91,7 +92,7 @@ test "a loss leads to a new station at the same level" {
   var player = Player.new(3)
   player.app.game = small_game(reserve_cells: 1)
   _ = player.press("\r")
-  expect player.wait(120).contains("The tanks are empty")
+  expect player.wait(6s).contains("The tanks are empty")
   expect player.press("\r").contains("Level 3") and player.app.seed == 2
 }
 
@@ -99,9 +100,9 @@ test "the gauge shows what's left in the tanks" {
   var player = Player.new()
   player.app.game = small_game(reserve_cells: 2)
   _ = player.press("\r")
-  while player.app.game.air.reserve > player.app.game.full_tanks / 2 { _ = player.wait(1) }
+  while player.app.game.air.reserve > player.app.game.full_tanks / 2 { _ = player.wait(tick) }
   expect player.screen().contains("Tanks █████░░░░░  50%")
-  expect player.wait(120).contains("Tanks ░░░░░░░░░░   0%")
+  expect player.wait(6s).contains("Tanks ░░░░░░░░░░   0%")
 }
 
 test "F works a fan, and a wrong guess with a patch is told as one" {
@@ -109,7 +110,7 @@ test "F works a fan, and a wrong guess with a patch is told as one" {
   player.app.game = small_game()
   expect player.press("\rdddddddf").contains("LAB: open, fan off")
   _ = player.press("wp")
-  expect player.wait(80).contains("There's no hole here")
+  expect player.wait(4s).contains("There's no hole here")
 }
 
 fn Player.bottom_row(edit self) -> Text { @screen().lines()[min_rows - 1].trim() }
@@ -121,9 +122,9 @@ test "the briefing gives the cost of a miss, and each miss tells the next patch'
   for seconds in [4, 8, 12] {
     expect player.bottom_row().contains("P patch {seconds}s")
     expect player.press("p").contains("Patching... {seconds}")
-    expect player.wait(seconds * ticks_per_second - 1).contains("Patching... 1")
+    expect player.wait(1s * seconds - tick).contains("Patching... 1")
     expect player.bottom_row().contains("P patch {seconds}s")
-    expect player.wait(1).contains("The next will take {seconds + 4} seconds.")
+    expect player.wait(tick).contains("The next will take {seconds + 4} seconds.")
   }
 
   expect player.bottom_row()
@@ -133,10 +134,10 @@ test "the briefing gives the cost of a miss, and each miss tells the next patch'
 test "the bottom row is whole when a patch takes 100 seconds" {
   set_time_limit(120s)
   var game = small_game(reserve_cells: 1000)
-  for _ in 0..4 { game.act(:move(:east)) }
+  go(edit game, :east, 4)
   for _ in 0..24 {
     game.act(:patch)
-    while game.activity is :patching(_) { game.tick() }
+    wait_until_free(edit game)
   }
 
   var player = Player.new()
@@ -149,11 +150,11 @@ test "the bottom row is whole when a patch takes 100 seconds" {
 test "mending a hole leaves a patch's time as it was, and a new station starts it again" {
   var player = Player.new(1, 3)
   _ = player.press("\rdddddwp")
-  _ = player.wait(4 * ticks_per_second)
+  _ = player.wait(4s)
   expect player.press("sddddwwp").contains("Patching... 8")
-  expect player.wait(8 * ticks_per_second).contains("Holes left 1")
+  expect player.wait(8s).contains("Holes left 1")
   expect player.press("ssssdddddp").contains("Patching... 8")
-  expect player.wait(8 * ticks_per_second).contains("Airtight in 0:20")
+  expect player.wait(8s).contains("Airtight in 0:20")
   _ = player.press("\r")
   expect player.bottom_row().contains("P patch 4s")
   expect player.press("aaaawp").contains("Patching... 4")
@@ -163,7 +164,7 @@ test "Esc pauses, and a second Q quits even on a small screen" {
   var player = Player.new()
   _ = player.press("\r")
   _ = player.press("\x1b")
-  expect player.wait(5).contains("Press any key")
+  expect player.wait(tick * 5).contains("Press any key")
   player.session.resize((80, 23))
   _ = player.screen()
   expect player.press("q").contains(asks_to_quit) and not player.session.has_quit()
@@ -175,9 +176,9 @@ test "the screen tells of a sealed module, stale air and fainting" {
   var player = Player.new()
   player.app.game = small_game()
   expect player.press("\rddh").contains("TANKS: sealed, fan on")
-  expect player.wait(30 * ticks_per_second).contains("getting stale")
-  expect player.wait(12 * ticks_per_second).contains("Your head is swimming")
-  expect player.wait(8 * ticks_per_second).contains("You've fainted")
+  expect player.wait(30s).contains("getting stale")
+  expect player.wait(12s).contains("Your head is swimming")
+  expect player.wait(8s).contains("You've fainted")
 }
 
 test "any keys leave the mechanic in sight and the air accounted for" (
@@ -190,7 +191,7 @@ test "any keys leave the mechanic in sight and the air accounted for" (
   _ = player.press("\r")
   for choice in choices {
     player.session.send_keys(keys[choice % keys.size])
-    expect player.wait(1).count("@") == 2
+    expect player.wait(tick).count("@") == 2
   }
 
   air = player.app.game.air
@@ -204,7 +205,7 @@ fn is_lit(game: Game, text: Str) -> Bool {
 
 test "H isn't lit in a hatchway, nor Space during a patch" {
   var game = small_game()
-  for _ in 0..5 { game.act(:move(:east)) }
+  go(edit game, :east, 5)
   expect not is_lit(game, "H hatch") and is_lit(game, "Space")
   game.act(:patch)
   expect not is_lit(game, "Space")
@@ -246,8 +247,8 @@ type Step = act(Action) | walk(Side) | wait
 fn take_step(edit game: Game, step: Step) {
   match step {
     :act(action) => game.act(action)
-    :walk(side) => for _ in 0..5 { game.act(:move(side)) }
-    :wait => for _ in 0..2 * ticks_per_second { game.tick() }
+    :walk(side) => go(edit game, side, 5)
+    :wait => wait(edit game, 2s)
   }
 }
 
@@ -315,9 +316,9 @@ fn Player.resume(take game: Game) -> Player {
 
 fn Player.top_row(edit self) -> Text { @screen().lines()[0].trim() }
 
-// Lets the game run to a time of play, without drawing the screens on the way.
-fn Player.skip_to(edit self, seconds: Int, ticks_early: Int = 0) -> Text {
-  for _ in @app.game.ticks..seconds * ticks_per_second - ticks_early { @app.game.tick() }
+// Unlike `wait`, this ticks the game itself, and draws no screens on the way.
+fn Player.wait_until(edit self, time: Duration) -> Text {
+  wait_until(edit @app.game, time)
   @screen()
 }
 
@@ -327,38 +328,38 @@ test "the countdown is rounded up, and leaves the rest of its row whole and stil
   var player = Player.resume(small_storm())
   expect player.top_row()
     == "Meteors 2, next 45s  Level 1  Tanks ██████████ 100%  Holes left 1  Crackers 16"
-  expect player.wait(ticks_per_second - 1).contains("Meteors 2, next 45s")
-  expect player.wait(1).contains("Meteors 2, next 44s")
-  expect player.skip_to(45, ticks_early: 1).contains("Meteors 2, next 1s   Level 1")
+  expect player.wait(1s - tick).contains("Meteors 2, next 45s")
+  expect player.wait(tick).contains("Meteors 2, next 44s")
+  expect player.wait_until(45s - tick).contains("Meteors 2, next 1s   Level 1")
   expect player.press(each("?", "q")).contains("Meteors 2, next 1s")
 }
 
 test "a bang shows for four seconds, even during a patch" {
   var player = Player.resume(small_storm())
   _ = player.press("ddddp")
-  _ = player.skip_to(44)
+  _ = player.wait_until(44s)
   expect player.press("p").contains("Patching... 8")
-  expect player.skip_to(45).contains(bang)
-  expect player.skip_to(49, ticks_early: 1).contains(bang)
-  expect player.wait(1).contains("Patching... 3")
+  expect player.wait_until(45s).contains(bang)
+  expect player.wait_until(49s - tick).contains(bang)
+  expect player.wait(tick).contains("Patching... 3")
 }
 
 test "newer news takes a bang's place" {
   var player = Player.resume(small_storm())
-  expect player.skip_to(46).contains(bang) and player.press("d").contains(bang)
+  expect player.wait_until(46s).contains(bang) and player.press("d").contains(bang)
   expect player.press(" ").contains("Crunch.")
 }
 
 test "the tanks can run out between meteors, with no hole to mark" {
   var player = Player.resume(small_storm(reserve: full_cell))
   _ = player.press("dddddddhwww")
-  _ = player.skip_to(10)
+  _ = player.wait_until(10s)
   _ = player.press("p")
-  expect player.skip_to(14).contains("Holes left 0")
+  expect player.wait_until(14s).contains("Holes left 0")
 
   // The lab has lost more air than the tanks hold.
   _ = player.press("sssh")
-  screen = player.skip_to(20)
+  screen = player.wait_until(20s)
   expect screen.contains(
     "The tanks are empty, and the storm isn't over. Enter: try another station"
   )
@@ -369,40 +370,40 @@ test "left alone, a storm strikes at 0:45 and 1:30 of play, and ends with three 
   var player = Player.new(6, 1)
   expect player.press("\r").contains("Meteors 2, next 45s")
     and player.top_row().contains("Holes left 1")
-  _ = player.skip_to(20)
+  _ = player.wait_until(20s)
   _ = player.press("?")
-  _ = player.wait(60 * ticks_per_second)
+  _ = player.wait(60s)
   expect player.press("\r").contains("Meteors 2, next 25s")
-  expect player.wait(25 * ticks_per_second - 1).contains("Holes left 1")
-  expect player.wait(1).contains("Holes left 2")
+  expect player.wait(25s - tick).contains("Holes left 1")
+  expect player.wait(tick).contains("Holes left 2")
     and player.top_row().contains("Meteors 1, next 45s")
-  expect player.skip_to(90, ticks_early: 1).contains("Holes left 2")
-  expect player.wait(1).contains("Holes left 3") and not player.screen().contains("Meteors")
-  expect not player.skip_to(180).contains("The tanks are empty")
-  expect player.skip_to(300).contains("The tanks are empty")
+  expect player.wait_until(90s - tick).contains("Holes left 2")
+  expect player.wait(tick).contains("Holes left 3") and not player.screen().contains("Meteors")
+  expect not player.wait_until(180s).contains("The tanks are empty")
+  expect player.wait_until(300s).contains("The tanks are empty")
   expect player.screen().replace("!! marks", "").count("!!") == 3
 }
 
 // Has her finish a patch on the oldest hole at a time of play.
-fn Player.mend_at(edit self, seconds: Int) -> Text {
+fn Player.mend_at(edit self, time: Duration) -> Text {
   while @app.game.station.leaks.is_empty() and @app.game.outcome() is none { @app.game.tick() }
   go_near(edit @app.game, @app.game.station.leaks[0].panel.spot)
-  _ = @skip_to(seconds - @app.game.patch_seconds())
+  _ = @wait_until(time - 1s * @app.game.patch_seconds())
   _ = @press("p")
-  @skip_to(seconds)
+  @wait_until(time)
 }
 
 test "a storm is only won once its last meteor's hole is mended" {
   var player = Player.new(6, 1)
   _ = player.press("\r")
-  expect player.mend_at(30).contains("Holes left 0")
+  expect player.mend_at(30s).contains("Holes left 0")
   expect player.press("\r").contains("Meteors 2, next 5s   Level 6")
-  expect player.skip_to(35, ticks_early: 1).contains("Holes left 0")
-  expect player.wait(1).contains(bang)
-  expect player.mend_at(77).contains("Meteors 1, next 3s")
-  expect player.skip_to(80, ticks_early: 1).contains("Holes left 0")
-  expect player.wait(1).contains(bang)
-  expect player.mend_at(100).contains("Airtight in 1:40")
+  expect player.wait_until(35s - tick).contains("Holes left 0")
+  expect player.wait(tick).contains(bang)
+  expect player.mend_at(77s).contains("Meteors 1, next 3s")
+  expect player.wait_until(80s - tick).contains("Holes left 0")
+  expect player.wait(tick).contains(bang)
+  expect player.mend_at(100s).contains("Airtight in 1:40")
   expect player.press("\r").contains("Meteors 3, next 45s  Level 7")
 }
 
@@ -411,16 +412,16 @@ test "a meteor strikes during a faint, and M does nothing until she wakes" {
   _ = player.press("\r")
 
   // If the fans stop just then, she faints at 1:25.
-  _ = player.skip_to(29, ticks_early: 13)
+  _ = player.wait_until(29s - tick * 13)
   _ = player.press("m")
-  expect not player.skip_to(85, ticks_early: 1).contains("You've fainted")
-  expect player.wait(1).contains("starts the fans... 15")
-  expect player.skip_to(90).contains(bang) and player.press("m").contains(bang)
-  expect player.skip_to(94, ticks_early: 1).contains(bang)
-  expect player.wait(1).contains("starts the fans... 6")
-  _ = player.skip_to(100, ticks_early: 1)
+  expect not player.wait_until(85s - tick).contains("You've fainted")
+  expect player.wait(tick).contains("starts the fans... 15")
+  expect player.wait_until(90s).contains(bang) and player.press("m").contains(bang)
+  expect player.wait_until(94s - tick).contains(bang)
+  expect player.wait(tick).contains("starts the fans... 6")
+  _ = player.wait_until(100s - tick)
   expect player.press("m").contains("TANKS: open, fan on") and not is_lit(player.app.game, "M all")
-  expect player.wait(1).contains("You come to")
+  expect player.wait(tick).contains("You come to")
     and player.press("m").contains("TANKS: open, fan off")
 }
 
@@ -430,7 +431,7 @@ test "Tab turns the help to a page on meteors, M and drafts, which fits and stop
   screen = player.press("\t")
   expect messages.storm_briefing.lines().all(line => screen.contains(line))
   expect screen.contains("Level 8, seed 4294967295") and screen.contains("or Q to quit.")
-  expect player.wait(5) == screen and player.app.game.ticks == 0
+  expect player.wait(tick * 5) == screen and player.app.game.ticks == 0
   expect player.press("\t").contains("Stop or start all the fans, from anywhere in TANKS.")
   expect player.press("\tm").contains("TANKS: open, fan on")
 }
@@ -438,12 +439,12 @@ test "Tab turns the help to a page on meteors, M and drafts, which fits and stop
 // Swaps the station for a small one, and wins that.
 fn Player.win(edit self) {
   @app.game = small_game()
-  expect @mend_at(10).contains("Airtight")
+  expect @mend_at(10s).contains("Airtight")
 }
 
 fn Player.lose(edit self) {
   @app.game = small_game(reserve_cells: 1)
-  expect @skip_to(10).contains("The tanks are empty")
+  expect @wait_until(10s).contains("The tanks are empty")
 }
 
 test "the help opens by itself only when a win leads to level 6" {
@@ -453,7 +454,7 @@ test "the help opens by itself only when a win leads to level 6" {
   if is_won { player.win() } else { player.lose() }
   is_help = level == 5 and is_won
   expect player.press("\r").contains("meteor storm") == is_help
-  _ = player.wait(5)
+  _ = player.wait(tick * 5)
   expect player.app.game.ticks == if is_help { 0 } else { 5 }
 }
 
@@ -469,21 +470,21 @@ const table_head = "Level Seed Time Tanks left Crackers left Misses"
 test "the closing page lists this run's wins as they ended, and counts its losses" {
   var player = Player.new(7, 10)
   _ = player.press("\r")
-  expect player.skip_to(300).contains("The tanks are empty")
+  expect player.wait_until(300s).contains("The tanks are empty")
 
   _ = player.press("\r  ")
-  for seconds in [20, 45, 70, 95] { _ = player.mend_at(seconds) }
+  for time in [20s, 45s, 70s, 95s] { _ = player.mend_at(time) }
   first_tanks = player.app.game.tanks_percent()
   expect player.top_row().contains(" {first_tanks}%  Holes left 0  Crackers 14")
 
   _ = player.press("\r ")
-  _ = player.mend_at(20)
+  _ = player.mend_at(20s)
   _ = player.press("p")
-  _ = player.skip_to(24)
-  for seconds in [50, 80, 110, 140] { _ = player.mend_at(seconds) }
+  _ = player.wait_until(24s)
+  for time in [50s, 80s, 110s, 140s] { _ = player.mend_at(time) }
   last_tanks = player.app.game.tanks_percent()
   expect player.top_row().contains(" {last_tanks}%  Holes left 0  Crackers 15")
-  expect player.wait(40)
+  expect player.wait(2s)
     .contains("Airtight in 2:20, with 15 crackers left to eat! Enter: see your run")
 
   _ = player.press("\r")
@@ -548,7 +549,7 @@ test "play starts with 3 whiffs and O unlit, and O only says that she isn't dizz
 test "O is lit while she's dizzy, and empties the gauge until no whiffs are left" {
   var player = Player.new(1, 3)
   _ = player.press("\rm")
-  expect not player.skip_to(55).contains(empty_gauge)
+  expect not player.wait_until(55s).contains(empty_gauge)
   for left in [3, 2, 1] {
     expect player.whiff_light() == ("O whiff {left}", true)
     screen = player.press(if left == 2 { "O" } else { "o" })
@@ -557,9 +558,9 @@ test "O is lit while she's dizzy, and empties the gauge until no whiffs are left
 
     // She isn't dizzy, and may have none left, but O doesn't say so yet.
     expect player.press("o") == screen
-    waiting = player.wait(2 * ticks_per_second - 1)
+    waiting = player.wait(2s - tick)
     expect player.press("o") == waiting
-    _ = player.wait(1)
+    _ = player.wait(tick)
   }
 
   expect player.whiff_light() == ("O whiff 0", false)
@@ -569,13 +570,13 @@ test "O is lit while she's dizzy, and empties the gauge until no whiffs are left
 test "O is unlit and does nothing during a patch or a faint" {
   var player = Player.new(1, 3)
   _ = player.press("\rm")
-  _ = player.skip_to(55)
+  _ = player.wait_until(55s)
   patching = player.press("dddddwp")
   expect patching.contains("Patching... 4") and player.press("o") == patching
-  _ = player.skip_to(59, ticks_early: 1)
+  _ = player.wait_until(59s - tick)
   expect player.press("o").contains("Patching... 1")
   expect player.whiff_light() == ("O whiff 3", false)
-  _ = player.skip_to(59)
+  _ = player.wait_until(59s)
   expect player.whiff_light() == ("O whiff 3", true)
 
   while player.app.game.activity is :free { player.app.game.tick() }
@@ -596,7 +597,7 @@ test "O is unlit and says why when the tanks are too low" {
 test "O looks and answers the same in a sealed module, whether it's sound or leaks" {
   var player = Player.resume(small_game())
   _ = player.press(each("dddh", "dddddddh"))
-  _ = player.skip_to(35)
+  _ = player.wait_until(35s)
   expect player.whiff_light() == ("O whiff 3", false)
   expect player.press("o").contains("A whiff can't get into a sealed module. Open a hatch first.")
   _ = player.press("h")
@@ -606,7 +607,7 @@ test "O looks and answers the same in a sealed module, whether it's sound or lea
 test "at the quit prompt O is unlit, and only goes back to the game" {
   var player = Player.new(1, 3)
   _ = player.press("\rm")
-  _ = player.skip_to(55)
+  _ = player.wait_until(55s)
   _ = player.press("q")
   expect player.whiff_light() == ("O whiff 3", false)
   _ = player.press("o")
@@ -616,7 +617,7 @@ test "at the quit prompt O is unlit, and only goes back to the game" {
 test "O is lit just when it would give a whiff" (steps: [Step; 24]) {
   var player = Player.resume(small_storm())
   _ = player.press("mddd")
-  _ = player.skip_to(40)
+  _ = player.wait_until(40s)
   for step in steps {
     var after = copy player.app.game
     after.act(:whiff)
@@ -629,16 +630,16 @@ test "O is lit just when it would give a whiff" (steps: [Step; 24]) {
 test "each station starts with 3 whiffs, however many she took on the last" {
   var player = Player.new(1, 3)
   _ = player.press("\rm")
-  for seconds in [55, 70] {
-    _ = player.skip_to(seconds)
+  for time in [55s, 70s] {
+    _ = player.wait_until(time)
     expect player.press("o").contains(cleared)
   }
 
   _ = player.press("m")
-  _ = player.mend_at(85)
-  expect player.mend_at(100).contains("Airtight") and player.whiff_light() == ("O whiff 1", false)
+  _ = player.mend_at(85s)
+  expect player.mend_at(100s).contains("Airtight") and player.whiff_light() == ("O whiff 1", false)
   expect player.press("\r").contains("Level 2") and player.whiff_light() == ("O whiff 3", false)
-  expect player.skip_to(240).contains("The tanks are empty")
+  expect player.wait_until(240s).contains("The tanks are empty")
   expect player.press("\r").contains("100%  Holes") and player.whiff_light() == ("O whiff 3", false)
 }
 
@@ -658,14 +659,14 @@ test "the help explains O, and the closing page leaves it out" {
 fn Player.type_steadily(edit self, keys: Str) -> Text {
   for key in keys.chars {
     _ = @press("{key}")
-    _ = @wait(ticks_per_second / 5)
+    _ = @wait(200ms)
   }
 
-  while @app.game.activity is :patching(_) and @app.game.outcome() is none { @app.game.tick() }
+  wait_until_free(edit @app.game)
   @screen()
 }
 
-fn Player.skip_to_tanks(edit self, percent: Int) {
+fn Player.wait_until_tanks_read(edit self, percent: Int) {
   while @app.game.tanks_percent() > percent { @app.game.tick() }
 }
 
@@ -673,11 +674,11 @@ fn Player.skip_to_tanks(edit self, percent: Int) {
 fn Player.dizzy_at_outlet(tanks_percent: Int) -> Player {
   var player = Player.new(1, 3)
   _ = player.press("\rdddddddddwwp")
-  _ = player.skip_to(4)
+  _ = player.wait_until(4s)
   _ = player.press("ssaaaass")
-  player.skip_to_tanks(9)
+  player.wait_until_tanks_read(9)
   _ = player.press("m")
-  player.skip_to_tanks(tanks_percent)
+  player.wait_until_tanks_read(tanks_percent)
   player
 }
 
@@ -694,27 +695,27 @@ test "with Tanks at 2%, O is refused, and she can still win" {
 test "with Tanks at 3%, a whiff at the outlet leaves 2%, and she can still win" {
   var player = Player.dizzy_at_outlet(tanks_percent: 3)
   expect player.press("o").contains(cleared)
-  expect player.wait(ticks_per_second).contains("   2%  Holes left 1")
+  expect player.wait(1s).contains("   2%  Holes left 1")
   expect player.type_steadily(way_to_last_hole).contains("Airtight")
 }
 
 test "holding O takes one whiff, and no more until two seconds of play have passed" {
   var player = Player.new(1, 3)
   _ = player.press("\rm")
-  _ = player.skip_to(55)
+  _ = player.wait_until(55s)
   _ = player.press("o")
-  for _ in 1..2 * ticks_per_second {
-    _ = player.wait(1)
+  for _ in 1..ticks_in(2s) {
+    _ = player.wait(tick)
     expect player.press("o").contains(cleared) and player.whiff_light() == ("O whiff 2", false)
   }
 
   _ = player.press("?")
-  _ = player.wait(10 * ticks_per_second)
+  _ = player.wait(10s)
   _ = player.press("\r")
   expect player.whiff_light() == ("O whiff 2", false)
 
-  _ = player.wait(1)
-  expect player.app.game.ticks == 57 * ticks_per_second
+  _ = player.wait(tick)
+  expect player.app.game.ticks == ticks_in(57s)
   expect player.whiff_light() == ("O whiff 2", true)
   expect player.press("o").contains(empty_gauge) and player.whiff_light() == ("O whiff 1", false)
 }
@@ -722,11 +723,11 @@ test "holding O takes one whiff, and no more until two seconds of play have pass
 test "the wait after a whiff doesn't carry over to a new station" {
   var player = Player.resume(small_game(reserve_cells: 4))
   _ = player.press("mdddddddh")
-  _ = player.skip_to(35)
+  _ = player.wait_until(35s)
 
   // The lab has lost more air than the tanks hold.
   expect player.press("ho").contains(cleared)
-  expect player.wait(2 * ticks_per_second - 1).contains("The tanks are empty")
+  expect player.wait(2s - tick).contains("The tanks are empty")
   expect player.press("\ro").contains("You aren't dizzy")
 }
 
@@ -740,7 +741,7 @@ fn Player.resize(edit self, columns: Int, rows: Int) -> Text {
 // Expects the usual quit prompt, and tries both answers.
 fn Player.expect_quit_prompt(edit self) {
   ticks = @app.game.ticks
-  screen = @wait(5)
+  screen = @wait(tick * 5)
   expect not @session.has_quit() and @app.game.ticks == ticks
   expect screen.contains(asks_to_quit) and screen.contains("Holes left")
   if each(true, false) {
@@ -748,7 +749,7 @@ fn Player.expect_quit_prompt(edit self) {
     expect @session.has_quit()
   } else {
     expect not @press("x").contains(asks_to_quit)
-    _ = @wait(5)
+    _ = @wait(tick * 5)
     expect not @session.has_quit() and @app.game.ticks == ticks + 5
   }
 }
@@ -857,11 +858,11 @@ test "whatever came before, a key quits just if it's a Q that was asked for or c
 test "five quick Enters after the last win leave the closing page up, and N starts a fresh run" {
   var player = Player.new(8, 207)
   _ = player.press("\r")
-  for seconds in [20, 45, 70, 95, 120] { _ = player.mend_at(seconds) }
+  for time in [20s, 45s, 70s, 95s, 120s] { _ = player.mend_at(time) }
   tanks = player.app.game.tanks_percent()
   for _ in 0..5 {
     _ = player.press("\r")
-    expect player.wait(1).contains("The storm has passed")
+    expect player.wait(tick).contains("The storm has passed")
   }
 
   expect player.summary() == [table_head, "8 207 2:00 {tanks}% 16 0", "0 stations lost."]
@@ -902,7 +903,7 @@ test "in play or at the quit prompt, a key is lit just when pressing it does its
 ) {
   var player = Player.resume(small_game(reserve_cells: if is_short_of_air { 11 } else { 100 }))
   _ = player.press("mddd")
-  _ = player.skip_to(40)
+  _ = player.wait_until(40s)
   for step in steps {
     take_step(edit player.app.game, step)
     for first in ["", "q"] {
@@ -921,11 +922,11 @@ test "in play or at the quit prompt, a key is lit just when pressing it does its
 test "the Tanks gauge stands still while TANKS is sealed, and the alarm can then empty the tanks" {
   var player = Player.new(1, 3)
   _ = player.press("\rddddd")
-  player.skip_to_tanks(15)
+  player.wait_until_tanks_read(15)
   expect player.press("h").contains("TANKS: sealed")
   while player.app.game.activity is :free { player.app.game.tick() }
   expect player.top_row().contains(" 15%")
-  expect player.wait(2 * ticks_per_second).contains("The tanks are empty")
+  expect player.wait(2s).contains("The tanks are empty")
 }
 
 fn Player.frame(edit self) -> Frame {
@@ -957,9 +958,9 @@ test "H, F and P say what they did or why they can't, and that shows for four se
     expect player.status_row() == news
   }
 
-  _ = player.wait(4 * ticks_per_second - 1)
+  _ = player.wait(4s - tick)
   expect player.status_row() == "Get out of the hatchway first."
-  _ = player.wait(1)
+  _ = player.wait(tick)
   expect player.status_row() == ""
 }
 
@@ -981,20 +982,20 @@ test "a patch names the hole that it mends, and a win counts a last cracker in t
   var player = Player.new(1, 3)
   _ = player.press("\r")
   _ = player.press(" ".repeat(15) + "dddddddddwwp")
-  _ = player.wait(4 * ticks_per_second)
+  _ = player.wait(4s)
   expect player.status_row() == "The patch sucks tight over a puncture!"
   _ = player.press("ssssdddddp")
-  _ = player.wait(4 * ticks_per_second)
+  _ = player.wait(4s)
   expect player.status_row() == "Airtight in 0:08, with 1 cracker left to eat! Enter: next station"
 }
 
 test "sealed in with a leak, she's warned of thin air, and is shown as z once she faints" {
   var player = Player.new(1, 3)
   _ = player.press("\rdddddddddh")
-  expect player.skip_to(40).contains("The air here is getting thin.")
-  awake = player.skip_to(70)
+  expect player.wait_until(40s).contains("The air here is getting thin.")
+  awake = player.wait_until(70s)
   expect awake.contains("Your head is swimming. Get to fresh air!")
-  fainted = player.skip_to(80)
+  fainted = player.wait_until(80s)
   expect fainted.contains("You've fainted!")
 
   (column, row) = (1 + 2 * player.app.game.mechanic.x, 2 + player.app.game.mechanic.y)
@@ -1006,7 +1007,7 @@ test "the Tanks gauge is cyan at 26%, and red at 24%" {
   var player = Player.new(1, 3)
   _ = player.press("\r")
   for (percent, color) in [(26, Color.cyan), (24, :red)] {
-    player.skip_to_tanks(percent)
+    player.wait_until_tanks_read(percent)
     expect player.top_row().contains("Tanks ███░░░░░░░  {percent}%")
     expect player.style_of("███░░░░░░░", row: 0).color == color
   }
@@ -1034,7 +1035,7 @@ test "N, Tab and Enter do nothing in the middle of a game" {
 test "seed 0 comes after the greatest" {
   var player = Player.new(1, 4_294_967_295)
   _ = player.press("\r")
-  expect not player.skip_to(210).contains("The tanks are empty")
-  expect player.skip_to(220).contains("The tanks are empty")
+  expect not player.wait_until(210s).contains("The tanks are empty")
+  expect player.wait_until(220s).contains("The tanks are empty")
   expect player.press("\r?").contains("Level 1, seed 0")
 }

@@ -1,26 +1,14 @@
 // Checks that guessing is a poor plan. This is a script so that its 100 games can use every core.
 import cores
-import /src/game { Action, Game, ticks_per_second }
+import /src/game { Game }
 import /src/grid { Side, Spot }
 import /src/level
-
-// She presses five keys a second.
-fn press(edit game: Game, action: Action) {
-  game.act(action)
-  for _ in 0..ticks_per_second / 5 { game.tick() }
-  while game.activity is not :free and game.outcome() is none { game.tick() }
-}
+import ./controls { press, routes }
 
 fn route_to_untried_wall(game: Game, tried: Set<Spot>) -> List<Side> {
-  plan = game.station.layout
-  var seen = Set<Spot>(), waiting = Deque<(Spot, List<Side>)>()
-  waiting.push_back((game.mechanic, []))
-  while waiting.pop_front() is some((spot, route)) {
-    if seen.has(spot) or not plan.has_rail(spot) { continue }
-    is_at_wall = Side.all.any(side => plan.tile(spot.next(side)) is :hull)
+  for spot, route in routes(game) {
+    is_at_wall = Side.all.any(side => game.station.layout.tile(spot.next(side)) is :hull)
     if is_at_wall and not tried.has(spot) { return route }
-    seen.add(spot)
-    for side in Side.all { waiting.push_back((spot.next(side), route + [side])) }
   }
 
   panic("she would have won by trying every wall")

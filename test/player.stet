@@ -1,40 +1,11 @@
 // A methodical player, who presses five keys a second and never looks at where the holes are.
 import /src/breathing
 import /src/crumb { Crumb }
-import /src/game { Action, Game, ticks_per_second }
-import /src/grid { Side, Spot }
+import /src/game { Game }
+import /src/grid { Spot }
 import /src/layout { tank_module }
 import /src/level as levels { Level }
-
-pub fn wait(edit game: Game, ticks: Int) {
-  for _ in 0..ticks { game.tick() }
-}
-
-fn wait_until_free(edit game: Game) {
-  while game.activity is not :free and game.outcome() is none { game.tick() }
-}
-
-fn press(edit game: Game, action: Action) {
-  game.act(action)
-  wait(edit game, ticks_per_second / 5)
-  wait_until_free(edit game)
-}
-
-// The moves to each spot that she can get to, nearest first.
-pub fn routes(game: Game) -> Map<Spot, List<Side>> {
-  var found = Map<Spot, List<Side>>(), waiting = Deque<(Spot, List<Side>)>()
-  waiting.push_back((game.mechanic, []))
-  while waiting.pop_front() is some((spot, route)) {
-    if found.has(spot) or not game.station.layout.has_rail(spot) or not game.station.is_open(spot) {
-      continue
-    }
-
-    for side in Side.all { waiting.push_back((spot.next(side), route + [side])) }
-    found[spot] = route
-  }
-
-  found
-}
+import ./controls { press, routes, wait, wait_until_free }
 
 // Goes to the spot in a module that's nearest to `goal`.
 fn approach(edit game: Game, module_id: Size, goal: Spot) {
@@ -99,7 +70,7 @@ fn search(edit game: Game, module_id: Size) -> Bool {
       press(edit game, :crumble)
     }
 
-    wait(edit game, 2 * ticks_per_second)
+    wait(edit game, 2s)
     if crumbs_in(game, module_id).is_empty() { continue }
     hole = watch(edit game, module_id) else return game.activity is :free
     if game.dizziness > breathing.max_dizziness / 2 { return false }
@@ -170,7 +141,7 @@ fn follow_drafts(edit game: Game) {
     while game.station.leaks.is_empty() and game.outcome() is none { game.tick() }
     set_all_fans(edit game, are_on: false)
     go_near(edit game, trail)
-    wait(edit game, 2 * ticks_per_second)
+    wait(edit game, 2s)
     press(edit game, :crumble)
     found = watch_draft(edit game)
     wait_until_free(edit game)

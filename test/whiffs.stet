@@ -2,7 +2,7 @@
 import cores
 import /src/game { Game, ticks_per_second }
 import /src/level as levels
-import ./player { routes }
+import ./controls { follow, routes }
 
 // The most that O puts the tanks behind within five seconds, in thousandths of a whiff.
 fn cost_of_whiff(take without: Game) -> Int {
@@ -27,7 +27,7 @@ fn main() {
     ways = routes(dizzy).entry_list()
     costs = cores.map(ways, way => {
       var game = copy dizzy
-      for side in way.value { game.act(:move(side)) }
+      follow(edit game, way.value)
       cost_of_whiff(game)
     })
 
