@@ -311,7 +311,8 @@ test "a meteor that's due just as the tanks run out doesn't strike" {
   var idle = small_storm()
   wait(edit idle, 45s)
   units_to_spare = each(0, 1)
-  var game = small_storm(idle.full_tanks - idle.air.reserve + units_to_spare)
+  var game = small_storm()
+  game.drain_tanks_to(idle.full_tanks - idle.air.reserve + units_to_spare)
   wait(edit game, 46s)
   expect game.outcome() == :lost and game.ticks == idle.ticks + units_to_spare
   expect game.station.leaks.size == 1 + units_to_spare

@@ -32,7 +32,8 @@ pub fn small_game(reserve_cells: Size = 100) -> Game {
 }
 
 // The same, and meteors will hole the north walls beside (17, 1) and then (7, 1).
-pub fn small_storm(reserve: Size = 100 * full_cell) -> Game {
+pub fn small_storm(reserve_cells: Size = 100) -> Game {
   meteors = [17, 7].map(x => Hole { panel: panel(x, 1, :north), kind: :crack })
-  Game.new(Station.new(two_modules(), small_game().station.leaks, meteors), reserve, random.new(1))
+  stormy = Station.new(two_modules(), small_game().station.leaks, meteors)
+  Game.new(stormy, reserve_cells * full_cell, random.new(1))
 }

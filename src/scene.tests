@@ -12,6 +12,23 @@ fn picture(game: Game) -> Text {
   frame.text()
 }
 
+fn whole_frame(game: Game) -> Frame {
+  var frame = Frame.new((width, height))
+  draw(edit frame, game)
+  frame
+}
+
+fn sealed_in_tanks() -> Game {
+  var game = small_game()
+  go(edit game, :east, 2)
+  game.act(:work_hatch)
+  game
+}
+
+fn wait_until_stale(edit game: Game) {
+  while not breathing.sample(game.air, game.mechanic.cell()).is_stale() { game.tick() }
+}
+
 test "a station is drawn with its hole hidden" {
   expect picture(small_game()).trim_end() == """
     ███████TANKS██████  ████████LAB███████
@@ -43,12 +60,6 @@ test "a patch is drawn on its hole, and gives away no other" {
   expect picture(game).lines()[0] == "███████TANKS██████  ██++████LAB███████"
 }
 
-fn whole_frame(game: Game) -> Frame {
-  var frame = Frame.new((width, height))
-  draw(edit frame, game)
-  frame
-}
-
 test "no character or color gives away where a hole is" (level: Level, seed: u32) {
   game = levels.start(level, seed)
   sound = Game.new(Station.new(game.station.layout, []), game.full_tanks, random.new(1))
@@ -69,7 +80,7 @@ test "a strike changes nothing in the picture" (seed: u32) {
 }
 
 test "a lost game doesn't mark where a meteor would have struck" {
-  expect picture(small_storm(reserve: 0)) == picture(small_game(reserve_cells: 0))
+  expect picture(small_storm(reserve_cells: 0)) == picture(small_game(reserve_cells: 0))
 }
 
 test "a lost game shows where the hole was" {
@@ -79,19 +90,15 @@ test "a lost game shows where the hole was" {
 }
 
 test "the floor is tinted where the air is stale" {
-  var game = small_game()
-  go(edit game, :east, 2)
-  game.act(:work_hatch)
+  var game = sealed_in_tanks()
   expect haze(game, game.mechanic) == :numbered(234)
-  while not breathing.sample(game.air, game.mechanic.cell()).is_stale() { game.tick() }
+  wait_until_stale(edit game)
   expect haze(game, game.mechanic) == :numbered(53) and haze(game, at(14, 4)) == :numbered(234)
 }
 
 test "crumbs aren't yellow on yellow in stale air, on a terminal with 16 colors" {
-  var game = small_game()
-  go(edit game, :east, 2)
-  game.act(:work_hatch)
-  while not breathing.sample(game.air, game.mechanic.cell()).is_stale() { game.tick() }
+  var game = sealed_in_tanks()
+  wait_until_stale(edit game)
   game.act(:crumble)
   row = tui.format_runs(whole_frame(game).runs()[game.mechanic.y], :ansi16)
   expect row.contains("⠄") and not row.contains("93;43m")
@@ -117,9 +124,7 @@ table hue(color: Color) -> Color {
 }
 
 test "with 16 colors, nothing that has a shape is in its background's hue, however stale the air" {
-  var game = small_game(), tints = Set<Color>()
-  go(edit game, :east, 2)
-  game.act(:work_hatch)
+  var game = sealed_in_tanks(), tints = Set<Color>()
   while game.activity is :free {
     var shown = copy game
     shown.act(:crumble)
@@ -141,10 +146,8 @@ test "crumbs in one character share it" {
 }
 
 test "handrails aren't dark gray on stale air" {
-  var game = small_game()
-  go(edit game, :east, 2)
-  game.act(:work_hatch)
-  while not breathing.sample(game.air, game.mechanic.cell()).is_stale() { game.tick() }
+  var game = sealed_in_tanks()
+  wait_until_stale(edit game)
   row = tui.format_runs(whole_frame(game).runs()[game.mechanic.y], :ansi16)
   expect row.contains(";45m") and not row.contains("90;45m")
 }
@@ -178,9 +181,7 @@ fn contrast(light: Color, dark: Color) -> F64 {
 
 test "handrails stand out from every tint, and crumbs from the handrails" {
   (has_256_colors, least_contrast) = each((true, 4.5), (false, 2.0))
-  var game = small_game(), tints = Set<Color>()
-  go(edit game, :east, 2)
-  game.act(:work_hatch)
+  var game = sealed_in_tanks(), tints = Set<Color>()
   while game.activity is :free {
     var shown = copy game
     shown.act(:crumble)

@@ -351,7 +351,7 @@ test "newer news takes a bang's place" {
 }
 
 test "the tanks can run out between meteors, with no hole to mark" {
-  var player = Player.resume(small_storm(reserve: full_cell))
+  var player = Player.resume(small_storm(reserve_cells: 1))
   _ = player.press("dddddddhwww")
   _ = player.wait_until(10s)
   _ = player.press("p")
