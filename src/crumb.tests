@@ -1,12 +1,13 @@
-import ./air { Air }
+import /test/controls { tick }
 import ./generate { ModuleCount, random_station }
+import ./rig { Rig }
 import ./samples { at, panel, two_modules }
 import ./station { Hole, HoleKind }
 
 fn settled_currents(station: Station) -> Currents {
-  var supply = Air.new(station.layout, 100 * air.full_cell), currents = Currents.still()
-  for _ in 0..30 { airflow.advance(station, edit supply, edit currents) }
-  currents
+  var rig = Rig.new(station)
+  rig.wait(1.5s)
+  rig.currents
 }
 
 type Fate = afloat(Spot) | taken_at(Spot)
@@ -96,22 +97,18 @@ type Stirring = Int where 0 <= it <= 40
 
 // A drawn station with as many holes as modules, so that most have both a sound module and one with
 // several holes. It has just been sealed and stilled all through, with its air still swirling.
-data Scatter { station: Station, supply: Air, currents: Currents, crumbs: List<Crumb> = [] }
-
-fn Scatter.new(seed: Int, size: ModuleCount, ticks_of_stirring: Stirring) -> Scatter {
+fn just_stilled(seed: Int, size: ModuleCount, ticks_of_stirring: Stirring) -> Rig {
   var rng = random.new(seed)
   kinds = List.filled_by(size, _ => HoleKind.all[rng.below(HoleKind.all.size)])
-  station = random_station(edit rng, size, kinds)
-  supply = Air.new(station.layout, 100 * air.full_cell)
-  var scatter = Scatter { station, supply, currents: Currents.still() }
-  scatter.wait(ticks_of_stirring)
-  for hatch in 0..station.layout.hatches.size { scatter.station.toggle_hatch(hatch) }
-  for id in 0..size { scatter.station.toggle_fan(id) }
-  scatter
+  var rig = Rig.new(random_station(edit rng, size, kinds))
+  rig.wait(tick * ticks_of_stirring)
+  for hatch in 0..rig.station.layout.hatches.size { rig.station.toggle_hatch(hatch) }
+  for id in 0..size { rig.station.toggle_fan(id) }
+  rig
 }
 
 // Tosses a crumb from every cell of the modules that have a hole, or of those that don't.
-fn Scatter.toss(edit self, seed: Int, has_hole: Bool) {
+fn Rig.toss(edit self, seed: Int, has_hole: Bool) {
   var rng = random.new(seed)
   plan = @station.layout
   leaky = @station.leaks.map(hole => plan.tile(hole.panel.spot))
@@ -122,28 +119,21 @@ fn Scatter.toss(edit self, seed: Int, has_hole: Bool) {
   }
 }
 
-fn Scatter.wait(edit self, ticks: Int) {
-  for _ in 0..ticks {
-    airflow.advance(@station, edit @supply, edit @currents)
-    @crumbs = drift_all(@crumbs, @station, @currents)
-  }
-}
-
 test "in any still, sealed module that's sound, crumbs hang still within three seconds" (
   seed: Int,
   size: ModuleCount,
   ticks_of_stirring: Stirring,
 ) {
   set_time_limit(120s)
-  var scatter = Scatter.new(seed, size, ticks_of_stirring)
-  scatter.toss(seed, has_hole: false)
-  tossed = scatter.crumbs.size
-  scatter.wait(60)
-  hanging = scatter.crumbs
+  var rig = just_stilled(seed, size, ticks_of_stirring)
+  rig.toss(seed, has_hole: false)
+  tossed = rig.crumbs.size
+  rig.wait(3s)
+  hanging = rig.crumbs
   expect hanging.size == tossed
   for _ in 0..20 {
-    scatter.wait(1)
-    expect scatter.crumbs == hanging
+    rig.wait(tick)
+    expect rig.crumbs == hanging
   }
 }
 
@@ -153,18 +143,18 @@ test "in any still, sealed module that leaks, every crumb goes, and every hole t
   ticks_of_stirring: Stirring,
 ) {
   set_time_limit(120s)
-  var scatter = Scatter.new(seed, size, ticks_of_stirring)
-  scatter.toss(seed, has_hole: true)
+  var rig = just_stilled(seed, size, ticks_of_stirring)
+  rig.toss(seed, has_hole: true)
   var last_seen = Set<Spot>()
   for _ in 0..2400 {
-    if scatter.crumbs.is_empty() { break }
-    before = scatter.crumbs
-    scatter.wait(1)
-    if scatter.crumbs.size == before.size { continue }
-    gone = before.filter(each => each.drifted(scatter.station, scatter.currents) is none)
+    if rig.crumbs.is_empty() { break }
+    before = rig.crumbs
+    rig.wait(tick)
+    if rig.crumbs.size == before.size { continue }
+    gone = before.filter(each => each.drifted(rig.station, rig.currents) is none)
     last_seen.extend(gone.map(each => each.spot()))
   }
 
-  expect scatter.crumbs.is_empty()
-  expect last_seen == Set.of(scatter.station.leaks.map(hole => hole.panel.spot))
+  expect rig.crumbs.is_empty()
+  expect last_seen == Set.of(rig.station.leaks.map(hole => hole.panel.spot))
 }

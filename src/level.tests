@@ -3,6 +3,7 @@ import /test/player { go_near, play, set_stillness, watch }
 import ./breathing
 import ./game { ticks_per_second }
 import ./grid
+import ./rig { air_in }
 import ./station { Station }
 
 test "every level can be won by following the crumbs" {
@@ -61,11 +62,6 @@ test "where meteors strike doesn't depend on what she does" {
   expect Set.of(play(level, 1).station.patched) == Set.of(idle.station.leaks)
 }
 
-fn air_in(game: Game, module_id: Size) -> Int {
-  floor = grid.whole.spots().filter(spot => game.station.layout.tile(spot) == :floor(module_id))
-  floor.sum(spot => game.air.units[spot.cell()])
-}
-
 test "a sealed module keeps its air until a meteor holes it, and then its crumbs find the hole" {
   var game = start(7, each(1, 2))
   hole = game.station.meteors[0].panel.spot
@@ -74,18 +70,18 @@ test "a sealed module keeps its air until a meteor holes it, and then its crumbs
   // If she sealed herself in much sooner, she'd faint before the crumbs got there.
   wait_until(edit game, 26s)
   set_stillness(edit game, id, true)
-  sealed_in = air_in(game, id)
+  sealed_in = air_in(game.station, game.air, id)
   wait(edit game, 3s)
   game.act(:crumble)
   wait_until(edit game, 42s)
   hanging = game.crumbs
   while game.ticks < 45 * ticks_per_second {
     game.tick()
-    expect air_in(game, id) == sealed_in and game.crumbs == hanging
+    expect air_in(game.station, game.air, id) == sealed_in and game.crumbs == hanging
   }
 
   game.tick()
-  expect air_in(game, id) < sealed_in
+  expect air_in(game.station, game.air, id) < sealed_in
   for _ in 0..10 { expect watch(edit game, id) == hole }
 }
 
