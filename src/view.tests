@@ -1,63 +1,32 @@
-import /test/controls { go, tick, ticks_in, wait, wait_until, wait_until_free }
-import /test/player as follower { go_near }
+import /test/controls { go, tick, ticks_in, wait, wait_until_free }
 import ./air { full_cell }
+import ./driver { Driver }
 import ./grid { Side }
 import ./level as levels { Level }
 import ./samples { at, small_game, small_storm }
 
-// A Session runs the view with no terminal.
-data Player { app: App, session: ui.Session }
-
-fn Player.new(level: Level = 1, seed: u32 = 1) -> Player {
-  var player = Player { app: App.new(level, seed), session: ui.Session.new((80, 24)) }
-  _ = player.screen()
-  player
-}
-
-fn Player.screen(edit self) -> Text {
-  edit app = @app
-  @session.render((edit provider) => with ui.View = edit provider { show(edit app) }).text()
-}
-
-// As in main, Alt and a letter are read as Esc and then that letter.
-fn Player.press(edit self, keys: Str) -> Text {
-  @session.send_keys(keys, uses_alt: false)
-  @screen()
-}
-
-fn Player.wait(edit self, time: Duration) -> Text {
-  for _ in 0..ticks_in(time) {
-    @session.advance(tick)
-    _ = @screen()
-  }
-
-  @screen()
-}
-
 test "the key that closes the briefing does nothing else" {
-  var player = Player.new()
-  expect player.screen().contains("one packet of crackers")
-  expect player.press(" ").contains("Tanks ██████████ 100%  Holes left 2  Crackers 16")
-  expect player.press(" ").contains("Crackers 15")
+  var driver = Driver.new()
+  expect driver.screen().contains("one packet of crackers")
+  expect driver.press(" ").contains("Tanks ██████████ 100%  Holes left 2  Crackers 16")
+  expect driver.press(" ").contains("Crackers 15")
 }
 
 test "time stands still in the briefing, at the quit prompt and on a small screen" {
-  var player = Player.new()
-  _ = player.wait(tick * 5)
-  expect player.press("\rq").contains("Press Q again") and not player.session.has_quit()
-  _ = player.wait(tick * 5)
-  expect player.press("x?").contains("seed 1")
-  _ = player.wait(tick * 5)
-  _ = player.press("x")
-  player.session.resize((79, 24))
-  expect player.screen().contains("needs 80 columns")
-  _ = player.wait(tick * 5)
-  expect player.app.game.ticks == 0
+  var driver = Driver.new()
+  _ = driver.wait(tick * 5)
+  expect driver.press("\rq").contains("Press Q again") and not driver.session.has_quit()
+  _ = driver.wait(tick * 5)
+  expect driver.press("x?").contains("seed 1")
+  _ = driver.wait(tick * 5)
+  _ = driver.press("x")
+  expect driver.resize(79, 24).contains("needs 80 columns")
+  _ = driver.wait(tick * 5)
+  expect driver.app.game.ticks == 0
 
-  player.session.resize((120, 40))
-  _ = player.screen()
-  _ = player.wait(tick * 5)
-  expect player.app.game.ticks == 5
+  _ = driver.resize(120, 40)
+  _ = driver.wait(tick * 5)
+  expect driver.app.game.ticks == 5
 }
 
 test "each movement key takes the mechanic one cell its own way" {
@@ -71,63 +40,54 @@ test "each movement key takes the mechanic one cell its own way" {
     ("\x1b[B", 7, 5),
     ("\x1b[C", 8, 4),
   )
-  var player = Player.new()
-  player.app.game = small_game()
-  _ = player.press("\rddd{key}")
-  expect player.app.game.mechanic == at(x, y)
+  var driver = Driver.resume(small_game())
+  _ = driver.press("ddd{key}")
+  expect driver.app.game.mechanic == at(x, y)
 }
 
 test "a win leads to the next level, as far as the last" {
   (level, next) = each((1, 2), (5, 6), (7, 8))
-  var player = Player.new(level)
-  player.app.game = small_game()
-  expect player.press("\r\rdddDDD\x1b[Cww\x1b[Ap").contains("Patching... 4")
-  expect player.wait(4s).contains("Airtight in 0:04, with 16 crackers left")
-  expect player.screen().contains("Holes left 0")
-  expect player.press("\r").contains("Level {next}") and player.app.game.outcome() is none
-  expect player.app.game.station == levels.start(next, 2).station
+  var driver = Driver.resume(small_game(), level)
+  expect driver.press("\rdddDDD\x1b[Cww\x1b[Ap").contains("Patching... 4")
+  expect driver.wait(4s).contains("Airtight in 0:04, with 16 crackers left")
+  expect driver.screen().contains("Holes left 0")
+  expect driver.press("\r").contains("Level {next}") and driver.app.game.outcome() is none
+  expect driver.app.game.station == levels.start(next, 2).station
 }
 
 test "a loss leads to a new station at the same level" {
-  var player = Player.new(3)
-  player.app.game = small_game(reserve_cells: 1)
-  _ = player.press("\r")
-  expect player.wait(6s).contains("The tanks are empty")
-  expect player.press("\r").contains("Level 3") and player.app.seed == 2
+  var driver = Driver.resume(small_game(reserve_cells: 1), level: 3)
+  expect driver.wait(6s).contains("The tanks are empty")
+  expect driver.press("\r").contains("Level 3") and driver.app.seed == 2
 }
 
 test "the gauge shows what's left in the tanks" {
-  var player = Player.new()
-  player.app.game = small_game(reserve_cells: 2)
-  _ = player.press("\r")
-  while player.app.game.air.reserve > player.app.game.full_tanks / 2 { _ = player.wait(tick) }
-  expect player.screen().contains("Tanks █████░░░░░  50%")
-  expect player.wait(6s).contains("Tanks ░░░░░░░░░░   0%")
+  var driver = Driver.resume(small_game(reserve_cells: 2))
+  while driver.app.game.air.reserve > driver.app.game.full_tanks / 2 { _ = driver.wait(tick) }
+  expect driver.screen().contains("Tanks █████░░░░░  50%")
+  expect driver.wait(6s).contains("Tanks ░░░░░░░░░░   0%")
 }
 
 test "F works a fan, and a wrong guess with a patch is told as one" {
-  var player = Player.new()
-  player.app.game = small_game()
-  expect player.press("\rdddddddf").contains("LAB: open, fan off")
-  _ = player.press("wp")
-  expect player.wait(4s).contains("There's no hole here")
+  var driver = Driver.resume(small_game())
+  expect driver.press("dddddddf").contains("LAB: open, fan off")
+  _ = driver.press("wp")
+  expect driver.wait(4s).contains("There's no hole here")
 }
 
-fn Player.bottom_row(edit self) -> Text { @screen().lines()[min_rows - 1].trim() }
-
 test "the briefing gives the cost of a miss, and each miss tells the next patch's time" {
-  var player = Player.new(1, 3)
-  expect player.screen().contains("plus 4 for each earlier miss on this station")
-  _ = player.press("\rdddddw")
+  var driver = Driver.new(1, 3)
+  expect driver.screen().contains("plus 4 for each earlier miss on this station")
+  _ = driver.press("\rdddddw")
   for seconds in [4, 8, 12] {
-    expect player.bottom_row().contains("P patch {seconds}s")
-    expect player.press("p").contains("Patching... {seconds}")
-    expect player.wait(1s * seconds - tick).contains("Patching... 1")
-    expect player.bottom_row().contains("P patch {seconds}s")
-    expect player.wait(tick).contains("The next will take {seconds + 4} seconds.")
+    expect driver.bottom_row().contains("P patch {seconds}s")
+    expect driver.press("p").contains("Patching... {seconds}")
+    expect driver.wait(1s * seconds - tick).contains("Patching... 1")
+    expect driver.bottom_row().contains("P patch {seconds}s")
+    expect driver.wait(tick).contains("The next will take {seconds + 4} seconds.")
   }
 
-  expect player.bottom_row()
+  expect driver.bottom_row()
     == "Arrows move  Space crumble  F fan  M all  H hatch  P patch 16s  ? help  Q quit"
 }
 
@@ -140,45 +100,40 @@ test "the bottom row is whole when a patch takes 100 seconds" {
     wait_until_free(edit game)
   }
 
-  var player = Player.new()
-  player.app.game = game
-  _ = player.press("\r")
-  expect player.bottom_row()
+  var driver = Driver.resume(game)
+  expect driver.bottom_row()
     == "Arrows move Space crumble F fan M all H hatch P patch 100s ? help Q quit"
 }
 
 test "mending a hole leaves a patch's time as it was, and a new station starts it again" {
-  var player = Player.new(1, 3)
-  _ = player.press("\rdddddwp")
-  _ = player.wait(4s)
-  expect player.press("sddddwwp").contains("Patching... 8")
-  expect player.wait(8s).contains("Holes left 1")
-  expect player.press("ssssdddddp").contains("Patching... 8")
-  expect player.wait(8s).contains("Airtight in 0:20")
-  _ = player.press("\r")
-  expect player.bottom_row().contains("P patch 4s")
-  expect player.press("aaaawp").contains("Patching... 4")
+  var driver = Driver.playing(1, 3)
+  _ = driver.press("dddddwp")
+  _ = driver.wait(4s)
+  expect driver.press("sddddwwp").contains("Patching... 8")
+  expect driver.wait(8s).contains("Holes left 1")
+  expect driver.press("ssssdddddp").contains("Patching... 8")
+  expect driver.wait(8s).contains("Airtight in 0:20")
+  _ = driver.press("\r")
+  expect driver.bottom_row().contains("P patch 4s")
+  expect driver.press("aaaawp").contains("Patching... 4")
 }
 
 test "Esc pauses, and a second Q quits even on a small screen" {
-  var player = Player.new()
-  _ = player.press("\r")
-  _ = player.press("\x1b")
-  expect player.wait(tick * 5).contains("Press any key")
-  player.session.resize((80, 23))
-  _ = player.screen()
-  expect player.press("q").contains(asks_to_quit) and not player.session.has_quit()
-  _ = player.press("q")
-  expect player.session.has_quit()
+  var driver = Driver.playing()
+  _ = driver.press("\x1b")
+  expect driver.wait(tick * 5).contains("Press any key")
+  _ = driver.resize(80, 23)
+  expect driver.press("q").contains(asks_to_quit) and not driver.session.has_quit()
+  _ = driver.press("q")
+  expect driver.session.has_quit()
 }
 
 test "the screen tells of a sealed module, stale air and fainting" {
-  var player = Player.new()
-  player.app.game = small_game()
-  expect player.press("\rddh").contains("TANKS: sealed, fan on")
-  expect player.wait(30s).contains("getting stale")
-  expect player.wait(12s).contains("Your head is swimming")
-  expect player.wait(8s).contains("You've fainted")
+  var driver = Driver.resume(small_game())
+  expect driver.press("ddh").contains("TANKS: sealed, fan on")
+  expect driver.wait(30s).contains("getting stale")
+  expect driver.wait(12s).contains("Your head is swimming")
+  expect driver.wait(8s).contains("You've fainted")
 }
 
 test "any keys leave the mechanic in sight and the air accounted for" (
@@ -187,14 +142,13 @@ test "any keys leave the mechanic in sight and the air accounted for" (
   choices: [u8; 24],
 ) {
   keys = ["w", "a", "s", "d", "wwww", "aaaa", "ssss", "dddd", " ", "h", "f", "m", "o"]
-  var player = Player.new(level, seed)
-  _ = player.press("\r")
+  var driver = Driver.playing(level, seed)
   for choice in choices {
-    player.session.send_keys(keys[choice % keys.size])
-    expect player.wait(tick).count("@") == 2
+    driver.session.send_keys(keys[choice % keys.size])
+    expect driver.wait(tick).count("@") == 2
   }
 
-  air = player.app.game.air
+  air = driver.app.game.air
   expect air.units.sum() + air.reserve + air.lost == air.at_start
 }
 
@@ -212,21 +166,21 @@ test "H isn't lit in a hatchway, nor Space during a patch" {
 }
 
 test "M works all eight fans from TANKS, and none from a hatchway" {
-  var player = Player.new(5, 3)
-  expect player.press("\rm").contains("The master switch stops every fan.")
-  expect player.app.game.station.stopped_fans.size == 8
-  expect player.app.game.station.shut_hatches.is_empty() and is_lit(player.app.game, "M all")
-  expect player.press("M").contains("The master switch starts every fan.")
-  expect player.app.game.station.is_ventilated()
+  var driver = Driver.playing(5, 3)
+  expect driver.press("m").contains("The master switch stops every fan.")
+  expect driver.app.game.station.stopped_fans.size == 8
+  expect driver.app.game.station.shut_hatches.is_empty() and is_lit(driver.app.game, "M all")
+  expect driver.press("M").contains("The master switch starts every fan.")
+  expect driver.app.game.station.is_ventilated()
 
-  expect player.press("\x1b[D".repeat(3) + "f").contains("TANKS: open, fan off")
-  expect player.press("m").contains("The master switch starts every fan.")
-  expect player.app.game.station.is_ventilated()
+  expect driver.press("\x1b[D".repeat(3) + "f").contains("TANKS: open, fan off")
+  expect driver.press("m").contains("The master switch starts every fan.")
+  expect driver.app.game.station.is_ventilated()
 
-  expect player.press("\x1b[C".repeat(8)).contains("In a hatchway")
-  expect not is_lit(player.app.game, "M all")
-  expect player.press("m").contains("The master switch is in TANKS.")
-  expect player.app.game.station.is_ventilated()
+  expect driver.press("\x1b[C".repeat(8)).contains("In a hatchway")
+  expect not is_lit(driver.app.game, "M all")
+  expect driver.press("m").contains("The master switch is in TANKS.")
+  expect driver.app.game.station.is_ventilated()
 }
 
 // A refusal is only news.
@@ -272,8 +226,8 @@ fn gauge_columns(row: Str) -> List<Int> {
 }
 
 test "the Dizzy gauge isn't right under the Tanks gauge" {
-  var player = Player.new(1, 3)
-  screen = player.press("\r")
+  var driver = Driver.playing(1, 3)
+  screen = driver.screen()
   expect gauge_columns(screen.lines()[0]) != gauge_columns(screen.lines()[1])
 }
 
@@ -281,11 +235,10 @@ test "both gauges are whole and apart, whatever the readings beside them" (
   steps: [Step; 24],
   has_storm: Bool,
 ) {
-  game = if has_storm { small_storm() } else { small_game() }
-  var app = App { ..App.new(1, 1), game, mode: :playing }
+  var driver = Driver.resume(if has_storm { small_storm() } else { small_game() })
   for step in steps {
-    take_step(edit app.game, step)
-    screen = page(app).text()
+    take_step(edit driver.app.game, step)
+    screen = driver.screen()
     (tanks, dizzy) = (gauge_columns(screen.lines()[0]), gauge_columns(screen.lines()[1]))
     expect tanks.size == 10 and dizzy.size == 10
     expect tanks.all(above => dizzy.all(below => (above - below).abs() > 1))
@@ -293,73 +246,58 @@ test "both gauges are whole and apart, whatever the readings beside them" (
 }
 
 test "the help explains a patch's mark and the floor's tints, and all of it fits" {
-  var player = Player.new(5, 4_294_967_295)
-  screen = player.screen()
+  var driver = Driver.new(5, 4_294_967_295)
+  screen = driver.screen()
   expect messages.briefing.lines().all(line => screen.contains(line))
   expect screen.contains("Level 5, seed 4294967295") and screen.contains("Press any key to play")
   expect screen.contains("▓▓ shut hatch") and screen.contains("Gray is a warning, purple makes")
-  expect player.bottom_row()
+  expect driver.bottom_row()
     == "++ patched hole    Air:    fresh     stuffy     stale     very stale"
 
   swatches =
-    page(player.app).runs()[min_rows - 1].filter(each => each.style.background is :numbered(_))
+    driver.frame().runs()[min_rows - 1].filter(each => each.style.background is :numbered(_))
   expect swatches[1..].map(each => each.style.background)
     == [234, 236, 53, 52].map(number => Color.numbered(u8(number)))
-}
-
-fn Player.resume(take game: Game) -> Player {
-  var player = Player.new()
-  player.app.game = game
-  _ = player.press("\r")
-  player
-}
-
-fn Player.top_row(edit self) -> Text { @screen().lines()[0].trim() }
-
-// Unlike `wait`, this ticks the game itself, and draws no screens on the way.
-fn Player.wait_until(edit self, time: Duration) -> Text {
-  wait_until(edit @app.game, time)
-  @screen()
 }
 
 const bang = "Bang! A meteor has holed the station."
 
 test "the countdown is rounded up, and leaves the rest of its row whole and still" {
-  var player = Player.resume(small_storm())
-  expect player.top_row()
+  var driver = Driver.resume(small_storm())
+  expect driver.top_row()
     == "Meteors 2, next 45s  Level 1  Tanks ██████████ 100%  Holes left 1  Crackers 16"
-  expect player.wait(1s - tick).contains("Meteors 2, next 45s")
-  expect player.wait(tick).contains("Meteors 2, next 44s")
-  expect player.wait_until(45s - tick).contains("Meteors 2, next 1s   Level 1")
-  expect player.press(each("?", "q")).contains("Meteors 2, next 1s")
+  expect driver.wait(1s - tick).contains("Meteors 2, next 45s")
+  expect driver.wait(tick).contains("Meteors 2, next 44s")
+  expect driver.wait_until(45s - tick).contains("Meteors 2, next 1s   Level 1")
+  expect driver.press(each("?", "q")).contains("Meteors 2, next 1s")
 }
 
 test "a bang shows for four seconds, even during a patch" {
-  var player = Player.resume(small_storm())
-  _ = player.press("ddddp")
-  _ = player.wait_until(44s)
-  expect player.press("p").contains("Patching... 8")
-  expect player.wait_until(45s).contains(bang)
-  expect player.wait_until(49s - tick).contains(bang)
-  expect player.wait(tick).contains("Patching... 3")
+  var driver = Driver.resume(small_storm())
+  _ = driver.press("ddddp")
+  _ = driver.wait_until(44s)
+  expect driver.press("p").contains("Patching... 8")
+  expect driver.wait_until(45s).contains(bang)
+  expect driver.wait_until(49s - tick).contains(bang)
+  expect driver.wait(tick).contains("Patching... 3")
 }
 
 test "newer news takes a bang's place" {
-  var player = Player.resume(small_storm())
-  expect player.wait_until(46s).contains(bang) and player.press("d").contains(bang)
-  expect player.press(" ").contains("Crunch.")
+  var driver = Driver.resume(small_storm())
+  expect driver.wait_until(46s).contains(bang) and driver.press("d").contains(bang)
+  expect driver.press(" ").contains("Crunch.")
 }
 
 test "the tanks can run out between meteors, with no hole to mark" {
-  var player = Player.resume(small_storm(reserve_cells: 1))
-  _ = player.press("dddddddhwww")
-  _ = player.wait_until(10s)
-  _ = player.press("p")
-  expect player.wait_until(14s).contains("Holes left 0")
+  var driver = Driver.resume(small_storm(reserve_cells: 1))
+  _ = driver.press("dddddddhwww")
+  _ = driver.wait_until(10s)
+  _ = driver.press("p")
+  expect driver.wait_until(14s).contains("Holes left 0")
 
   // The lab has lost more air than the tanks hold.
-  _ = player.press("sssh")
-  screen = player.wait_until(20s)
+  _ = driver.press("sssh")
+  screen = driver.wait_until(20s)
   expect screen.contains(
     "The tanks are empty, and the storm isn't over. Enter: try another station"
   )
@@ -367,99 +305,76 @@ test "the tanks can run out between meteors, with no hole to mark" {
 }
 
 test "left alone, a storm strikes at 0:45 and 1:30 of play, and ends with three holes marked" {
-  var player = Player.new(6, 1)
-  expect player.press("\r").contains("Meteors 2, next 45s")
-    and player.top_row().contains("Holes left 1")
-  _ = player.wait_until(20s)
-  _ = player.press("?")
-  _ = player.wait(60s)
-  expect player.press("\r").contains("Meteors 2, next 25s")
-  expect player.wait(25s - tick).contains("Holes left 1")
-  expect player.wait(tick).contains("Holes left 2")
-    and player.top_row().contains("Meteors 1, next 45s")
-  expect player.wait_until(90s - tick).contains("Holes left 2")
-  expect player.wait(tick).contains("Holes left 3") and not player.screen().contains("Meteors")
-  expect not player.wait_until(180s).contains("The tanks are empty")
-  expect player.wait_until(300s).contains("The tanks are empty")
-  expect player.screen().replace("!! marks", "").count("!!") == 3
-}
-
-// Has her finish a patch on the oldest hole at a time of play.
-fn Player.mend_at(edit self, time: Duration) -> Text {
-  while @app.game.station.leaks.is_empty() and @app.game.outcome() is none { @app.game.tick() }
-  go_near(edit @app.game, @app.game.station.leaks[0].panel.spot)
-  _ = @wait_until(time - 1s * @app.game.patch_seconds())
-  _ = @press("p")
-  @wait_until(time)
+  var driver = Driver.playing(6, 1)
+  expect driver.screen().contains("Meteors 2, next 45s")
+    and driver.top_row().contains("Holes left 1")
+  _ = driver.wait_until(20s)
+  _ = driver.press("?")
+  _ = driver.wait(60s)
+  expect driver.press("\r").contains("Meteors 2, next 25s")
+  expect driver.wait(25s - tick).contains("Holes left 1")
+  expect driver.wait(tick).contains("Holes left 2")
+    and driver.top_row().contains("Meteors 1, next 45s")
+  expect driver.wait_until(90s - tick).contains("Holes left 2")
+  expect driver.wait(tick).contains("Holes left 3") and not driver.screen().contains("Meteors")
+  expect not driver.wait_until(180s).contains("The tanks are empty")
+  expect driver.wait_until(300s).contains("The tanks are empty")
+  expect driver.screen().replace("!! marks", "").count("!!") == 3
 }
 
 test "a storm is only won once its last meteor's hole is mended" {
-  var player = Player.new(6, 1)
-  _ = player.press("\r")
-  expect player.mend_at(30s).contains("Holes left 0")
-  expect player.press("\r").contains("Meteors 2, next 5s   Level 6")
-  expect player.wait_until(35s - tick).contains("Holes left 0")
-  expect player.wait(tick).contains(bang)
-  expect player.mend_at(77s).contains("Meteors 1, next 3s")
-  expect player.wait_until(80s - tick).contains("Holes left 0")
-  expect player.wait(tick).contains(bang)
-  expect player.mend_at(100s).contains("Airtight in 1:40")
-  expect player.press("\r").contains("Meteors 3, next 45s  Level 7")
+  var driver = Driver.playing(6, 1)
+  expect driver.mend_at(30s).contains("Holes left 0")
+  expect driver.press("\r").contains("Meteors 2, next 5s   Level 6")
+  expect driver.wait_until(35s - tick).contains("Holes left 0")
+  expect driver.wait(tick).contains(bang)
+  expect driver.mend_at(77s).contains("Meteors 1, next 3s")
+  expect driver.wait_until(80s - tick).contains("Holes left 0")
+  expect driver.wait(tick).contains(bang)
+  expect driver.mend_at(100s).contains("Airtight in 1:40")
+  expect driver.press("\r").contains("Meteors 3, next 45s  Level 7")
 }
 
 test "a meteor strikes during a faint, and M does nothing until she wakes" {
-  var player = Player.new(6, 1)
-  _ = player.press("\r")
+  var driver = Driver.playing(6, 1)
 
   // If the fans stop just then, she faints at 1:25.
-  _ = player.wait_until(29s - tick * 13)
-  _ = player.press("m")
-  expect not player.wait_until(85s - tick).contains("You've fainted")
-  expect player.wait(tick).contains("starts the fans... 15")
-  expect player.wait_until(90s).contains(bang) and player.press("m").contains(bang)
-  expect player.wait_until(94s - tick).contains(bang)
-  expect player.wait(tick).contains("starts the fans... 6")
-  _ = player.wait_until(100s - tick)
-  expect player.press("m").contains("TANKS: open, fan on") and not is_lit(player.app.game, "M all")
-  expect player.wait(tick).contains("You come to")
-    and player.press("m").contains("TANKS: open, fan off")
+  _ = driver.wait_until(29s - tick * 13)
+  _ = driver.press("m")
+  expect not driver.wait_until(85s - tick).contains("You've fainted")
+  expect driver.wait(tick).contains("starts the fans... 15")
+  expect driver.wait_until(90s).contains(bang) and driver.press("m").contains(bang)
+  expect driver.wait_until(94s - tick).contains(bang)
+  expect driver.wait(tick).contains("starts the fans... 6")
+  _ = driver.wait_until(100s - tick)
+  expect driver.press("m").contains("TANKS: open, fan on") and not is_lit(driver.app.game, "M all")
+  expect driver.wait(tick).contains("You come to")
+    and driver.press("m").contains("TANKS: open, fan off")
 }
 
 test "Tab turns the help to a page on meteors, M and drafts, which fits and stops the clock too" {
-  var player = Player.new(8, 4_294_967_295)
-  expect player.screen().contains("Tab for meteors and drafts, or Q to quit.")
-  screen = player.press("\t")
+  var driver = Driver.new(8, 4_294_967_295)
+  expect driver.screen().contains("Tab for meteors and drafts, or Q to quit.")
+  screen = driver.press("\t")
   expect messages.storm_briefing.lines().all(line => screen.contains(line))
   expect screen.contains("Level 8, seed 4294967295") and screen.contains("or Q to quit.")
-  expect player.wait(tick * 5) == screen and player.app.game.ticks == 0
-  expect player.press("\t").contains("Stop or start all the fans, from anywhere in TANKS.")
-  expect player.press("\tm").contains("TANKS: open, fan on")
-}
-
-// Swaps the station for a small one, and wins that.
-fn Player.win(edit self) {
-  @app.game = small_game()
-  expect @mend_at(10s).contains("Airtight")
-}
-
-fn Player.lose(edit self) {
-  @app.game = small_game(reserve_cells: 1)
-  expect @wait_until(10s).contains("The tanks are empty")
+  expect driver.wait(tick * 5) == screen and driver.app.game.ticks == 0
+  expect driver.press("\t").contains("Stop or start all the fans, from anywhere in TANKS.")
+  expect driver.press("\tm").contains("TANKS: open, fan on")
 }
 
 test "the help opens by itself only when a win leads to level 6" {
   (level, is_won) = (each(4..=6), each(true, false))
-  var player = Player.new(level)
-  _ = player.press("\r")
-  if is_won { player.win() } else { player.lose() }
+  var driver = Driver.playing(level)
+  if is_won { driver.win() } else { driver.lose() }
   is_help = level == 5 and is_won
-  expect player.press("\r").contains("meteor storm") == is_help
-  _ = player.wait(tick * 5)
-  expect player.app.game.ticks == if is_help { 0 } else { 5 }
+  expect driver.press("\r").contains("meteor storm") == is_help
+  _ = driver.wait(tick * 5)
+  expect driver.app.game.ticks == if is_help { 0 } else { 5 }
 }
 
 // The closing page's lines from its table's head to its count of losses, with single spaces.
-fn Player.summary(edit self) -> List<Text> {
+fn Driver.summary(edit self) -> List<Text> {
   lines =
     @screen().lines().filter(line => not line.is_blank()).map(line => line.words().list().join(" "))
   lines[2..lines.size - 1]
@@ -468,27 +383,26 @@ fn Player.summary(edit self) -> List<Text> {
 const table_head = "Level Seed Time Tanks left Crackers left Misses"
 
 test "the closing page lists this run's wins as they ended, and counts its losses" {
-  var player = Player.new(7, 10)
-  _ = player.press("\r")
-  expect player.wait_until(300s).contains("The tanks are empty")
+  var driver = Driver.playing(7, 10)
+  expect driver.wait_until(300s).contains("The tanks are empty")
 
-  _ = player.press("\r  ")
-  for time in [20s, 45s, 70s, 95s] { _ = player.mend_at(time) }
-  first_tanks = player.app.game.tanks_percent()
-  expect player.top_row().contains(" {first_tanks}%  Holes left 0  Crackers 14")
+  _ = driver.press("\r  ")
+  for time in [20s, 45s, 70s, 95s] { _ = driver.mend_at(time) }
+  first_tanks = driver.app.game.tanks_percent()
+  expect driver.top_row().contains(" {first_tanks}%  Holes left 0  Crackers 14")
 
-  _ = player.press("\r ")
-  _ = player.mend_at(20s)
-  _ = player.press("p")
-  _ = player.wait_until(24s)
-  for time in [50s, 80s, 110s, 140s] { _ = player.mend_at(time) }
-  last_tanks = player.app.game.tanks_percent()
-  expect player.top_row().contains(" {last_tanks}%  Holes left 0  Crackers 15")
-  expect player.wait(2s)
+  _ = driver.press("\r ")
+  _ = driver.mend_at(20s)
+  _ = driver.press("p")
+  _ = driver.wait_until(24s)
+  for time in [50s, 80s, 110s, 140s] { _ = driver.mend_at(time) }
+  last_tanks = driver.app.game.tanks_percent()
+  expect driver.top_row().contains(" {last_tanks}%  Holes left 0  Crackers 15")
+  expect driver.wait(2s)
     .contains("Airtight in 2:20, with 15 crackers left to eat! Enter: see your run")
 
-  _ = player.press("\r")
-  expect player.summary() == [
+  _ = driver.press("\r")
+  expect driver.summary() == [
     table_head,
     "7 11 1:35 {first_tanks}% 14 0",
     "8 12 2:20 {last_tanks}% 15 1",
@@ -497,38 +411,36 @@ test "the closing page lists this run's wins as they ended, and counts its losse
 }
 
 test "N on the closing page starts a fresh run, which keeps nothing of the last" {
-  var player = Player.new(8, 4_294_967_286)
-  _ = player.press("\r")
-  player.lose()
-  _ = player.press("\r")
-  player.win()
-  expect player.press("\rn").contains("Level 1  Tanks ██████████ 100%")
+  var driver = Driver.playing(8, 4_294_967_286)
+  driver.lose()
+  _ = driver.press("\r")
+  driver.win()
+  expect driver.press("\rn").contains("Level 1  Tanks ██████████ 100%")
 
   var expected: List<Text> = [table_head]
   for level in 1..=8 {
-    if level == 6 { _ = player.press("\r") }
-    player.win()
-    _ = player.press("\r")
+    if level == 6 { _ = driver.press("\r") }
+    driver.win()
+    _ = driver.press("\r")
     expected.push("{level} {4_294_967_287 + level} 0:10 98% 16 0")
   }
 
-  expect player.summary() == expected + ["0 stations lost."]
+  expect driver.summary() == expected + ["0 stations lost."]
 }
 
 test "on the closing page Q quits at once, and other keys do nothing" {
-  var player = Player.new(8, 1)
-  _ = player.press("\r")
-  player.win()
-  closing = player.press("\r")
+  var driver = Driver.playing(8, 1)
+  driver.win()
+  closing = driver.press("\r")
   expect closing.contains("Press N for a fresh run from level 1, or Q to quit.")
-  for key in ["\r", "?", "\x1b", "\t", " ", "m", "w"] { expect player.press(key) == closing }
-  expect not player.session.has_quit()
-  _ = player.press("q")
-  expect player.session.has_quit()
+  for key in ["\r", "?", "\x1b", "\t", " ", "m", "w"] { expect driver.press(key) == closing }
+  expect not driver.session.has_quit()
+  _ = driver.press("q")
+  expect driver.session.has_quit()
 }
 
 // The key's text on the screen, and whether it's lit.
-fn Player.whiff_light(self) -> (Text, Bool) {
+fn Driver.whiff_light(self) -> (Text, Bool) {
   row = page(@app).runs()[1]
   key = row.first_where(each => each.text.contains("O whiff")) else panic("O isn't shown")
   (key.text.trim(), key.style == strong)
@@ -538,125 +450,124 @@ const cleared = "A whiff of fresh air clears your head."
 const empty_gauge = "Dizzy ░░░░░░░░░░"
 
 test "play starts with 3 whiffs and O unlit, and O only says that she isn't dizzy" {
-  var player = Player.new(1, 3)
-  _ = player.press("\r")
-  expect player.whiff_light() == ("O whiff 3", false)
-  expect player.press("o").contains("You aren't dizzy")
-  expect player.whiff_light() == ("O whiff 3", false)
-  expect player.app.game.air.reserve == 150 * full_cell
+  var driver = Driver.playing(1, 3)
+  expect driver.whiff_light() == ("O whiff 3", false)
+  expect driver.press("o").contains("You aren't dizzy")
+  expect driver.whiff_light() == ("O whiff 3", false)
+  expect driver.app.game.air.reserve == 150 * full_cell
 }
 
 test "O is lit while she's dizzy, and empties the gauge until no whiffs are left" {
-  var player = Player.new(1, 3)
-  _ = player.press("\rm")
-  expect not player.wait_until(55s).contains(empty_gauge)
+  var driver = Driver.playing(1, 3)
+  _ = driver.press("m")
+  expect not driver.wait_until(55s).contains(empty_gauge)
   for left in [3, 2, 1] {
-    expect player.whiff_light() == ("O whiff {left}", true)
-    screen = player.press(if left == 2 { "O" } else { "o" })
+    expect driver.whiff_light() == ("O whiff {left}", true)
+    screen = driver.press(if left == 2 { "O" } else { "o" })
     expect screen.contains(cleared) and screen.contains(empty_gauge)
-    expect player.whiff_light() == ("O whiff {left - 1}", false)
+    expect driver.whiff_light() == ("O whiff {left - 1}", false)
 
     // She isn't dizzy, and may have none left, but O doesn't say so yet.
-    expect player.press("o") == screen
-    waiting = player.wait(2s - tick)
-    expect player.press("o") == waiting
-    _ = player.wait(tick)
+    expect driver.press("o") == screen
+    waiting = driver.wait(2s - tick)
+    expect driver.press("o") == waiting
+    _ = driver.wait(tick)
   }
 
-  expect player.whiff_light() == ("O whiff 0", false)
-  expect player.press("o").contains("You have no whiffs left.")
+  expect driver.whiff_light() == ("O whiff 0", false)
+  expect driver.press("o").contains("You have no whiffs left.")
 }
 
 test "O is unlit and does nothing during a patch or a faint" {
-  var player = Player.new(1, 3)
-  _ = player.press("\rm")
-  _ = player.wait_until(55s)
-  patching = player.press("dddddwp")
-  expect patching.contains("Patching... 4") and player.press("o") == patching
-  _ = player.wait_until(59s - tick)
-  expect player.press("o").contains("Patching... 1")
-  expect player.whiff_light() == ("O whiff 3", false)
-  _ = player.wait_until(59s)
-  expect player.whiff_light() == ("O whiff 3", true)
+  var driver = Driver.playing(1, 3)
+  _ = driver.press("m")
+  _ = driver.wait_until(55s)
+  patching = driver.press("dddddwp")
+  expect patching.contains("Patching... 4") and driver.press("o") == patching
+  _ = driver.wait_until(59s - tick)
+  expect driver.press("o").contains("Patching... 1")
+  expect driver.whiff_light() == ("O whiff 3", false)
+  _ = driver.wait_until(59s)
+  expect driver.whiff_light() == ("O whiff 3", true)
 
-  while player.app.game.activity is :free { player.app.game.tick() }
-  fainted = player.screen()
-  expect fainted.contains("You've fainted") and player.press("o") == fainted
-  expect player.whiff_light() == ("O whiff 3", false)
+  while driver.app.game.activity is :free { driver.app.game.tick() }
+  fainted = driver.screen()
+  expect fainted.contains("You've fainted") and driver.press("o") == fainted
+  expect driver.whiff_light() == ("O whiff 3", false)
 }
 
 test "O is unlit and says why when the tanks are too low" {
   var game = small_game(reserve_cells: 12)
   game.act(:work_master_switch)
   while game.air.reserve > game.full_tanks / 100 { game.tick() }
-  var player = Player.resume(game)
-  expect player.whiff_light() == ("O whiff 3", false)
-  expect player.press("o").contains("The tanks are too low for a whiff.")
+  var driver = Driver.resume(game)
+  expect driver.whiff_light() == ("O whiff 3", false)
+  expect driver.press("o").contains("The tanks are too low for a whiff.")
 }
 
 test "O looks and answers the same in a sealed module, whether it's sound or leaks" {
-  var player = Player.resume(small_game())
-  _ = player.press(each("dddh", "dddddddh"))
-  _ = player.wait_until(35s)
-  expect player.whiff_light() == ("O whiff 3", false)
-  expect player.press("o").contains("A whiff can't get into a sealed module. Open a hatch first.")
-  _ = player.press("h")
-  expect player.whiff_light() == ("O whiff 3", true)
+  var driver = Driver.resume(small_game())
+  _ = driver.press(each("dddh", "dddddddh"))
+  _ = driver.wait_until(35s)
+  expect driver.whiff_light() == ("O whiff 3", false)
+  expect driver.press("o").contains("A whiff can't get into a sealed module. Open a hatch first.")
+  _ = driver.press("h")
+  expect driver.whiff_light() == ("O whiff 3", true)
 }
 
 test "at the quit prompt O is unlit, and only goes back to the game" {
-  var player = Player.new(1, 3)
-  _ = player.press("\rm")
-  _ = player.wait_until(55s)
-  _ = player.press("q")
-  expect player.whiff_light() == ("O whiff 3", false)
-  _ = player.press("o")
-  expect player.whiff_light() == ("O whiff 3", true)
+  var driver = Driver.playing(1, 3)
+  _ = driver.press("m")
+  _ = driver.wait_until(55s)
+  _ = driver.press("q")
+  expect driver.whiff_light() == ("O whiff 3", false)
+  _ = driver.press("o")
+  expect driver.whiff_light() == ("O whiff 3", true)
 }
 
 test "O is lit just when it would give a whiff" (steps: [Step; 24]) {
-  var player = Player.resume(small_storm())
-  _ = player.press("mddd")
-  _ = player.wait_until(40s)
+  var driver = Driver.resume(small_storm())
+  _ = driver.press("mddd")
+  _ = driver.wait_until(40s)
   for step in steps {
-    var after = copy player.app.game
+    var after = copy driver.app.game
     after.act(:whiff)
-    left = player.app.game.whiffs_left()
-    expect player.whiff_light() == ("O whiff {left}", after.whiffs_left() < left)
-    take_step(edit player.app.game, step)
+    left = driver.app.game.whiffs_left()
+    expect driver.whiff_light() == ("O whiff {left}", after.whiffs_left() < left)
+    take_step(edit driver.app.game, step)
   }
 }
 
 test "each station starts with 3 whiffs, however many she took on the last" {
-  var player = Player.new(1, 3)
-  _ = player.press("\rm")
+  var driver = Driver.playing(1, 3)
+  _ = driver.press("m")
   for time in [55s, 70s] {
-    _ = player.wait_until(time)
-    expect player.press("o").contains(cleared)
+    _ = driver.wait_until(time)
+    expect driver.press("o").contains(cleared)
   }
 
-  _ = player.press("m")
-  _ = player.mend_at(85s)
-  expect player.mend_at(100s).contains("Airtight") and player.whiff_light() == ("O whiff 1", false)
-  expect player.press("\r").contains("Level 2") and player.whiff_light() == ("O whiff 3", false)
-  expect player.wait_until(240s).contains("The tanks are empty")
-  expect player.press("\r").contains("100%  Holes") and player.whiff_light() == ("O whiff 3", false)
+  _ = driver.press("m")
+  _ = driver.mend_at(85s)
+  expect driver.mend_at(100s).contains("Airtight") and driver.whiff_light() == ("O whiff 1", false)
+  expect driver.press("\r").contains("Level 2") and driver.whiff_light() == ("O whiff 3", false)
+  expect driver.wait_until(240s).contains("The tanks are empty")
+  expect driver.press("\r").contains("100%  Holes") and driver.whiff_light() == ("O whiff 3", false)
 }
 
 test "the help explains O, and the closing page leaves it out" {
-  var player = Player.new(8, 1)
-  help = player.screen()
+  var driver = Driver.new(8, 1)
+  help = driver.screen()
   expect help.contains("O                Clear a dizzy head with a whiff of air: 1% of full tanks.")
   expect help.contains("You get 3 a station. It won't work in a sealed module.")
-  expect player.press("\t").contains("If you get dizzy on the way, press O.")
-  _ = player.press("\r")
-  player.win()
-  closing = player.press("\r")
+  expect driver.press("\t").contains("If you get dizzy on the way, press O.")
+  _ = driver.press("\r")
+  driver.win()
+  closing = driver.press("\r")
   expect closing.contains("The storm has passed") and not closing.contains("whiff")
 }
 
 // Presses five keys a second, and waits for any patch to be done.
-fn Player.type_steadily(edit self, keys: Str) -> Text {
+fn Driver.type_steadily(edit self, keys: Str) -> Text {
   for key in keys.chars {
     _ = @press("{key}")
     _ = @wait(200ms)
@@ -666,80 +577,71 @@ fn Player.type_steadily(edit self, keys: Str) -> Text {
   @screen()
 }
 
-fn Player.wait_until_tanks_read(edit self, percent: Int) {
-  while @app.game.tanks_percent() > percent { @app.game.tick() }
-}
-
 // She has one hole left to mend, and is dizzy at the tanks' outlet as they first read this much.
-fn Player.dizzy_at_outlet(tanks_percent: Int) -> Player {
-  var player = Player.new(1, 3)
-  _ = player.press("\rdddddddddwwp")
-  _ = player.wait_until(4s)
-  _ = player.press("ssaaaass")
-  player.wait_until_tanks_read(9)
-  _ = player.press("m")
-  player.wait_until_tanks_read(tanks_percent)
-  player
+fn Driver.dizzy_at_outlet(tanks_percent: Int) -> Driver {
+  var driver = Driver.playing(1, 3)
+  _ = driver.press("dddddddddwwp")
+  _ = driver.wait_until(4s)
+  _ = driver.press("ssaaaass")
+  driver.wait_until_tanks_read(9)
+  _ = driver.press("m")
+  driver.wait_until_tanks_read(tanks_percent)
+  driver
 }
 
 const way_to_last_hole = "wwddddssdddddp"
 
 test "with Tanks at 2%, O is refused, and she can still win" {
-  var player = Player.dizzy_at_outlet(tanks_percent: 2)
-  expect player.whiff_light() == ("O whiff 3", false)
-  expect player.press("o").contains("The tanks are too low for a whiff.")
-  expect player.whiff_light() == ("O whiff 3", false)
-  expect player.type_steadily(way_to_last_hole).contains("Airtight")
+  var driver = Driver.dizzy_at_outlet(tanks_percent: 2)
+  expect driver.whiff_light() == ("O whiff 3", false)
+  expect driver.press("o").contains("The tanks are too low for a whiff.")
+  expect driver.whiff_light() == ("O whiff 3", false)
+  expect driver.type_steadily(way_to_last_hole).contains("Airtight")
 }
 
 test "with Tanks at 3%, a whiff at the outlet leaves 2%, and she can still win" {
-  var player = Player.dizzy_at_outlet(tanks_percent: 3)
-  expect player.press("o").contains(cleared)
-  expect player.wait(1s).contains("   2%  Holes left 1")
-  expect player.type_steadily(way_to_last_hole).contains("Airtight")
+  var driver = Driver.dizzy_at_outlet(tanks_percent: 3)
+  expect driver.press("o").contains(cleared)
+  expect driver.wait(1s).contains("   2%  Holes left 1")
+  expect driver.type_steadily(way_to_last_hole).contains("Airtight")
 }
 
 test "holding O takes one whiff, and no more until two seconds of play have passed" {
-  var player = Player.new(1, 3)
-  _ = player.press("\rm")
-  _ = player.wait_until(55s)
-  _ = player.press("o")
+  var driver = Driver.playing(1, 3)
+  _ = driver.press("m")
+  _ = driver.wait_until(55s)
+  _ = driver.press("o")
   for _ in 1..ticks_in(2s) {
-    _ = player.wait(tick)
-    expect player.press("o").contains(cleared) and player.whiff_light() == ("O whiff 2", false)
+    _ = driver.wait(tick)
+    expect driver.press("o").contains(cleared) and driver.whiff_light() == ("O whiff 2", false)
   }
 
-  _ = player.press("?")
-  _ = player.wait(10s)
-  _ = player.press("\r")
-  expect player.whiff_light() == ("O whiff 2", false)
+  _ = driver.press("?")
+  _ = driver.wait(10s)
+  _ = driver.press("\r")
+  expect driver.whiff_light() == ("O whiff 2", false)
 
-  _ = player.wait(tick)
-  expect player.app.game.ticks == ticks_in(57s)
-  expect player.whiff_light() == ("O whiff 2", true)
-  expect player.press("o").contains(empty_gauge) and player.whiff_light() == ("O whiff 1", false)
+  _ = driver.wait(tick)
+  expect driver.app.game.ticks == ticks_in(57s)
+  expect driver.whiff_light() == ("O whiff 2", true)
+  expect driver.press("o").contains(empty_gauge) and driver.whiff_light() == ("O whiff 1", false)
 }
 
 test "the wait after a whiff doesn't carry over to a new station" {
-  var player = Player.resume(small_game(reserve_cells: 4))
-  _ = player.press("mdddddddh")
-  _ = player.wait_until(35s)
+  var driver = Driver.resume(small_game(reserve_cells: 4))
+  _ = driver.press("mdddddddh")
+  _ = driver.wait_until(35s)
 
   // The lab has lost more air than the tanks hold.
-  expect player.press("ho").contains(cleared)
-  expect player.wait(2s - tick).contains("The tanks are empty")
-  expect player.press("\ro").contains("You aren't dizzy")
+  expect driver.press("ho").contains(cleared)
+  expect driver.wait(2s - tick).contains("The tanks are empty")
+  expect driver.press("\ro").contains("You aren't dizzy")
 }
 
 const asks_to_quit = "Paused. Press Q again to quit, or any other key to go on."
 
-fn Player.resize(edit self, columns: Int, rows: Int) -> Text {
-  @session.resize((columns, rows))
-  @screen()
-}
-
 // Expects the usual quit prompt, and tries both answers.
-fn Player.expect_quit_prompt(edit self) {
+fn Driver.expect_quit_prompt(edit self) {
   ticks = @app.game.ticks
   screen = @wait(tick * 5)
   expect not @session.has_quit() and @app.game.ticks == ticks
@@ -755,47 +657,46 @@ fn Player.expect_quit_prompt(edit self) {
 }
 
 test "Q asks first on either page of the help, and so does Alt-Q" {
-  var player = Player.new(1, 3)
-  _ = player.press("\rdd")
-  _ = player.press(each("?q", "?\tQ", "\x1bq"))
-  player.expect_quit_prompt()
+  var driver = Driver.playing(1, 3)
+  _ = driver.press("dd")
+  _ = driver.press(each("?q", "?\tQ", "\x1bq"))
+  driver.expect_quit_prompt()
 }
 
 test "Q asks first in the help that opens on reaching level 6" {
-  var player = Player.new(5, 3)
-  _ = player.press("\r")
-  player.win()
-  expect player.press("\r").contains("meteor storm")
-  _ = player.press("q")
-  player.expect_quit_prompt()
+  var driver = Driver.playing(5, 3)
+  driver.win()
+  expect driver.press("\r").contains("meteor storm")
+  _ = driver.press("q")
+  driver.expect_quit_prompt()
 }
 
 test "Q asks first on a small screen, and another key withdraws the question" {
-  var player = Player.new(1, 3)
-  _ = player.press("\rdd")
-  usual = player.resize(79, 24)
-  expect player.press("q").trim() == asks_to_quit and not player.session.has_quit()
-  expect player.press(each("x", "\r", "\t", "\x1b[A", "\x1b[1;5A", "\x18")) == usual
-  expect player.press("Q").trim() == asks_to_quit and not player.session.has_quit()
-  _ = player.press("q")
-  expect player.session.has_quit()
+  var driver = Driver.playing(1, 3)
+  _ = driver.press("dd")
+  usual = driver.resize(79, 24)
+  expect driver.press("q").trim() == asks_to_quit and not driver.session.has_quit()
+  expect driver.press(each("x", "\r", "\t", "\x1b[A", "\x1b[1;5A", "\x18")) == usual
+  expect driver.press("Q").trim() == asks_to_quit and not driver.session.has_quit()
+  _ = driver.press("q")
+  expect driver.session.has_quit()
 }
 
 test "a question that's withdrawn on a small screen leaves the game or the help as it was" {
-  var player = Player.new(1, 3)
-  before = player.press(each("\rdd", "\r?", "\r?\t"))
-  _ = player.resize(79, 24)
-  _ = player.press("qx")
-  expect player.resize(80, 24) == before
+  var driver = Driver.new(1, 3)
+  before = driver.press(each("\rdd", "\r?", "\r?\t"))
+  _ = driver.resize(79, 24)
+  _ = driver.press("qx")
+  expect driver.resize(80, 24) == before
 }
 
 test "a question that's asked on a small screen still stands when it grows" {
-  var player = Player.new(1, 3)
-  _ = player.press(each("\rdd", "\r?"))
-  _ = player.resize(79, 24)
-  _ = player.press("q")
-  _ = player.resize(80, 24)
-  player.expect_quit_prompt()
+  var driver = Driver.new(1, 3)
+  _ = driver.press(each("\rdd", "\r?"))
+  _ = driver.resize(79, 24)
+  _ = driver.press("q")
+  _ = driver.resize(80, 24)
+  driver.expect_quit_prompt()
 }
 
 table Input | keys: Str {
@@ -812,7 +713,7 @@ table Input | keys: Str {
 
 type Turn = press(Input) | resize | win | lose
 
-fn Player.take_turn(edit self, turn: Turn) {
+fn Driver.take_turn(edit self, turn: Turn) {
   is_running = @app.mode is :playing and @app.game.outcome() is none
   match turn {
     :press(input) => _ = @press(input.keys)
@@ -823,19 +724,19 @@ fn Player.take_turn(edit self, turn: Turn) {
   }
 }
 
-fn Player.is_small(edit self) -> Bool { @screen().starts_with("Paused.") }
+fn Driver.is_small(edit self) -> Bool { @screen().starts_with("Paused.") }
 
 test "whatever came before, a key quits just if it's a Q that was asked for or can lose no game" (
   level: Level,
   turns: [Turn; 16],
 ) {
-  var player = Player.new(level), has_seen_game = false
+  var driver = Driver.new(level), has_seen_game = false
   for turn in turns {
-    screen = player.screen()
+    screen = driver.screen()
     if screen.contains("Holes left") { has_seen_game = true }
-    is_under_way = has_seen_game and player.app.game.outcome() is none
+    is_under_way = has_seen_game and driver.app.game.outcome() is none
     for input in Input.all {
-      var trial = copy player
+      var trial = copy driver
       shown = trial.press(input.keys)
       match input {
         :q | :capital_q => {
@@ -849,46 +750,45 @@ test "whatever came before, a key quits just if it's a Q that was asked for or c
       }
     }
 
-    var next = copy player
+    var next = copy driver
     next.take_turn(turn)
-    if not next.session.has_quit() { player = next }
+    if not next.session.has_quit() { driver = next }
   }
 }
 
 test "five quick Enters after the last win leave the closing page up, and N starts a fresh run" {
-  var player = Player.new(8, 207)
-  _ = player.press("\r")
-  for time in [20s, 45s, 70s, 95s, 120s] { _ = player.mend_at(time) }
-  tanks = player.app.game.tanks_percent()
+  var driver = Driver.playing(8, 207)
+  for time in [20s, 45s, 70s, 95s, 120s] { _ = driver.mend_at(time) }
+  tanks = driver.app.game.tanks_percent()
   for _ in 0..5 {
-    _ = player.press("\r")
-    expect player.wait(tick).contains("The storm has passed")
+    _ = driver.press("\r")
+    expect driver.wait(tick).contains("The storm has passed")
   }
 
-  expect player.summary() == [table_head, "8 207 2:00 {tanks}% 16 0", "0 stations lost."]
-  expect player.screen().contains("Press N for a fresh run from level 1, or Q to quit.")
-  expect player.press(each("n", "N")).contains("Level 1  Tanks ██████████ 100%")
-  expect player.press("?").contains("Level 1, seed 208")
-  expect player.press("q").contains(asks_to_quit)
+  expect driver.summary() == [table_head, "8 207 2:00 {tanks}% 16 0", "0 stations lost."]
+  expect driver.screen().contains("Press N for a fresh run from level 1, or Q to quit.")
+  expect driver.press(each("n", "N")).contains("Level 1  Tanks ██████████ 100%")
+  expect driver.press("?").contains("Level 1, seed 208")
+  expect driver.press("q").contains(asks_to_quit)
 }
 
 // The first word of each entry that's lit in the bottom row.
-fn Player.lit_keys(self) -> List<Text> {
+fn Driver.lit_keys(self) -> List<Text> {
   lit = page(@app).runs()[min_rows - 1].filter(each => each.style == strong)
   entries = lit.map(each => each.text).join("").split_text("  ").filter(each => not each.is_blank())
   entries.map(each => "{each.cut(' ').0}")
 }
 
 test "at the quit prompt only Q is lit, and H only goes back to the game" {
-  var player = Player.new(1, 3)
-  _ = player.press("\rdddddq")
-  expect player.lit_keys() == ["Q"]
-  expect player.press("h").contains("TANKS: open")
-  expect player.lit_keys() == ["Arrows", "Space", "M", "H", "?", "Q"]
+  var driver = Driver.playing(1, 3)
+  _ = driver.press("dddddq")
+  expect driver.lit_keys() == ["Q"]
+  expect driver.press("h").contains("TANKS: open")
+  expect driver.lit_keys() == ["Arrows", "Space", "M", "H", "?", "Q"]
 }
 
 // Whether a key does anything that X, which has no job, doesn't.
-fn Player.has_job(self, keys: Str) -> Bool {
+fn Driver.has_job(self, keys: Str) -> Bool {
   var pressed = copy self, idle = copy self
   _ = pressed.press(keys)
   _ = idle.press("x")
@@ -901,13 +801,13 @@ test "in play or at the quit prompt, a key is lit just when pressing it does its
   steps: [Step; 8],
   is_short_of_air: Bool,
 ) {
-  var player = Player.resume(small_game(reserve_cells: if is_short_of_air { 11 } else { 100 }))
-  _ = player.press("mddd")
-  _ = player.wait_until(40s)
+  var driver = Driver.resume(small_game(reserve_cells: if is_short_of_air { 11 } else { 100 }))
+  _ = driver.press("mddd")
+  _ = driver.wait_until(40s)
   for step in steps {
-    take_step(edit player.app.game, step)
+    take_step(edit driver.app.game, step)
     for first in ["", "q"] {
-      var shown = copy player
+      var shown = copy driver
       _ = shown.press(first)
       if shown.session.has_quit() { continue }
       lit = shown.lit_keys()
@@ -920,32 +820,17 @@ test "in play or at the quit prompt, a key is lit just when pressing it does its
 }
 
 test "the Tanks gauge stands still while TANKS is sealed, and the alarm can then empty the tanks" {
-  var player = Player.new(1, 3)
-  _ = player.press("\rddddd")
-  player.wait_until_tanks_read(15)
-  expect player.press("h").contains("TANKS: sealed")
-  while player.app.game.activity is :free { player.app.game.tick() }
-  expect player.top_row().contains(" 15%")
-  expect player.wait(2s).contains("The tanks are empty")
-}
-
-fn Player.frame(edit self) -> Frame {
-  edit app = @app
-  @session.render((edit provider) => with ui.View = edit provider { show(edit app) })
-}
-
-fn Player.status_row(edit self) -> Text { @screen().lines()[21].trim() }
-
-// The style of some text, which has to be in that row of the screen.
-fn Player.style_of(edit self, text: Str, row: Int) -> Style {
-  runs = @frame().runs()[row]
-  found = runs.first_where(run => run.text.contains(text)) else panic("{text} isn't in row {row}")
-  found.style
+  var driver = Driver.playing(1, 3)
+  _ = driver.press("ddddd")
+  driver.wait_until_tanks_read(15)
+  expect driver.press("h").contains("TANKS: sealed")
+  while driver.app.game.activity is :free { driver.app.game.tick() }
+  expect driver.top_row().contains(" 15%")
+  expect driver.wait(2s).contains("The tanks are empty")
 }
 
 test "H, F and P say what they did or why they can't, and that shows for four seconds" {
-  var player = Player.new(1, 3)
-  _ = player.press("\r")
+  var driver = Driver.playing(1, 3)
   for (keys, news) in [
     ("h", "There's no hatch within reach."),
     ("f", "There's no fan within reach."),
@@ -954,88 +839,83 @@ test "H, F and P say what they did or why they can't, and that shows for four se
     ("h", "The hatch swings open."),
     ("ddh", "Get out of the hatchway first."),
   ] {
-    _ = player.press(keys)
-    expect player.status_row() == news
+    _ = driver.press(keys)
+    expect driver.status_row() == news
   }
 
-  _ = player.wait(4s - tick)
-  expect player.status_row() == "Get out of the hatchway first."
-  _ = player.wait(tick)
-  expect player.status_row() == ""
+  _ = driver.wait(4s - tick)
+  expect driver.status_row() == "Get out of the hatchway first."
+  _ = driver.wait(tick)
+  expect driver.status_row() == ""
 }
 
 test "the count of crackers turns red at 2, and at 0 Space is unlit and says why" {
-  var player = Player.new(1, 3)
-  _ = player.press("\r")
+  var driver = Driver.playing(1, 3)
   for (presses, count, color) in [(13, "3", Color.usual), (1, "2", :red), (2, "0", :red)] {
-    expect player.press(" ".repeat(presses)).contains("Crackers {count}")
-    expect player.frame().runs()[0].last()
+    expect driver.press(" ".repeat(presses)).contains("Crackers {count}")
+    expect driver.frame().runs()[0].last()
       == Run { text: count, style: Style { color, bold: true } }
   }
 
-  expect not is_lit(player.app.game, "Space")
-  _ = player.press(" ")
-  expect player.status_row() == "The packet is empty."
+  expect not is_lit(driver.app.game, "Space")
+  _ = driver.press(" ")
+  expect driver.status_row() == "The packet is empty."
 }
 
 test "a patch names the hole that it mends, and a win counts a last cracker in the singular" {
-  var player = Player.new(1, 3)
-  _ = player.press("\r")
-  _ = player.press(" ".repeat(15) + "dddddddddwwp")
-  _ = player.wait(4s)
-  expect player.status_row() == "The patch sucks tight over a puncture!"
-  _ = player.press("ssssdddddp")
-  _ = player.wait(4s)
-  expect player.status_row() == "Airtight in 0:08, with 1 cracker left to eat! Enter: next station"
+  var driver = Driver.playing(1, 3)
+  _ = driver.press(" ".repeat(15) + "dddddddddwwp")
+  _ = driver.wait(4s)
+  expect driver.status_row() == "The patch sucks tight over a puncture!"
+  _ = driver.press("ssssdddddp")
+  _ = driver.wait(4s)
+  expect driver.status_row() == "Airtight in 0:08, with 1 cracker left to eat! Enter: next station"
 }
 
 test "sealed in with a leak, she's warned of thin air, and is shown as z once she faints" {
-  var player = Player.new(1, 3)
-  _ = player.press("\rdddddddddh")
-  expect player.wait_until(40s).contains("The air here is getting thin.")
-  awake = player.wait_until(70s)
+  var driver = Driver.playing(1, 3)
+  _ = driver.press("dddddddddh")
+  expect driver.wait_until(40s).contains("The air here is getting thin.")
+  awake = driver.wait_until(70s)
   expect awake.contains("Your head is swimming. Get to fresh air!")
-  fainted = player.wait_until(80s)
+  fainted = driver.wait_until(80s)
   expect fainted.contains("You've fainted!")
 
-  (column, row) = (1 + 2 * player.app.game.mechanic.x, 2 + player.app.game.mechanic.y)
+  (column, row) = (1 + 2 * driver.app.game.mechanic.x, 2 + driver.app.game.mechanic.y)
   expect awake.lines()[row].char_list()[column] == '@'
   expect fainted.lines()[row].char_list()[column] == 'z'
 }
 
 test "the Tanks gauge is cyan at 26%, and red at 24%" {
-  var player = Player.new(1, 3)
-  _ = player.press("\r")
+  var driver = Driver.playing(1, 3)
   for (percent, color) in [(26, Color.cyan), (24, :red)] {
-    player.wait_until_tanks_read(percent)
-    expect player.top_row().contains("Tanks ███░░░░░░░  {percent}%")
-    expect player.style_of("███░░░░░░░", row: 0).color == color
+    driver.wait_until_tanks_read(percent)
+    expect driver.top_row().contains("Tanks ███░░░░░░░  {percent}%")
+    expect driver.style_of("███░░░░░░░", row: 0).color == color
   }
 }
 
 test "on a terminal of 120 by 40, the whole picture moves 20 columns right and 8 rows down" {
-  var player = Player.new(1, 3)
-  _ = player.press("\r")
+  var driver = Driver.playing(1, 3)
   var moved = Frame.new((120, 40))
-  moved.put_frame(20, 8, player.frame())
-  _ = player.resize(120, 40)
-  expect player.frame().runs() == moved.runs()
+  moved.put_frame(20, 8, driver.frame())
+  _ = driver.resize(120, 40)
+  expect driver.frame().runs() == moved.runs()
 }
 
 test "N, Tab and Enter do nothing in the middle of a game" {
-  var player = Player.new(1, 3)
-  screen = player.press("\rdd")
-  before = copy player.app.game
-  for key in ["n", "\t", "\r"] { expect player.press(key) == screen }
-  after = player.app.game
+  var driver = Driver.playing(1, 3)
+  screen = driver.press("dd")
+  before = copy driver.app.game
+  for key in ["n", "\t", "\r"] { expect driver.press(key) == screen }
+  after = driver.app.game
   expect after.mechanic == before.mechanic and after.news is none
-  expect after.station == before.station and player.app.mode is :playing
+  expect after.station == before.station and driver.app.mode is :playing
 }
 
 test "seed 0 comes after the greatest" {
-  var player = Player.new(1, 4_294_967_295)
-  _ = player.press("\r")
-  expect not player.wait_until(210s).contains("The tanks are empty")
-  expect player.wait_until(220s).contains("The tanks are empty")
-  expect player.press("\r?").contains("Level 1, seed 0")
+  var driver = Driver.playing(1, 4_294_967_295)
+  expect not driver.wait_until(210s).contains("The tanks are empty")
+  expect driver.wait_until(220s).contains("The tanks are empty")
+  expect driver.press("\r?").contains("Level 1, seed 0")
 }
