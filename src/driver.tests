@@ -45,11 +45,13 @@ pub fn Driver.status_row(edit self) -> Text { @screen().lines()[21].trim() }
 
 pub fn Driver.bottom_row(edit self) -> Text { @screen().lines()[23].trim() }
 
-// The style of some text, which has to be in that row of the screen.
-pub fn Driver.style_of(edit self, text: Str, row: Int) -> Style {
-  runs = @frame().runs()[row]
-  found = runs.first_where(run => run.text.contains(text)) else panic("{text} isn't in row {row}")
-  found.style
+// Whether a key is lit. Its entry has to be on the screen, and to have the words of `label`.
+pub fn Driver.is_lit(edit self, label: Str) -> Bool {
+  rows = @frame().runs()
+  entries = rows[1] + rows[23]
+  entry = entries.first_where(run => " {run.text} ".contains(" {label} "))
+    else panic("{label} isn't shown")
+  entry.style == Style { bold: true }
 }
 
 // As in main, Alt and a letter are read as Esc and then that letter.

@@ -152,24 +152,19 @@ test "any keys leave the mechanic in sight and the air accounted for" (
   expect air.units.sum() + air.reserve + air.lost == air.at_start
 }
 
-fn is_lit(game: Game, text: Str) -> Bool {
-  app = App { level: 1, seed: 1, game, mode: :playing }
-  key_help(app).any(each => each.text.starts_with(text) and each.style == strong)
-}
-
 test "H isn't lit in a hatchway, nor Space during a patch" {
-  var game = small_game()
-  go(edit game, :east, 5)
-  expect not is_lit(game, "H hatch") and is_lit(game, "Space")
-  game.act(:patch)
-  expect not is_lit(game, "Space")
+  var driver = Driver.resume(small_game())
+  _ = driver.press("ddddd")
+  expect not driver.is_lit("H hatch") and driver.is_lit("Space")
+  _ = driver.press("p")
+  expect not driver.is_lit("Space")
 }
 
 test "M works all eight fans from TANKS, and none from a hatchway" {
   var driver = Driver.playing(5, 3)
   expect driver.press("m").contains("The master switch stops every fan.")
   expect driver.app.game.station.stopped_fans.size == 8
-  expect driver.app.game.station.shut_hatches.is_empty() and is_lit(driver.app.game, "M all")
+  expect driver.app.game.station.shut_hatches.is_empty() and driver.is_lit("M all")
   expect driver.press("M").contains("The master switch starts every fan.")
   expect driver.app.game.station.is_ventilated()
 
@@ -178,22 +173,9 @@ test "M works all eight fans from TANKS, and none from a hatchway" {
   expect driver.app.game.station.is_ventilated()
 
   expect driver.press("\x1b[C".repeat(8)).contains("In a hatchway")
-  expect not is_lit(driver.app.game, "M all")
+  expect not driver.is_lit("M all")
   expect driver.press("m").contains("The master switch is in TANKS.")
   expect driver.app.game.station.is_ventilated()
-}
-
-// A refusal is only news.
-fn is_changed(game: Game, after: Game) -> Bool {
-  (after.mechanic, after.crackers, after.activity) != (game.mechanic, game.crackers, game.activity)
-    or after.station != game.station
-    or after.whiffs_left() != game.whiffs_left()
-}
-
-fn has_effect(game: Game, action: Action) -> Bool {
-  var after = copy game
-  after.act(action)
-  is_changed(game, after)
 }
 
 type Step = act(Action) | walk(Side) | wait
@@ -203,19 +185,6 @@ fn take_step(edit game: Game, step: Step) {
     :act(action) => game.act(action)
     :walk(side) => go(edit game, side, 5)
     :wait => wait(edit game, 2s)
-  }
-}
-
-test "a key is lit just when it would do something" (steps: [Step; 24], is_short_of_air: Bool) {
-  var game = small_game(reserve_cells: if is_short_of_air { 2 } else { 100 })
-  for step in steps {
-    take_step(edit game, step)
-    expect is_lit(game, "Arrows") == Side.all.any(side => has_effect(game, :move(side)))
-    expect is_lit(game, "Space") == has_effect(game, :crumble)
-    expect is_lit(game, "F fan") == has_effect(game, :work_fan)
-    expect is_lit(game, "M all") == has_effect(game, :work_master_switch)
-    expect is_lit(game, "H hatch") == has_effect(game, :work_hatch)
-    expect is_lit(game, "P patch") == has_effect(game, :patch)
   }
 }
 
@@ -347,7 +316,7 @@ test "a meteor strikes during a faint, and M does nothing until she wakes" {
   expect driver.wait_until(94s - tick).contains(bang)
   expect driver.wait(tick).contains("starts the fans... 6")
   _ = driver.wait_until(100s - tick)
-  expect driver.press("m").contains("TANKS: open, fan on") and not is_lit(driver.app.game, "M all")
+  expect driver.press("m").contains("TANKS: open, fan on") and not driver.is_lit("M all")
   expect driver.wait(tick).contains("You come to")
     and driver.press("m").contains("TANKS: open, fan off")
 }
@@ -439,21 +408,14 @@ test "on the closing page Q quits at once, and other keys do nothing" {
   expect driver.session.has_quit()
 }
 
-// The key's text on the screen, and whether it's lit.
-fn Driver.whiff_light(self) -> (Text, Bool) {
-  row = page(@app).runs()[1]
-  key = row.first_where(each => each.text.contains("O whiff")) else panic("O isn't shown")
-  (key.text.trim(), key.style == strong)
-}
-
 const cleared = "A whiff of fresh air clears your head."
 const empty_gauge = "Dizzy ░░░░░░░░░░"
 
 test "play starts with 3 whiffs and O unlit, and O only says that she isn't dizzy" {
   var driver = Driver.playing(1, 3)
-  expect driver.whiff_light() == ("O whiff 3", false)
+  expect not driver.is_lit("O whiff 3")
   expect driver.press("o").contains("You aren't dizzy")
-  expect driver.whiff_light() == ("O whiff 3", false)
+  expect not driver.is_lit("O whiff 3")
   expect driver.app.game.air.reserve == 150 * full_cell
 }
 
@@ -462,10 +424,10 @@ test "O is lit while she's dizzy, and empties the gauge until no whiffs are left
   _ = driver.press("m")
   expect not driver.wait_until(55s).contains(empty_gauge)
   for left in [3, 2, 1] {
-    expect driver.whiff_light() == ("O whiff {left}", true)
+    expect driver.is_lit("O whiff {left}")
     screen = driver.press(if left == 2 { "O" } else { "o" })
     expect screen.contains(cleared) and screen.contains(empty_gauge)
-    expect driver.whiff_light() == ("O whiff {left - 1}", false)
+    expect not driver.is_lit("O whiff {left - 1}")
 
     // She isn't dizzy, and may have none left, but O doesn't say so yet.
     expect driver.press("o") == screen
@@ -474,7 +436,7 @@ test "O is lit while she's dizzy, and empties the gauge until no whiffs are left
     _ = driver.wait(tick)
   }
 
-  expect driver.whiff_light() == ("O whiff 0", false)
+  expect not driver.is_lit("O whiff 0")
   expect driver.press("o").contains("You have no whiffs left.")
 }
 
@@ -486,14 +448,14 @@ test "O is unlit and does nothing during a patch or a faint" {
   expect patching.contains("Patching... 4") and driver.press("o") == patching
   _ = driver.wait_until(59s - tick)
   expect driver.press("o").contains("Patching... 1")
-  expect driver.whiff_light() == ("O whiff 3", false)
+  expect not driver.is_lit("O whiff 3")
   _ = driver.wait_until(59s)
-  expect driver.whiff_light() == ("O whiff 3", true)
+  expect driver.is_lit("O whiff 3")
 
   while driver.app.game.activity is :free { driver.app.game.tick() }
   fainted = driver.screen()
   expect fainted.contains("You've fainted") and driver.press("o") == fainted
-  expect driver.whiff_light() == ("O whiff 3", false)
+  expect not driver.is_lit("O whiff 3")
 }
 
 test "O is unlit and says why when the tanks are too low" {
@@ -501,7 +463,7 @@ test "O is unlit and says why when the tanks are too low" {
   game.act(:work_master_switch)
   while game.air.reserve > game.full_tanks / 100 { game.tick() }
   var driver = Driver.resume(game)
-  expect driver.whiff_light() == ("O whiff 3", false)
+  expect not driver.is_lit("O whiff 3")
   expect driver.press("o").contains("The tanks are too low for a whiff.")
 }
 
@@ -509,10 +471,10 @@ test "O looks and answers the same in a sealed module, whether it's sound or lea
   var driver = Driver.resume(small_game())
   _ = driver.press(each("dddh", "dddddddh"))
   _ = driver.wait_until(35s)
-  expect driver.whiff_light() == ("O whiff 3", false)
+  expect not driver.is_lit("O whiff 3")
   expect driver.press("o").contains("A whiff can't get into a sealed module. Open a hatch first.")
   _ = driver.press("h")
-  expect driver.whiff_light() == ("O whiff 3", true)
+  expect driver.is_lit("O whiff 3")
 }
 
 test "at the quit prompt O is unlit, and only goes back to the game" {
@@ -520,22 +482,9 @@ test "at the quit prompt O is unlit, and only goes back to the game" {
   _ = driver.press("m")
   _ = driver.wait_until(55s)
   _ = driver.press("q")
-  expect driver.whiff_light() == ("O whiff 3", false)
+  expect not driver.is_lit("O whiff 3")
   _ = driver.press("o")
-  expect driver.whiff_light() == ("O whiff 3", true)
-}
-
-test "O is lit just when it would give a whiff" (steps: [Step; 24]) {
-  var driver = Driver.resume(small_storm())
-  _ = driver.press("mddd")
-  _ = driver.wait_until(40s)
-  for step in steps {
-    var after = copy driver.app.game
-    after.act(:whiff)
-    left = driver.app.game.whiffs_left()
-    expect driver.whiff_light() == ("O whiff {left}", after.whiffs_left() < left)
-    take_step(edit driver.app.game, step)
-  }
+  expect driver.is_lit("O whiff 3")
 }
 
 test "each station starts with 3 whiffs, however many she took on the last" {
@@ -548,10 +497,10 @@ test "each station starts with 3 whiffs, however many she took on the last" {
 
   _ = driver.press("m")
   _ = driver.mend_at(85s)
-  expect driver.mend_at(100s).contains("Airtight") and driver.whiff_light() == ("O whiff 1", false)
-  expect driver.press("\r").contains("Level 2") and driver.whiff_light() == ("O whiff 3", false)
+  expect driver.mend_at(100s).contains("Airtight") and not driver.is_lit("O whiff 1")
+  expect driver.press("\r").contains("Level 2") and not driver.is_lit("O whiff 3")
   expect driver.wait_until(240s).contains("The tanks are empty")
-  expect driver.press("\r").contains("100%  Holes") and driver.whiff_light() == ("O whiff 3", false)
+  expect driver.press("\r").contains("100%  Holes") and not driver.is_lit("O whiff 3")
 }
 
 test "the help explains O, and the closing page leaves it out" {
@@ -593,9 +542,9 @@ const way_to_last_hole = "wwddddssdddddp"
 
 test "with Tanks at 2%, O is refused, and she can still win" {
   var driver = Driver.dizzy_at_outlet(tanks_percent: 2)
-  expect driver.whiff_light() == ("O whiff 3", false)
+  expect not driver.is_lit("O whiff 3")
   expect driver.press("o").contains("The tanks are too low for a whiff.")
-  expect driver.whiff_light() == ("O whiff 3", false)
+  expect not driver.is_lit("O whiff 3")
   expect driver.type_steadily(way_to_last_hole).contains("Airtight")
 }
 
@@ -613,18 +562,18 @@ test "holding O takes one whiff, and no more until two seconds of play have pass
   _ = driver.press("o")
   for _ in 1..ticks_in(2s) {
     _ = driver.wait(tick)
-    expect driver.press("o").contains(cleared) and driver.whiff_light() == ("O whiff 2", false)
+    expect driver.press("o").contains(cleared) and not driver.is_lit("O whiff 2")
   }
 
   _ = driver.press("?")
   _ = driver.wait(10s)
   _ = driver.press("\r")
-  expect driver.whiff_light() == ("O whiff 2", false)
+  expect not driver.is_lit("O whiff 2")
 
   _ = driver.wait(tick)
   expect driver.app.game.ticks == ticks_in(57s)
-  expect driver.whiff_light() == ("O whiff 2", true)
-  expect driver.press("o").contains(empty_gauge) and driver.whiff_light() == ("O whiff 1", false)
+  expect driver.is_lit("O whiff 2")
+  expect driver.press("o").contains(empty_gauge) and not driver.is_lit("O whiff 1")
 }
 
 test "the wait after a whiff doesn't carry over to a new station" {
@@ -772,50 +721,85 @@ test "five quick Enters after the last win leave the closing page up, and N star
   expect driver.press("q").contains(asks_to_quit)
 }
 
-// The first word of each entry that's lit in the bottom row.
-fn Driver.lit_keys(self) -> List<Text> {
-  lit = page(@app).runs()[min_rows - 1].filter(each => each.style == strong)
-  entries = lit.map(each => each.text).join("").split_text("  ").filter(each => not each.is_blank())
-  entries.map(each => "{each.cut(' ').0}")
+// Each entry that can light up, and the keys that it stands for.
+table Light | label: Str      | keys: Str {
+  move      | "Arrows move"   | "wasd"
+  crumble   | "Space crumble" | " "
+  fan       | "F fan"         | "F"
+  all_fans  | "M all"         | "M"
+  hatch     | "H hatch"       | "H"
+  patch     | "P patch"       | "P"
+  whiff     | "O whiff"       | "o"
+  help      | "? help"        | "?"
+  quit      | "Q quit"        | "Q"
 }
 
 test "at the quit prompt only Q is lit, and H only goes back to the game" {
   var driver = Driver.playing(1, 3)
   _ = driver.press("dddddq")
-  expect driver.lit_keys() == ["Q"]
+  expect Light.all.filter(light => driver.is_lit(light.label)) == [Light.quit]
   expect driver.press("h").contains("TANKS: open")
-  expect driver.lit_keys() == ["Arrows", "Space", "M", "H", "?", "Q"]
+  expect Light.all.filter(light => driver.is_lit(light.label))
+    == [Light.move, :crumble, :all_fans, :hatch, :help, :quit]
 }
 
-// Whether a key does anything that X, which has no job, doesn't.
-fn Driver.has_job(self, keys: Str) -> Bool {
-  var pressed = copy self, idle = copy self
-  _ = pressed.press(keys)
-  _ = idle.press("x")
+// Whether a key leaves anything different from `idle`, which is what X, a key with no job, left.
+// The news is left out, since a refusal is news too.
+fn Driver.has_job(self, key: Char, idle: App) -> Bool {
+  var pressed = copy self
+  _ = pressed.press("{key}")
+  (after, usual) = (pressed.app.game, idle.game)
   pressed.session.has_quit()
-    or pressed.app.mode != idle.app.mode
-    or is_changed(idle.app.game, pressed.app.game)
+    or pressed.app.mode != idle.mode
+    or (after.mechanic, after.activity) != (usual.mechanic, usual.activity)
+    or (after.crackers, after.whiffs_left()) != (usual.crackers, usual.whiffs_left())
+    or after.station != usual.station
+}
+
+fn Driver.expect_true_lights(edit self) {
+  var idle = copy self
+  _ = idle.press("x")
+  for light in Light.all {
+    expect @is_lit(light.label) == light.keys.chars.any(key => @has_job(key, idle.app))
+  }
+
+  expect @screen().lines()[1].ends_with("O whiff {@app.game.whiffs_left()}")
+}
+
+// Those with small tanks are about to be lost.
+table Start              | reserve_cells: Size | has_storm: Bool | is_dizzy: Bool {
+  fresh                  | 100                 | false           | false
+  short_of_air           | 2                   | false           | false
+  dizzy                  | 100                 | false           | true
+  dizzy_and_short_of_air | 11                  | false           | true
+  dizzy_in_storm         | 100                 | true            | true
+}
+
+fn Start.driver(self) -> Driver {
+  game = if @has_storm { small_storm(@reserve_cells) } else { small_game(@reserve_cells) }
+  var driver = Driver.resume(game)
+  if @is_dizzy {
+    _ = driver.press("mddd")
+    _ = driver.wait_until(40s)
+  }
+
+  driver
 }
 
 test "in play or at the quit prompt, a key is lit just when pressing it does its job" (
-  steps: [Step; 8],
-  is_short_of_air: Bool,
+  start: Start,
+  steps: [Step; 24],
 ) {
-  var driver = Driver.resume(small_game(reserve_cells: if is_short_of_air { 11 } else { 100 }))
-  _ = driver.press("mddd")
-  _ = driver.wait_until(40s)
+  set_time_limit(120s)
+  var driver = start.driver()
+  driver.expect_true_lights()
   for step in steps {
     take_step(edit driver.app.game, step)
-    for first in ["", "q"] {
-      var shown = copy driver
-      _ = shown.press(first)
-      if shown.session.has_quit() { continue }
-      lit = shown.lit_keys()
-      expect lit.has("Arrows") == ["w", "a", "s", "d"].any(key => shown.has_job(key))
-      expect lit.has("Space") == shown.has_job(" ")
-      for key in ["F", "M", "H", "P", "?", "Q"] { expect lit.has(key) == shown.has_job(key) }
-      expect shown.whiff_light().1 == shown.has_job("o")
-    }
+    driver.expect_true_lights()
+
+    var asked = copy driver
+    _ = asked.press("q")
+    if not asked.session.has_quit() { asked.expect_true_lights() }
   }
 }
 
@@ -857,7 +841,7 @@ test "the count of crackers turns red at 2, and at 0 Space is unlit and says why
       == Run { text: count, style: Style { color, bold: true } }
   }
 
-  expect not is_lit(driver.app.game, "Space")
+  expect not driver.is_lit("Space")
   _ = driver.press(" ")
   expect driver.status_row() == "The packet is empty."
 }
@@ -891,7 +875,7 @@ test "the Tanks gauge is cyan at 26%, and red at 24%" {
   for (percent, color) in [(26, Color.cyan), (24, :red)] {
     driver.wait_until_tanks_read(percent)
     expect driver.top_row().contains("Tanks ███░░░░░░░  {percent}%")
-    expect driver.style_of("███░░░░░░░", row: 0).color == color
+    expect driver.frame().runs()[0].has(Run { text: "███░░░░░░░", style: Style { color } })
   }
 }
 
