@@ -6,7 +6,7 @@ const news_ticks = 4 * ticks_per_second
 
 pub type Tone = plain | good | urgent
 
-pub const briefing = """
+pub const basics_help = """
   The station is losing air through holes too small to see. You have a patch
   kit and one packet of crackers. Patch every hole before the tanks run out.
 
@@ -27,7 +27,7 @@ pub const briefing = """
   hatch and starts every fan, and the tanks drain while you're out.
   """
 
-pub const storm_briefing = """
+pub const storm_help = """
   From level 6 on, you're in a meteor storm. A meteor strikes every 45
   seconds, or within 5 once you've mended the only leak. The top row shows
   how many are due, and the time to the next.

@@ -59,8 +59,7 @@ fn handle_key(edit app: App, key: tui.Key, mods: tui.Mods, is_too_small: Bool) {
   // Only Q quits, and only at the question if a game is under way.
   claim before ui.quit() {
     key is :char('q' | 'Q')
-      and (old app.mode is :opening(_) | :confirming_quit(_) | :closing
-        or (old app.game).outcome() is not none)
+      and (old app.mode is :confirming_quit(_) or not (old app).is_under_way())
   }
 
   // A Q that doesn't quit asks. No other key asks, and any other plain key ends the question.
@@ -74,7 +73,7 @@ fn handle_key(edit app: App, key: tui.Key, mods: tui.Mods, is_too_small: Bool) {
   }
 
   // No key goes back to before play began.
-  claim if app.mode is :opening(_) { old app.mode is :opening(_) }
+  claim if app.is_before_play() { (old app).is_before_play() }
 
   // A run's wins are kept until N is pressed on the closing page, and N never opens that page. So
   // no key can lose them by repeating.
@@ -96,20 +95,13 @@ fn handle_key(edit app: App, key: tui.Key, mods: tui.Mods, is_too_small: Bool) {
 }
 
 fn press(edit app: App, key: tui.Key) {
-  if app.mode is :closing {
-    if key is :char('n') { app.start_over() }
-  } else if app.mode is :opening(shown) and key is :tab {
-    app.mode = :opening(shown.other())
-  } else if app.mode is :briefing(shown) and key is :tab {
-    app.mode = :briefing(shown.other())
-  } else if app.mode is not :playing {
-    app.mode = :playing
-  } else if key is :char('?') | :escape {
-    app.mode = :briefing(:basics)
-  } else if key is :enter {
-    app.move_on()
-  } else if action_for(key) is some(action) {
-    app.game.act(action)
+  match app.mode {
+    :help(_, _) if key is :tab => app.turn_help_page()
+    :help(_, _) | :confirming_quit(_) => app.play()
+    :playing if key is :char('?') | :escape => app.open_help(:basics)
+    :playing if key is :enter => app.move_on()
+    :playing => if action_for(key) is some(action) { app.game.act(action) }
+    :closing => if key is :char('n') { app.start_over() }
   }
 }
 
@@ -132,7 +124,7 @@ fn action_for(key: tui.Key) -> Action? {
 fn page(app: App) -> Frame {
   var frame = Frame.new((scene.width, min_rows))
   match app.mode {
-    :opening(shown) | :briefing(shown) => draw_help(edit frame, app, shown)
+    :help(shown, _) => draw_help(edit frame, app, shown)
     :playing | :confirming_quit(_) => draw_game(edit frame, app)
     :closing => draw_closing(edit frame, app)
   }
@@ -142,8 +134,8 @@ fn page(app: App) -> Frame {
 
 fn draw_help(edit frame: Frame, app: App, shown: HelpPage) {
   (text, other) = match shown {
-    :basics => (messages.briefing, "meteors and drafts")
-    :storm => (messages.storm_briefing, "the keys and stale air")
+    :basics => (messages.basics_help, "meteors and drafts")
+    :storm => (messages.storm_help, "the keys and stale air")
   }
 
   frame.put_row(0, 0, [heading(app.game), run("Level {app.level}, seed {app.seed}", faint)])
@@ -288,7 +280,7 @@ fn legend() -> List<Run> {
     )
 }
 
-// There's only room for this row in the briefing.
+// There's only room for this row in the help.
 fn rest_of_legend() -> List<Run> {
   symbol_entry(:patched_hole) + [run("  Air: ", faint)] + Tint.all.flat_map(tint => {
     legend_entry("  ", Style { background: :numbered(tint.color) }, tint.name)

@@ -5,14 +5,14 @@ import ./grid { Side }
 import ./level as levels { Level }
 import ./samples { at, small_game, small_storm }
 
-test "the key that closes the briefing does nothing else" {
+test "the key that closes the help does nothing else" {
   var driver = Driver.new()
   expect driver.screen().contains("one packet of crackers")
   expect driver.press(" ").contains("Tanks ██████████ 100%  Holes left 2  Crackers 16")
   expect driver.press(" ").contains("Crackers 15")
 }
 
-test "time stands still in the briefing, at the quit prompt and on a small screen" {
+test "time stands still in the help, at the quit prompt and on a small screen" {
   var driver = Driver.new()
   _ = driver.wait(tick * 5)
   expect driver.press("\rq").contains("Press Q again") and not driver.session.has_quit()
@@ -75,7 +75,7 @@ test "F works a fan, and a wrong guess with a patch is told as one" {
   expect driver.wait(4s).contains("There's no hole here")
 }
 
-test "the briefing gives the cost of a miss, and each miss tells the next patch's time" {
+test "the help gives the cost of a miss, and each miss tells the next patch's time" {
   var driver = Driver.new(1, 3)
   expect driver.screen().contains("plus 4 for each earlier miss on this station")
   _ = driver.press("\rdddddw")
@@ -217,7 +217,7 @@ test "both gauges are whole and apart, whatever the readings beside them" (
 test "the help explains a patch's mark and the floor's tints, and all of it fits" {
   var driver = Driver.new(5, 4_294_967_295)
   screen = driver.screen()
-  expect messages.briefing.lines().all(line => screen.contains(line))
+  expect messages.basics_help.lines().all(line => screen.contains(line))
   expect screen.contains("Level 5, seed 4294967295") and screen.contains("Press any key to play")
   expect screen.contains("▓▓ shut hatch") and screen.contains("Gray is a warning, purple makes")
   expect driver.bottom_row()
@@ -325,7 +325,7 @@ test "Tab turns the help to a page on meteors, M and drafts, which fits and stop
   var driver = Driver.new(8, 4_294_967_295)
   expect driver.screen().contains("Tab for meteors and drafts, or Q to quit.")
   screen = driver.press("\t")
-  expect messages.storm_briefing.lines().all(line => screen.contains(line))
+  expect messages.storm_help.lines().all(line => screen.contains(line))
   expect screen.contains("Level 8, seed 4294967295") and screen.contains("or Q to quit.")
   expect driver.wait(tick * 5) == screen and driver.app.game.ticks == 0
   expect driver.press("\t").contains("Stop or start all the fans, from anywhere in TANKS.")
