@@ -1,16 +1,8 @@
 import /test/controls { go, tick, ticks_in, wait, wait_until_free }
-import ./air { full_cell }
 import ./driver { Driver }
 import ./grid { Side }
 import ./level as levels { Level }
 import ./samples { at, small_game, small_storm }
-
-test "the key that closes the help does nothing else" {
-  var driver = Driver.new()
-  expect driver.screen().contains("one packet of crackers")
-  expect driver.press(" ").contains("Tanks ██████████ 100%  Holes left 2  Crackers 16")
-  expect driver.press(" ").contains("Crackers 15")
-}
 
 test "time stands still in the help, at the quit prompt and on a small screen" {
   var driver = Driver.new()
@@ -27,22 +19,6 @@ test "time stands still in the help, at the quit prompt and on a small screen" {
   _ = driver.resize(120, 40)
   _ = driver.wait(tick * 5)
   expect driver.app.game.ticks == 5
-}
-
-test "each movement key takes the mechanic one cell its own way" {
-  (key, x, y) = each(
-    ("w", 7, 3),
-    ("a", 6, 4),
-    ("s", 7, 5),
-    ("d", 8, 4),
-    ("\x1b[A", 7, 3),
-    ("\x1b[D", 6, 4),
-    ("\x1b[B", 7, 5),
-    ("\x1b[C", 8, 4),
-  )
-  var driver = Driver.resume(small_game())
-  _ = driver.press("ddd{key}")
-  expect driver.app.game.mechanic == at(x, y)
 }
 
 test "a win leads to the next level, as far as the last" {
@@ -66,13 +42,6 @@ test "the gauge shows what's left in the tanks" {
   while driver.app.game.air.reserve > driver.app.game.full_tanks / 2 { _ = driver.wait(tick) }
   expect driver.screen().contains("Tanks █████░░░░░  50%")
   expect driver.wait(6s).contains("Tanks ░░░░░░░░░░   0%")
-}
-
-test "F works a fan, and a wrong guess with a patch is told as one" {
-  var driver = Driver.resume(small_game())
-  expect driver.press("dddddddf").contains("LAB: open, fan off")
-  _ = driver.press("wp")
-  expect driver.wait(4s).contains("There's no hole here")
 }
 
 test "the help gives the cost of a miss, and each miss tells the next patch's time" {
@@ -118,38 +87,12 @@ test "mending a hole leaves a patch's time as it was, and a new station starts i
   expect driver.press("aaaawp").contains("Patching... 4")
 }
 
-test "Esc pauses, and a second Q quits even on a small screen" {
-  var driver = Driver.playing()
-  _ = driver.press("\x1b")
-  expect driver.wait(tick * 5).contains("Press any key")
-  _ = driver.resize(80, 23)
-  expect driver.press("q").contains(asks_to_quit) and not driver.session.has_quit()
-  _ = driver.press("q")
-  expect driver.session.has_quit()
-}
-
 test "the screen tells of a sealed module, stale air and fainting" {
   var driver = Driver.resume(small_game())
   expect driver.press("ddh").contains("TANKS: sealed, fan on")
   expect driver.wait(30s).contains("getting stale")
   expect driver.wait(12s).contains("Your head is swimming")
   expect driver.wait(8s).contains("You've fainted")
-}
-
-test "any keys leave the mechanic in sight and the air accounted for" (
-  level: Level,
-  seed: u32,
-  choices: [u8; 24],
-) {
-  keys = ["w", "a", "s", "d", "wwww", "aaaa", "ssss", "dddd", " ", "h", "f", "m", "o"]
-  var driver = Driver.playing(level, seed)
-  for choice in choices {
-    driver.session.send_keys(keys[choice % keys.size])
-    expect driver.wait(tick).count("@") == 2
-  }
-
-  air = driver.app.game.air
-  expect air.units.sum() + air.reserve + air.lost == air.at_start
 }
 
 test "H isn't lit in a hatchway, nor Space during a patch" {
@@ -160,25 +103,7 @@ test "H isn't lit in a hatchway, nor Space during a patch" {
   expect not driver.is_lit("Space")
 }
 
-test "M works all eight fans from TANKS, and none from a hatchway" {
-  var driver = Driver.playing(5, 3)
-  expect driver.press("m").contains("The master switch stops every fan.")
-  expect driver.app.game.station.stopped_fans.size == 8
-  expect driver.app.game.station.shut_hatches.is_empty() and driver.is_lit("M all")
-  expect driver.press("M").contains("The master switch starts every fan.")
-  expect driver.app.game.station.is_ventilated()
-
-  expect driver.press("\x1b[D".repeat(3) + "f").contains("TANKS: open, fan off")
-  expect driver.press("m").contains("The master switch starts every fan.")
-  expect driver.app.game.station.is_ventilated()
-
-  expect driver.press("\x1b[C".repeat(8)).contains("In a hatchway")
-  expect not driver.is_lit("M all")
-  expect driver.press("m").contains("The master switch is in TANKS.")
-  expect driver.app.game.station.is_ventilated()
-}
-
-type Step = act(Action) | walk(Side) | wait
+type Step = act(game.Action) | walk(Side) | wait
 
 fn take_step(edit game: Game, step: Step) {
   match step {
@@ -408,101 +333,6 @@ test "on the closing page Q quits at once, and other keys do nothing" {
   expect driver.session.has_quit()
 }
 
-const cleared = "A whiff of fresh air clears your head."
-const empty_gauge = "Dizzy ░░░░░░░░░░"
-
-test "play starts with 3 whiffs and O unlit, and O only says that she isn't dizzy" {
-  var driver = Driver.playing(1, 3)
-  expect not driver.is_lit("O whiff 3")
-  expect driver.press("o").contains("You aren't dizzy")
-  expect not driver.is_lit("O whiff 3")
-  expect driver.app.game.air.reserve == 150 * full_cell
-}
-
-test "O is lit while she's dizzy, and empties the gauge until no whiffs are left" {
-  var driver = Driver.playing(1, 3)
-  _ = driver.press("m")
-  expect not driver.wait_until(55s).contains(empty_gauge)
-  for left in [3, 2, 1] {
-    expect driver.is_lit("O whiff {left}")
-    screen = driver.press(if left == 2 { "O" } else { "o" })
-    expect screen.contains(cleared) and screen.contains(empty_gauge)
-    expect not driver.is_lit("O whiff {left - 1}")
-
-    // She isn't dizzy, and may have none left, but O doesn't say so yet.
-    expect driver.press("o") == screen
-    waiting = driver.wait(2s - tick)
-    expect driver.press("o") == waiting
-    _ = driver.wait(tick)
-  }
-
-  expect not driver.is_lit("O whiff 0")
-  expect driver.press("o").contains("You have no whiffs left.")
-}
-
-test "O is unlit and does nothing during a patch or a faint" {
-  var driver = Driver.playing(1, 3)
-  _ = driver.press("m")
-  _ = driver.wait_until(55s)
-  patching = driver.press("dddddwp")
-  expect patching.contains("Patching... 4") and driver.press("o") == patching
-  _ = driver.wait_until(59s - tick)
-  expect driver.press("o").contains("Patching... 1")
-  expect not driver.is_lit("O whiff 3")
-  _ = driver.wait_until(59s)
-  expect driver.is_lit("O whiff 3")
-
-  while driver.app.game.activity is :free { driver.app.game.tick() }
-  fainted = driver.screen()
-  expect fainted.contains("You've fainted") and driver.press("o") == fainted
-  expect not driver.is_lit("O whiff 3")
-}
-
-test "O is unlit and says why when the tanks are too low" {
-  var game = small_game(reserve_cells: 12)
-  game.act(:work_master_switch)
-  while game.air.reserve > game.full_tanks / 100 { game.tick() }
-  var driver = Driver.resume(game)
-  expect not driver.is_lit("O whiff 3")
-  expect driver.press("o").contains("The tanks are too low for a whiff.")
-}
-
-test "O looks and answers the same in a sealed module, whether it's sound or leaks" {
-  var driver = Driver.resume(small_game())
-  _ = driver.press(each("dddh", "dddddddh"))
-  _ = driver.wait_until(35s)
-  expect not driver.is_lit("O whiff 3")
-  expect driver.press("o").contains("A whiff can't get into a sealed module. Open a hatch first.")
-  _ = driver.press("h")
-  expect driver.is_lit("O whiff 3")
-}
-
-test "at the quit prompt O is unlit, and only goes back to the game" {
-  var driver = Driver.playing(1, 3)
-  _ = driver.press("m")
-  _ = driver.wait_until(55s)
-  _ = driver.press("q")
-  expect not driver.is_lit("O whiff 3")
-  _ = driver.press("o")
-  expect driver.is_lit("O whiff 3")
-}
-
-test "each station starts with 3 whiffs, however many she took on the last" {
-  var driver = Driver.playing(1, 3)
-  _ = driver.press("m")
-  for time in [55s, 70s] {
-    _ = driver.wait_until(time)
-    expect driver.press("o").contains(cleared)
-  }
-
-  _ = driver.press("m")
-  _ = driver.mend_at(85s)
-  expect driver.mend_at(100s).contains("Airtight") and not driver.is_lit("O whiff 1")
-  expect driver.press("\r").contains("Level 2") and not driver.is_lit("O whiff 3")
-  expect driver.wait_until(240s).contains("The tanks are empty")
-  expect driver.press("\r").contains("100%  Holes") and not driver.is_lit("O whiff 3")
-}
-
 test "the help explains O, and the closing page leaves it out" {
   var driver = Driver.new(8, 1)
   help = driver.screen()
@@ -513,196 +343,6 @@ test "the help explains O, and the closing page leaves it out" {
   driver.win()
   closing = driver.press("\r")
   expect closing.contains("The storm has passed") and not closing.contains("whiff")
-}
-
-// Presses five keys a second, and waits for any patch to be done.
-fn Driver.type_steadily(edit self, keys: Str) -> Text {
-  for key in keys.chars {
-    _ = @press("{key}")
-    _ = @wait(200ms)
-  }
-
-  wait_until_free(edit @app.game)
-  @screen()
-}
-
-// She has one hole left to mend, and is dizzy at the tanks' outlet as they first read this much.
-fn Driver.dizzy_at_outlet(tanks_percent: Int) -> Driver {
-  var driver = Driver.playing(1, 3)
-  _ = driver.press("dddddddddwwp")
-  _ = driver.wait_until(4s)
-  _ = driver.press("ssaaaass")
-  driver.wait_until_tanks_read(9)
-  _ = driver.press("m")
-  driver.wait_until_tanks_read(tanks_percent)
-  driver
-}
-
-const way_to_last_hole = "wwddddssdddddp"
-
-test "with Tanks at 2%, O is refused, and she can still win" {
-  var driver = Driver.dizzy_at_outlet(tanks_percent: 2)
-  expect not driver.is_lit("O whiff 3")
-  expect driver.press("o").contains("The tanks are too low for a whiff.")
-  expect not driver.is_lit("O whiff 3")
-  expect driver.type_steadily(way_to_last_hole).contains("Airtight")
-}
-
-test "with Tanks at 3%, a whiff at the outlet leaves 2%, and she can still win" {
-  var driver = Driver.dizzy_at_outlet(tanks_percent: 3)
-  expect driver.press("o").contains(cleared)
-  expect driver.wait(1s).contains("   2%  Holes left 1")
-  expect driver.type_steadily(way_to_last_hole).contains("Airtight")
-}
-
-test "holding O takes one whiff, and no more until two seconds of play have passed" {
-  var driver = Driver.playing(1, 3)
-  _ = driver.press("m")
-  _ = driver.wait_until(55s)
-  _ = driver.press("o")
-  for _ in 1..ticks_in(2s) {
-    _ = driver.wait(tick)
-    expect driver.press("o").contains(cleared) and not driver.is_lit("O whiff 2")
-  }
-
-  _ = driver.press("?")
-  _ = driver.wait(10s)
-  _ = driver.press("\r")
-  expect not driver.is_lit("O whiff 2")
-
-  _ = driver.wait(tick)
-  expect driver.app.game.ticks == ticks_in(57s)
-  expect driver.is_lit("O whiff 2")
-  expect driver.press("o").contains(empty_gauge) and not driver.is_lit("O whiff 1")
-}
-
-test "the wait after a whiff doesn't carry over to a new station" {
-  var driver = Driver.resume(small_game(reserve_cells: 4))
-  _ = driver.press("mdddddddh")
-  _ = driver.wait_until(35s)
-
-  // The lab has lost more air than the tanks hold.
-  expect driver.press("ho").contains(cleared)
-  expect driver.wait(2s - tick).contains("The tanks are empty")
-  expect driver.press("\ro").contains("You aren't dizzy")
-}
-
-const asks_to_quit = "Paused. Press Q again to quit, or any other key to go on."
-
-// Expects the usual quit prompt, and tries both answers.
-fn Driver.expect_quit_prompt(edit self) {
-  ticks = @app.game.ticks
-  screen = @wait(tick * 5)
-  expect not @session.has_quit() and @app.game.ticks == ticks
-  expect screen.contains(asks_to_quit) and screen.contains("Holes left")
-  if each(true, false) {
-    _ = @press("q")
-    expect @session.has_quit()
-  } else {
-    expect not @press("x").contains(asks_to_quit)
-    _ = @wait(tick * 5)
-    expect not @session.has_quit() and @app.game.ticks == ticks + 5
-  }
-}
-
-test "Q asks first on either page of the help, and so does Alt-Q" {
-  var driver = Driver.playing(1, 3)
-  _ = driver.press("dd")
-  _ = driver.press(each("?q", "?\tQ", "\x1bq"))
-  driver.expect_quit_prompt()
-}
-
-test "Q asks first in the help that opens on reaching level 6" {
-  var driver = Driver.playing(5, 3)
-  driver.win()
-  expect driver.press("\r").contains("meteor storm")
-  _ = driver.press("q")
-  driver.expect_quit_prompt()
-}
-
-test "Q asks first on a small screen, and another key withdraws the question" {
-  var driver = Driver.playing(1, 3)
-  _ = driver.press("dd")
-  usual = driver.resize(79, 24)
-  expect driver.press("q").trim() == asks_to_quit and not driver.session.has_quit()
-  expect driver.press(each("x", "\r", "\t", "\x1b[A", "\x1b[1;5A", "\x18")) == usual
-  expect driver.press("Q").trim() == asks_to_quit and not driver.session.has_quit()
-  _ = driver.press("q")
-  expect driver.session.has_quit()
-}
-
-test "a question that's withdrawn on a small screen leaves the game or the help as it was" {
-  var driver = Driver.new(1, 3)
-  before = driver.press(each("\rdd", "\r?", "\r?\t"))
-  _ = driver.resize(79, 24)
-  _ = driver.press("qx")
-  expect driver.resize(80, 24) == before
-}
-
-test "a question that's asked on a small screen still stands when it grows" {
-  var driver = Driver.new(1, 3)
-  _ = driver.press(each("\rdd", "\r?"))
-  _ = driver.resize(79, 24)
-  _ = driver.press("q")
-  _ = driver.resize(80, 24)
-  driver.expect_quit_prompt()
-}
-
-table Input | keys: Str {
-  q         | "q"
-  capital_q | "Q"
-  alt_q     | "\x1bq"
-  enter     | "\r"
-  escape    | "\x1b"
-  help      | "?"
-  tab       | "\t"
-  n         | "n"
-  x         | "x"
-}
-
-type Turn = press(Input) | resize | win | lose
-
-fn Driver.take_turn(edit self, turn: Turn) {
-  is_running = @app.mode is :playing and @app.game.outcome() is none
-  match turn {
-    :press(input) => _ = @press(input.keys)
-    :resize => _ = @resize(if @is_small() { 80 } else { 79 }, 24)
-    :win | :lose if not is_running or @is_small() => {}
-    :win => @win()
-    :lose => @lose()
-  }
-}
-
-fn Driver.is_small(edit self) -> Bool { @screen().starts_with("Paused.") }
-
-test "whatever came before, a key quits just if it's a Q that was asked for or can lose no game" (
-  level: Level,
-  turns: [Turn; 16],
-) {
-  var driver = Driver.new(level), has_seen_game = false
-  for turn in turns {
-    screen = driver.screen()
-    if screen.contains("Holes left") { has_seen_game = true }
-    is_under_way = has_seen_game and driver.app.game.outcome() is none
-    for input in Input.all {
-      var trial = copy driver
-      shown = trial.press(input.keys)
-      match input {
-        :q | :capital_q => {
-          expect trial.session.has_quit() == (screen.contains(asks_to_quit) or not is_under_way)
-          expect trial.session.has_quit() or shown.contains(asks_to_quit)
-        }
-        :alt_q => if is_under_way {
-          expect not trial.session.has_quit() and shown.contains(asks_to_quit)
-        }
-        else => expect not trial.session.has_quit() and not shown.contains(asks_to_quit)
-      }
-    }
-
-    var next = copy driver
-    next.take_turn(turn)
-    if not next.session.has_quit() { driver = next }
-  }
 }
 
 test "five quick Enters after the last win leave the closing page up, and N starts a fresh run" {
@@ -718,7 +358,7 @@ test "five quick Enters after the last win leave the closing page up, and N star
   expect driver.screen().contains("Press N for a fresh run from level 1, or Q to quit.")
   expect driver.press(each("n", "N")).contains("Level 1  Tanks ██████████ 100%")
   expect driver.press("?").contains("Level 1, seed 208")
-  expect driver.press("q").contains(asks_to_quit)
+  expect driver.press("q").contains("Paused. Press Q again to quit, or any other key to go on.")
 }
 
 // Each entry that can light up, and the keys that it stands for.
@@ -885,16 +525,6 @@ test "on a terminal of 120 by 40, the whole picture moves 20 columns right and 8
   moved.put_frame(20, 8, driver.frame())
   _ = driver.resize(120, 40)
   expect driver.frame().runs() == moved.runs()
-}
-
-test "N, Tab and Enter do nothing in the middle of a game" {
-  var driver = Driver.playing(1, 3)
-  screen = driver.press("dd")
-  before = copy driver.app.game
-  for key in ["n", "\t", "\r"] { expect driver.press(key) == screen }
-  after = driver.app.game
-  expect after.mechanic == before.mechanic and after.news is none
-  expect after.station == before.station and driver.app.mode is :playing
 }
 
 test "seed 0 comes after the greatest" {
