@@ -1,4 +1,5 @@
-// What the game says to the player.
+// What the game says to the player. The labels of the gauges, keys and symbols are the view's.
+import ./app { HelpPage }
 import ./breathing { max_dizziness }
 import ./game { Event, Game, ticks_per_second }
 
@@ -6,7 +7,13 @@ const news_ticks = 4 * ticks_per_second
 
 pub type Tone = plain | good | urgent
 
-pub const basics_help = """
+pub const quit_question = "Paused. Press Q again to quit, or any other key to go on."
+
+pub fn too_small(min_columns: Int, min_rows: Int) -> Text {
+  "Paused. The game needs {min_columns} columns and {min_rows} rows. Q quits."
+}
+
+const basics_help = """
   The station is losing air through holes too small to see. You have a patch
   kit and one packet of crackers. Patch every hole before the tanks run out.
 
@@ -27,7 +34,7 @@ pub const basics_help = """
   hatch and starts every fan, and the tanks drain while you're out.
   """
 
-pub const storm_help = """
+const storm_help = """
   From level 6 on, you're in a meteor storm. A meteor strikes every 45
   seconds, or within 5 once you've mended the only leak. The top row shows
   how many are due, and the time to the next.
@@ -47,6 +54,25 @@ pub const storm_help = """
 
   If you lose a long trail, pick it up again with another cracker.
   """
+
+pub table help(page: HelpPage) -> Str {
+  :basics => basics_help
+  :storm  => storm_help
+}
+
+pub table help_prompt(page: HelpPage) -> Str {
+  :basics => "Press any key to play, Tab for meteors and drafts, or Q to quit."
+  :storm  => "Press any key to play, Tab for the keys and stale air, or Q to quit."
+}
+
+pub const closing_news = "The storm has passed, and the station is airtight. Well done!"
+pub const closing_prompt = "Press N for a fresh run from level 1, or Q to quit."
+
+pub const closing_columns: List<Text> = [
+  "Level", "Seed", "Time", "Tanks left", "Crackers left", "Misses",
+]
+
+pub fn stations_lost(losses: Size) -> Text { "{losses.with_noun("station", "stations")} lost." }
 
 // The one thing that the player most needs to know now.
 pub fn status(game: Game, is_last_level: Bool) -> (Tone, Text) {

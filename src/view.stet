@@ -13,8 +13,6 @@ const min_columns = 80
 const min_rows = 24
 const tick_length = 1s / ticks_per_second
 
-const quit_question = "Paused. Press Q again to quit, or any other key to go on."
-
 const faint = Style { dim: true }
 const strong = Style { bold: true }
 
@@ -34,9 +32,9 @@ pub fn show(edit app: App) {
     if is_too_small {
       ui.text(
         if app.mode is :confirming_quit(_) {
-          quit_question
+          messages.quit_question
         } else {
-          "Paused. The game needs {min_columns} columns and {min_rows} rows. Q quits."
+          messages.too_small(min_columns, min_rows)
         }
       )
       return
@@ -68,14 +66,9 @@ fn page(app: App) -> Frame {
 }
 
 fn draw_help(edit frame: Frame, app: App, shown: HelpPage) {
-  (text, other) = match shown {
-    :basics => (messages.basics_help, "meteors and drafts")
-    :storm => (messages.storm_help, "the keys and stale air")
-  }
-
   frame.put_row(0, 0, [heading(app.game), run("Level {app.level}, seed {app.seed}", faint)])
-  for row, line in text.lines() { frame.put(0, 2 + row, line, Style {}) }
-  frame.put(0, 20, "Press any key to play, Tab for {other}, or Q to quit.", strong)
+  for row, line in messages.help(shown).lines() { frame.put(0, 2 + row, line, Style {}) }
+  frame.put(0, 20, messages.help_prompt(shown), strong)
   frame.put_row(0, min_rows - 2, legend())
   frame.put_row(0, min_rows - 1, rest_of_legend())
 }
@@ -93,17 +86,9 @@ fn draw_game(edit frame: Frame, app: App) {
 
 fn draw_closing(edit frame: Frame, app: App) {
   frame.put_row(0, 0, [heading(app.game)])
-  frame.put(0, 2, "The storm has passed, and the station is airtight. Well done!", Style {
-    color: :green,
-    bold: true,
-  })
+  frame.put(0, 2, messages.closing_news, Style { color: :green, bold: true })
 
-  frame.put(
-    0,
-    4,
-    table_row(["Level", "Seed", "Time", "Tanks left", "Crackers left", "Misses"]),
-    strong,
-  )
+  frame.put(0, 4, table_row(messages.closing_columns), strong)
   for row, win in app.wins {
     figures: List<Text> = [
       "{win.level}",
@@ -116,8 +101,8 @@ fn draw_closing(edit frame: Frame, app: App) {
     frame.put(0, 5 + row, table_row(figures), Style {})
   }
 
-  frame.put(0, 6 + app.wins.size, "{app.losses.with_noun("station", "stations")} lost.", Style {})
-  frame.put(0, 20, "Press N for a fresh run from level 1, or Q to quit.", strong)
+  frame.put(0, 6 + app.wins.size, messages.stations_lost(app.losses), Style {})
+  frame.put(0, 20, messages.closing_prompt, strong)
 }
 
 fn table_row(cells: [Text]) -> Text {
@@ -142,7 +127,7 @@ table color_of(tone: Tone) -> Color {
 }
 
 fn status(app: App) -> Run {
-  if app.mode is :confirming_quit(_) { return run(quit_question, strong) }
+  if app.mode is :confirming_quit(_) { return run(messages.quit_question, strong) }
 
   (tone, text) = messages.status(app.game, is_last_level: app.level == levels.last)
   run(text, Style { color: color_of(tone), bold: true })

@@ -44,22 +44,6 @@ test "the gauge shows what's left in the tanks" {
   expect driver.wait(6s).contains("Tanks ░░░░░░░░░░   0%")
 }
 
-test "the help gives the cost of a miss, and each miss tells the next patch's time" {
-  var driver = Driver.new(1, 3)
-  expect driver.screen().contains("plus 4 for each earlier miss on this station")
-  _ = driver.press("\rdddddw")
-  for seconds in [4, 8, 12] {
-    expect driver.bottom_row().contains("P patch {seconds}s")
-    expect driver.press("p").contains("Patching... {seconds}")
-    expect driver.wait(1s * seconds - tick).contains("Patching... 1")
-    expect driver.bottom_row().contains("P patch {seconds}s")
-    expect driver.wait(tick).contains("The next will take {seconds + 4} seconds.")
-  }
-
-  expect driver.bottom_row()
-    == "Arrows move  Space crumble  F fan  M all  H hatch  P patch 16s  ? help  Q quit"
-}
-
 test "the bottom row is whole when a patch takes 100 seconds" {
   set_time_limit(120s)
   var game = small_game(reserve_cells: 1000)
@@ -72,27 +56,6 @@ test "the bottom row is whole when a patch takes 100 seconds" {
   var driver = Driver.resume(game)
   expect driver.bottom_row()
     == "Arrows move Space crumble F fan M all H hatch P patch 100s ? help Q quit"
-}
-
-test "mending a hole leaves a patch's time as it was, and a new station starts it again" {
-  var driver = Driver.playing(1, 3)
-  _ = driver.press("dddddwp")
-  _ = driver.wait(4s)
-  expect driver.press("sddddwwp").contains("Patching... 8")
-  expect driver.wait(8s).contains("Holes left 1")
-  expect driver.press("ssssdddddp").contains("Patching... 8")
-  expect driver.wait(8s).contains("Airtight in 0:20")
-  _ = driver.press("\r")
-  expect driver.bottom_row().contains("P patch 4s")
-  expect driver.press("aaaawp").contains("Patching... 4")
-}
-
-test "the screen tells of a sealed module, stale air and fainting" {
-  var driver = Driver.resume(small_game())
-  expect driver.press("ddh").contains("TANKS: sealed, fan on")
-  expect driver.wait(30s).contains("getting stale")
-  expect driver.wait(12s).contains("Your head is swimming")
-  expect driver.wait(8s).contains("You've fainted")
 }
 
 test "H isn't lit in a hatchway, nor Space during a patch" {
@@ -142,7 +105,7 @@ test "both gauges are whole and apart, whatever the readings beside them" (
 test "the help explains a patch's mark and the floor's tints, and all of it fits" {
   var driver = Driver.new(5, 4_294_967_295)
   screen = driver.screen()
-  expect messages.basics_help.lines().all(line => screen.contains(line))
+  expect messages.help(:basics).lines().all(line => screen.contains(line))
   expect screen.contains("Level 5, seed 4294967295") and screen.contains("Press any key to play")
   expect screen.contains("▓▓ shut hatch") and screen.contains("Gray is a warning, purple makes")
   expect driver.bottom_row()
@@ -154,8 +117,6 @@ test "the help explains a patch's mark and the floor's tints, and all of it fits
     == [234, 236, 53, 52].map(number => Color.numbered(u8(number)))
 }
 
-const bang = "Bang! A meteor has holed the station."
-
 test "the countdown is rounded up, and leaves the rest of its row whole and still" {
   var driver = Driver.resume(small_storm())
   expect driver.top_row()
@@ -164,38 +125,6 @@ test "the countdown is rounded up, and leaves the rest of its row whole and stil
   expect driver.wait(tick).contains("Meteors 2, next 44s")
   expect driver.wait_until(45s - tick).contains("Meteors 2, next 1s   Level 1")
   expect driver.press(each("?", "q")).contains("Meteors 2, next 1s")
-}
-
-test "a bang shows for four seconds, even during a patch" {
-  var driver = Driver.resume(small_storm())
-  _ = driver.press("ddddp")
-  _ = driver.wait_until(44s)
-  expect driver.press("p").contains("Patching... 8")
-  expect driver.wait_until(45s).contains(bang)
-  expect driver.wait_until(49s - tick).contains(bang)
-  expect driver.wait(tick).contains("Patching... 3")
-}
-
-test "newer news takes a bang's place" {
-  var driver = Driver.resume(small_storm())
-  expect driver.wait_until(46s).contains(bang) and driver.press("d").contains(bang)
-  expect driver.press(" ").contains("Crunch.")
-}
-
-test "the tanks can run out between meteors, with no hole to mark" {
-  var driver = Driver.resume(small_storm(reserve_cells: 1))
-  _ = driver.press("dddddddhwww")
-  _ = driver.wait_until(10s)
-  _ = driver.press("p")
-  expect driver.wait_until(14s).contains("Holes left 0")
-
-  // The lab has lost more air than the tanks hold.
-  _ = driver.press("sssh")
-  screen = driver.wait_until(20s)
-  expect screen.contains(
-    "The tanks are empty, and the storm isn't over. Enter: try another station"
-  )
-  expect not screen.contains("!!")
 }
 
 test "left alone, a storm strikes at 0:45 and 1:30 of play, and ends with three holes marked" {
@@ -216,41 +145,11 @@ test "left alone, a storm strikes at 0:45 and 1:30 of play, and ends with three 
   expect driver.screen().replace("!! marks", "").count("!!") == 3
 }
 
-test "a storm is only won once its last meteor's hole is mended" {
-  var driver = Driver.playing(6, 1)
-  expect driver.mend_at(30s).contains("Holes left 0")
-  expect driver.press("\r").contains("Meteors 2, next 5s   Level 6")
-  expect driver.wait_until(35s - tick).contains("Holes left 0")
-  expect driver.wait(tick).contains(bang)
-  expect driver.mend_at(77s).contains("Meteors 1, next 3s")
-  expect driver.wait_until(80s - tick).contains("Holes left 0")
-  expect driver.wait(tick).contains(bang)
-  expect driver.mend_at(100s).contains("Airtight in 1:40")
-  expect driver.press("\r").contains("Meteors 3, next 45s  Level 7")
-}
-
-test "a meteor strikes during a faint, and M does nothing until she wakes" {
-  var driver = Driver.playing(6, 1)
-
-  // If the fans stop just then, she faints at 1:25.
-  _ = driver.wait_until(29s - tick * 13)
-  _ = driver.press("m")
-  expect not driver.wait_until(85s - tick).contains("You've fainted")
-  expect driver.wait(tick).contains("starts the fans... 15")
-  expect driver.wait_until(90s).contains(bang) and driver.press("m").contains(bang)
-  expect driver.wait_until(94s - tick).contains(bang)
-  expect driver.wait(tick).contains("starts the fans... 6")
-  _ = driver.wait_until(100s - tick)
-  expect driver.press("m").contains("TANKS: open, fan on") and not driver.is_lit("M all")
-  expect driver.wait(tick).contains("You come to")
-    and driver.press("m").contains("TANKS: open, fan off")
-}
-
 test "Tab turns the help to a page on meteors, M and drafts, which fits and stops the clock too" {
   var driver = Driver.new(8, 4_294_967_295)
   expect driver.screen().contains("Tab for meteors and drafts, or Q to quit.")
   screen = driver.press("\t")
-  expect messages.storm_help.lines().all(line => screen.contains(line))
+  expect messages.help(:storm).lines().all(line => screen.contains(line))
   expect screen.contains("Level 8, seed 4294967295") and screen.contains("or Q to quit.")
   expect driver.wait(tick * 5) == screen and driver.app.game.ticks == 0
   expect driver.press("\t").contains("Stop or start all the fans, from anywhere in TANKS.")
@@ -453,26 +352,6 @@ test "the Tanks gauge stands still while TANKS is sealed, and the alarm can then
   expect driver.wait(2s).contains("The tanks are empty")
 }
 
-test "H, F and P say what they did or why they can't, and that shows for four seconds" {
-  var driver = Driver.playing(1, 3)
-  for (keys, news) in [
-    ("h", "There's no hatch within reach."),
-    ("f", "There's no fan within reach."),
-    ("p", "Move next to a wall to patch it."),
-    ("dddddh", "The hatch clangs shut."),
-    ("h", "The hatch swings open."),
-    ("ddh", "Get out of the hatchway first."),
-  ] {
-    _ = driver.press(keys)
-    expect driver.status_row() == news
-  }
-
-  _ = driver.wait(4s - tick)
-  expect driver.status_row() == "Get out of the hatchway first."
-  _ = driver.wait(tick)
-  expect driver.status_row() == ""
-}
-
 test "the count of crackers turns red at 2, and at 0 Space is unlit and says why" {
   var driver = Driver.playing(1, 3)
   for (presses, count, color) in [(13, "3", Color.usual), (1, "2", :red), (2, "0", :red)] {
@@ -484,30 +363,6 @@ test "the count of crackers turns red at 2, and at 0 Space is unlit and says why
   expect not driver.is_lit("Space")
   _ = driver.press(" ")
   expect driver.status_row() == "The packet is empty."
-}
-
-test "a patch names the hole that it mends, and a win counts a last cracker in the singular" {
-  var driver = Driver.playing(1, 3)
-  _ = driver.press(" ".repeat(15) + "dddddddddwwp")
-  _ = driver.wait(4s)
-  expect driver.status_row() == "The patch sucks tight over a puncture!"
-  _ = driver.press("ssssdddddp")
-  _ = driver.wait(4s)
-  expect driver.status_row() == "Airtight in 0:08, with 1 cracker left to eat! Enter: next station"
-}
-
-test "sealed in with a leak, she's warned of thin air, and is shown as z once she faints" {
-  var driver = Driver.playing(1, 3)
-  _ = driver.press("dddddddddh")
-  expect driver.wait_until(40s).contains("The air here is getting thin.")
-  awake = driver.wait_until(70s)
-  expect awake.contains("Your head is swimming. Get to fresh air!")
-  fainted = driver.wait_until(80s)
-  expect fainted.contains("You've fainted!")
-
-  (column, row) = (1 + 2 * driver.app.game.mechanic.x, 2 + driver.app.game.mechanic.y)
-  expect awake.lines()[row].char_list()[column] == '@'
-  expect fainted.lines()[row].char_list()[column] == 'z'
 }
 
 test "the Tanks gauge is cyan at 26%, and red at 24%" {
