@@ -1,4 +1,6 @@
 // What the screen shows.
+part view/help_page, view/closing_page, view/legend
+
 import extra/term_ui as ui
 import extra/tui { Color, Frame, Run, Style }
 import ./app { App, HelpPage }
@@ -13,7 +15,7 @@ const min_columns = 80
 const min_rows = 24
 const tick_length = 1s / ticks_per_second
 
-const faint = Style { dim: true }
+const dimmed = Style { dim: true }
 const strong = Style { bold: true }
 
 pub fn show(edit app: App) {
@@ -65,14 +67,6 @@ fn page(app: App) -> Frame {
   frame
 }
 
-fn draw_help(edit frame: Frame, app: App, shown: HelpPage) {
-  frame.put_row(0, 0, [heading(app.game), run("Level {app.level}, seed {app.seed}", faint)])
-  for row, line in messages.help(shown).lines() { frame.put(0, 2 + row, line, Style {}) }
-  frame.put(0, 20, messages.help_prompt(shown), strong)
-  frame.put_row(0, min_rows - 2, legend())
-  frame.put_row(0, min_rows - 1, rest_of_legend())
-}
-
 fn draw_game(edit frame: Frame, app: App) {
   frame.put_row(0, 0, [heading(app.game)] + supplies(app))
   frame.put_row(0, 1, surroundings(app.game) + [whiff_key(app)])
@@ -82,32 +76,6 @@ fn draw_game(edit frame: Frame, app: App) {
   frame.put_row(0, min_rows - 3, [status(app)])
   frame.put_row(0, min_rows - 2, legend())
   frame.put_row(0, min_rows - 1, key_help(app))
-}
-
-fn draw_closing(edit frame: Frame, app: App) {
-  frame.put_row(0, 0, [heading(app.game)])
-  frame.put(0, 2, messages.closing_news, Style { color: :green, bold: true })
-
-  frame.put(0, 4, table_row(messages.closing_columns), strong)
-  for row, win in app.wins {
-    figures: List<Text> = [
-      "{win.level}",
-      "{win.seed}",
-      messages.clock(win.ticks),
-      "{win.tanks_percent}%",
-      "{win.crackers}",
-      "{win.misses}",
-    ]
-    frame.put(0, 5 + row, table_row(figures), Style {})
-  }
-
-  frame.put(0, 6 + app.wins.size, messages.stations_lost(app.losses), Style {})
-  frame.put(0, 20, messages.closing_prompt, strong)
-}
-
-fn table_row(cells: [Text]) -> Text {
-  widths = [5, 13, 9, 13, 16, 9]
-  List.filled_by(widths.size, column => cells[column].pad_start(widths[column])).join("")
 }
 
 fn run(text: Str, style: Style = Style {}) -> Run { Run { text, style } }
@@ -175,7 +143,7 @@ fn takes_actions(app: App) -> Bool { app.mode is :playing and not app.game.ignor
 fn whiff_key(app: App) -> Run {
   game = app.game
   is_usable = takes_actions(app) and not game.has_just_whiffed() and game.whiff_refusal() is none
-  run(" O whiff {game.whiffs_left()}", if is_usable { strong } else { faint })
+  run(" O whiff {game.whiffs_left()}", if is_usable { strong } else { dimmed })
 }
 
 fn whereabouts(game: Game) -> Text {
@@ -183,28 +151,6 @@ fn whereabouts(game: Game) -> Text {
   hatches = if game.station.is_sealed(id) { "sealed" } else { "open" }
   fan = if game.station.is_fan_on(id) { "on" } else { "off" }
   "{game.station.layout.modules[id].name}: {hatches}, fan {fan}"
-}
-
-fn legend_entry(sample: Str, style: Style, name: Str) -> List<Run> {
-  [run(sample, style), run(" {name.replace("_", " ")}  ", faint)]
-}
-
-fn symbol_entry(symbol: Symbol) -> List<Run> {
-  legend_entry(symbol.glyph, symbol.style(), symbol.name)
-}
-
-fn legend() -> List<Run> {
-  legend_entry("@", scene.mechanic_style, "you")
-    + [Symbol.fan, :stopped_fan, :vent, :tank, :open_hatch, :shut_hatch].flat_map(
-      symbol => symbol_entry(symbol)
-    )
-}
-
-// There's only room for this row in the help.
-fn rest_of_legend() -> List<Run> {
-  symbol_entry(:patched_hole) + [run("  Air: ", faint)] + Tint.all.flat_map(tint => {
-    legend_entry("  ", Style { background: :numbered(tint.color) }, tint.name)
-  })
 }
 
 // A key lights up when it would do something.
@@ -225,5 +171,5 @@ fn key_help(app: App) -> List<Run> {
 
   // The row is full, so it closes up to make room for a third digit in a patch's time.
   gap = if game.patch_seconds() < 100 { "  " } else { " " }
-  entries.map(((text, is_usable)) => run("{text}{gap}", if is_usable { strong } else { faint }))
+  entries.map(((text, is_usable)) => run("{text}{gap}", if is_usable { strong } else { dimmed }))
 }

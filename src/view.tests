@@ -1,7 +1,7 @@
 import /test/controls { go, tick, ticks_in, wait, wait_until_free }
 import ./driver { Driver }
+import ./game { Action }
 import ./grid { Side }
-import ./level as levels { Level }
 import ./samples { at, small_game, small_storm }
 
 test "time stands still in the help, at the quit prompt and on a small screen" {
@@ -19,22 +19,6 @@ test "time stands still in the help, at the quit prompt and on a small screen" {
   _ = driver.resize(120, 40)
   _ = driver.wait(tick * 5)
   expect driver.app.game.ticks == 5
-}
-
-test "a win leads to the next level, as far as the last" {
-  (level, next) = each((1, 2), (5, 6), (7, 8))
-  var driver = Driver.resume(small_game(), level)
-  expect driver.press("\rdddDDD\x1b[Cww\x1b[Ap").contains("Patching... 4")
-  expect driver.wait(4s).contains("Airtight in 0:04, with 16 crackers left")
-  expect driver.screen().contains("Holes left 0")
-  expect driver.press("\r").contains("Level {next}") and driver.app.game.outcome() is none
-  expect driver.app.game.station == levels.start(next, 2).station
-}
-
-test "a loss leads to a new station at the same level" {
-  var driver = Driver.resume(small_game(reserve_cells: 1), level: 3)
-  expect driver.wait(6s).contains("The tanks are empty")
-  expect driver.press("\r").contains("Level 3") and driver.app.seed == 2
 }
 
 test "the gauge shows what's left in the tanks" {
@@ -66,7 +50,7 @@ test "H isn't lit in a hatchway, nor Space during a patch" {
   expect not driver.is_lit("Space")
 }
 
-type Step = act(game.Action) | walk(Side) | wait
+type Step = act(Action) | walk(Side) | wait
 
 fn take_step(edit game: Game, step: Step) {
   match step {
@@ -102,21 +86,6 @@ test "both gauges are whole and apart, whatever the readings beside them" (
   }
 }
 
-test "the help explains a patch's mark and the floor's tints, and all of it fits" {
-  var driver = Driver.new(5, 4_294_967_295)
-  screen = driver.screen()
-  expect messages.help(:basics).lines().all(line => screen.contains(line))
-  expect screen.contains("Level 5, seed 4294967295") and screen.contains("Press any key to play")
-  expect screen.contains("▓▓ shut hatch") and screen.contains("Gray is a warning, purple makes")
-  expect driver.bottom_row()
-    == "++ patched hole    Air:    fresh     stuffy     stale     very stale"
-
-  swatches =
-    driver.frame().runs()[min_rows - 1].filter(each => each.style.background is :numbered(_))
-  expect swatches[1..].map(each => each.style.background)
-    == [234, 236, 53, 52].map(number => Color.numbered(u8(number)))
-}
-
 test "the countdown is rounded up, and leaves the rest of its row whole and still" {
   var driver = Driver.resume(small_storm())
   expect driver.top_row()
@@ -143,121 +112,6 @@ test "left alone, a storm strikes at 0:45 and 1:30 of play, and ends with three 
   expect not driver.wait_until(180s).contains("The tanks are empty")
   expect driver.wait_until(300s).contains("The tanks are empty")
   expect driver.screen().replace("!! marks", "").count("!!") == 3
-}
-
-test "Tab turns the help to a page on meteors, M and drafts, which fits and stops the clock too" {
-  var driver = Driver.new(8, 4_294_967_295)
-  expect driver.screen().contains("Tab for meteors and drafts, or Q to quit.")
-  screen = driver.press("\t")
-  expect messages.help(:storm).lines().all(line => screen.contains(line))
-  expect screen.contains("Level 8, seed 4294967295") and screen.contains("or Q to quit.")
-  expect driver.wait(tick * 5) == screen and driver.app.game.ticks == 0
-  expect driver.press("\t").contains("Stop or start all the fans, from anywhere in TANKS.")
-  expect driver.press("\tm").contains("TANKS: open, fan on")
-}
-
-test "the help opens by itself only when a win leads to level 6" {
-  (level, is_won) = (each(4..=6), each(true, false))
-  var driver = Driver.playing(level)
-  if is_won { driver.win() } else { driver.lose() }
-  is_help = level == 5 and is_won
-  expect driver.press("\r").contains("meteor storm") == is_help
-  _ = driver.wait(tick * 5)
-  expect driver.app.game.ticks == if is_help { 0 } else { 5 }
-}
-
-// The closing page's lines from its table's head to its count of losses, with single spaces.
-fn Driver.summary(edit self) -> List<Text> {
-  lines =
-    @screen().lines().filter(line => not line.is_blank()).map(line => line.words().list().join(" "))
-  lines[2..lines.size - 1]
-}
-
-const table_head = "Level Seed Time Tanks left Crackers left Misses"
-
-test "the closing page lists this run's wins as they ended, and counts its losses" {
-  var driver = Driver.playing(7, 10)
-  expect driver.wait_until(300s).contains("The tanks are empty")
-
-  _ = driver.press("\r  ")
-  for time in [20s, 45s, 70s, 95s] { _ = driver.mend_at(time) }
-  first_tanks = driver.app.game.tanks_percent()
-  expect driver.top_row().contains(" {first_tanks}%  Holes left 0  Crackers 14")
-
-  _ = driver.press("\r ")
-  _ = driver.mend_at(20s)
-  _ = driver.press("p")
-  _ = driver.wait_until(24s)
-  for time in [50s, 80s, 110s, 140s] { _ = driver.mend_at(time) }
-  last_tanks = driver.app.game.tanks_percent()
-  expect driver.top_row().contains(" {last_tanks}%  Holes left 0  Crackers 15")
-  expect driver.wait(2s)
-    .contains("Airtight in 2:20, with 15 crackers left to eat! Enter: see your run")
-
-  _ = driver.press("\r")
-  expect driver.summary() == [
-    table_head,
-    "7 11 1:35 {first_tanks}% 14 0",
-    "8 12 2:20 {last_tanks}% 15 1",
-    "1 station lost.",
-  ]
-}
-
-test "N on the closing page starts a fresh run, which keeps nothing of the last" {
-  var driver = Driver.playing(8, 4_294_967_286)
-  driver.lose()
-  _ = driver.press("\r")
-  driver.win()
-  expect driver.press("\rn").contains("Level 1  Tanks ██████████ 100%")
-
-  var expected: List<Text> = [table_head]
-  for level in 1..=8 {
-    if level == 6 { _ = driver.press("\r") }
-    driver.win()
-    _ = driver.press("\r")
-    expected.push("{level} {4_294_967_287 + level} 0:10 98% 16 0")
-  }
-
-  expect driver.summary() == expected + ["0 stations lost."]
-}
-
-test "on the closing page Q quits at once, and other keys do nothing" {
-  var driver = Driver.playing(8, 1)
-  driver.win()
-  closing = driver.press("\r")
-  expect closing.contains("Press N for a fresh run from level 1, or Q to quit.")
-  for key in ["\r", "?", "\x1b", "\t", " ", "m", "w"] { expect driver.press(key) == closing }
-  expect not driver.session.has_quit()
-  _ = driver.press("q")
-  expect driver.session.has_quit()
-}
-
-test "the help explains O, and the closing page leaves it out" {
-  var driver = Driver.new(8, 1)
-  help = driver.screen()
-  expect help.contains("O                Clear a dizzy head with a whiff of air: 1% of full tanks.")
-  expect help.contains("You get 3 a station. It won't work in a sealed module.")
-  expect driver.press("\t").contains("If you get dizzy on the way, press O.")
-  _ = driver.press("\r")
-  driver.win()
-  closing = driver.press("\r")
-  expect closing.contains("The storm has passed") and not closing.contains("whiff")
-}
-
-test "five quick Enters after the last win leave the closing page up, and N starts a fresh run" {
-  var driver = Driver.playing(8, 207)
-  for time in [20s, 45s, 70s, 95s, 120s] { _ = driver.mend_at(time) }
-  tanks = driver.app.game.tanks_percent()
-  for _ in 0..5 {
-    _ = driver.press("\r")
-    expect driver.wait(tick).contains("The storm has passed")
-  }
-
-  expect driver.summary() == [table_head, "8 207 2:00 {tanks}% 16 0", "0 stations lost."]
-  expect driver.screen().contains("Press N for a fresh run from level 1, or Q to quit.")
-  expect driver.press(each("n", "N")).contains("Level 1  Tanks ██████████ 100%")
-  expect driver.press("?").contains("Level 1, seed 208")
-  expect driver.press("q").contains("Paused. Press Q again to quit, or any other key to go on.")
 }
 
 // Each entry that can light up, and the keys that it stands for.
@@ -380,11 +234,4 @@ test "on a terminal of 120 by 40, the whole picture moves 20 columns right and 8
   moved.put_frame(20, 8, driver.frame())
   _ = driver.resize(120, 40)
   expect driver.frame().runs() == moved.runs()
-}
-
-test "seed 0 comes after the greatest" {
-  var driver = Driver.playing(1, 4_294_967_295)
-  expect not driver.wait_until(210s).contains("The tanks are empty")
-  expect driver.wait_until(220s).contains("The tanks are empty")
-  expect driver.press("\r?").contains("Level 1, seed 0")
 }
