@@ -1,4 +1,6 @@
 // One search of one station: what the mechanic can do, and what happens as time passes.
+part game/whiffs
+
 import random { Rng }
 import ./air { Air, only_leaks }
 import ./airflow { Currents, fumes_in_module, is_gap, is_open_duct, tight_modules_keep_air }
@@ -7,12 +9,9 @@ import ./crumb { Crumb, are_accounted_for, drift_all, none_cross_a_seal }
 import ./grid { Cell, Side, Spot }
 import ./layout { tank_module }
 import ./station { Hole, HoleKind, Station }
-import ./whiff { let_out_whiff }
 
 pub const ticks_per_second = 20
 pub const crackers_in_packet = 16
-const whiffs_per_station = 3
-const ticks_between_whiffs = 2 * ticks_per_second
 const first_patch_seconds = 4
 const seconds_per_miss = 4
 const faint_ticks = 15 * ticks_per_second
@@ -28,7 +27,6 @@ const reach = 3
 pub type Action = move(Side) | crumble | work_hatch | work_fan | work_master_switch | patch | whiff
 pub type Activity = free | patching(ticks_left: Size) | fainted(ticks_left: Size)
 pub type Outcome = won | lost
-pub type WhiffRefusal = none_left | not_dizzy | tanks_too_low | sealed_in
 
 // Something to tell the player.
 pub type Event =
@@ -144,26 +142,6 @@ pub fn Game.patch_seconds(self) -> Size {
   first_patch_seconds + seconds_per_miss * @misses
 }
 
-pub fn Game.whiffs_left(self) -> Size { whiffs_per_station - @whiffs_taken.size }
-
-fn Game.whiff_units(self) -> Size { @full_tanks / 100 }
-
-// O is ignored just after a whiff, so that a repeating key doesn't spend the rest.
-pub fn Game.has_just_whiffed(self) -> Bool {
-  @whiffs_taken.last() is some(at) and @ticks - at < ticks_between_whiffs
-}
-
-// Why she can't have a whiff, even if O isn't ignored.
-pub fn Game.whiff_refusal(self) -> WhiffRefusal? {
-  if @whiffs_left() == 0 { return :none_left }
-  if @dizziness == 0 { return :not_dizzy }
-  if @air.reserve <= 2 * @whiff_units() { return :tanks_too_low }
-
-  // A sealed module with no leak has to keep exactly the air that it had. One that leaks is refused
-  // too, or the answer would give its hole away.
-  if @current_module() is some(id) and @station.is_sealed(id) { :sealed_in } else { none }
-}
-
 // Whether the game is over, or the mechanic is patching or has fainted.
 pub fn Game.ignores_actions(self) -> Bool { @outcome() is not none or @activity is not :free }
 
@@ -173,19 +151,6 @@ spec fn Game.can_stand_at(self, spot: Spot) -> Bool {
   @station.layout.has_rail(spot) and @station.is_open(spot)
 }
 
-spec fn Game.is_too_soon_to_whiff(self) -> Bool {
-  @whiffs_taken.last() is some(at) and @ticks < at + 2 * ticks_per_second
-}
-
-spec fn Game.can_whiff(self) -> Bool {
-  @can_act()
-    and @whiffs_taken.size < 3
-    and not @is_too_soon_to_whiff()
-    and @dizziness > 0
-    and @air.reserve > 2 * (@full_tanks / 100)
-    and not (@station.layout.tile(@mechanic) is :floor(id) and @station.is_sealed(id))
-}
-
 spec fn is_in_reach(a: Spot, b: Spot) -> Bool { (a.x - b.x).abs() + (a.y - b.y).abs() <= 3 }
 
 pub fn Game.act(edit self, action: Action) {
@@ -193,41 +158,9 @@ pub fn Game.act(edit self, action: Action) {
   claim @ticks == old @ticks and @station.leaks == old @station.leaks
   claim @station.meteors == old @station.meteors and @ticks_to_strike == old @ticks_to_strike
 
-  // O spends a whiff to clear her head, and moves a hundredth of the full tanks into the station.
-  // Her cell is left with no less air, and no more that's stale. No other key does any of that, and
-  // nor does an O that's refused.
-  claim if action is :whiff and (old self).can_whiff() {
-    (cell, whiff) = (@mechanic.cell(), @full_tanks / 100)
-    @whiffs_taken == old @whiffs_taken + [@ticks]
-      and @dizziness == 0
-      and @air.reserve == old @air.reserve - whiff
-      and @air.units.sum() == old @air.units.sum() + whiff
-      and @air.stale.sum() == old @air.stale.sum()
-      and @air.units[cell] >= old @air.units[cell]
-      and @air.stale[cell] <= old @air.stale[cell]
-  } else {
-    @whiffs_taken == old @whiffs_taken and @dizziness == old @dizziness and @air == old @air
-  }
-
-  claim @full_tanks == old @full_tanks
-
-  // For two seconds after a whiff, O does and says nothing, and doesn't lengthen the wait.
-  claim if action is :whiff and (old self).is_too_soon_to_whiff() { identical(self, old self) }
-
-  // A key always leaves more in the tanks than it takes, and makes no air appear or vanish.
-  claim if old @air.reserve > 0 { @air.reserve > old @air.reserve - @air.reserve }
+  // No air appears or vanishes.
   claim @air.total() == (old @air).total()
-
-  // A whiff comes out in her own cell, and passes no wall or shut hatch as it spreads.
-  claim before Air.refill(_, to, _) { Spot.of_cell(to) == old @mechanic }
-  claim before Air.move(_, from, to, _, _) { is_gap(old @station, from, to) }
-
-  // No key changes the air in a sealed module.
-  claim every cell: Cell {
-    if @station.layout.tiles[cell] is :floor(id) and (old @station).is_sealed(id) {
-      @air.units[cell] == old @air.units[cell] and @air.stale[cell] == old @air.stale[cell]
-    }
-  }
+  claim @full_tanks == old @full_tanks
 
   // A key takes the mechanic one cell the way that she chose, if she's free to go there, and
   // otherwise nowhere. So she can't jump a shut hatch.
@@ -297,6 +230,14 @@ pub fn Game.act(edit self, action: Action) {
       and every at in old @crumbs.size..@crumbs.size { @crumbs[at].spot() == @mechanic }
   }
 
+  // game/whiffs.stet
+  claim whiff_comes_just_when_allowed(old self, action, self)
+  claim early_whiff_is_ignored(old self, action, self)
+  claim tanks_keep_more_than_is_taken(old self, self)
+  claim sealed_modules_get_no_whiff(old self, self)
+  claim before Air.refill(_, to, _) { whiff_may_come_out(old self, to) }
+  claim before Air.move(_, from, to, _, _) { whiff_may_spread(old self, from, to) }
+
   if @ignores_actions() { return }
   match action {
     :move(side) => @move(side)
@@ -348,15 +289,6 @@ fn Game.work_master_switch(edit self) {
 fn Game.start_patch(edit self) {
   if not @is_beside_hull() { return @report(:no_hull_in_reach) }
   @activity = :patching(@patch_seconds() * ticks_per_second)
-}
-
-fn Game.take_whiff(edit self) {
-  if @has_just_whiffed() { return }
-  if @whiff_refusal() is some(reason) { return @report(:whiff_refused(reason)) }
-  @whiffs_taken.push(@ticks)
-  let_out_whiff(@station, edit @air, @mechanic.cell(), @whiff_units())
-  @dizziness = 0
-  @report(:whiff_taken)
 }
 
 // What a tick would make of the air with nobody aboard.
@@ -513,15 +445,15 @@ pub fn Game.tick(edit self) {
   claim @mechanic == old @mechanic and @crackers == old @crackers
   claim identical(@station.layout, old @station.layout)
 
-  // No whiff comes back, even after a faint, and their size stays the same.
-  claim @whiffs_taken == old @whiffs_taken and @full_tanks == old @full_tanks
-
   // The clock counts each tick of play, and then nothing changes.
   claim if (old self).outcome() is none {
     @ticks == old @ticks + 1
   } else {
     identical(self, old self)
   }
+
+  // game/whiffs.stet
+  claim no_whiff_comes_back(old self, self)
 
   if @outcome() is not none { return }
   @ticks += 1
