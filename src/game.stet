@@ -1,5 +1,5 @@
 // One search of one station: what the mechanic can do, and what happens as time passes.
-part game/whiffs
+part game/whiffs, game/patches, game/meteors
 
 import random { Rng }
 import ./air { Air, only_leaks }
@@ -12,14 +12,8 @@ import ./station { Hole, HoleKind, Station }
 
 pub const ticks_per_second = 20
 pub const crackers_in_packet = 16
-const first_patch_seconds = 4
-const seconds_per_miss = 4
 const faint_ticks = 15 * ticks_per_second
 const crumbs_in_cracker = 36
-const ticks_between_meteors = 45 * ticks_per_second
-
-// The longest wait for a meteor once she has mended the only hole.
-const lull_ticks = 5 * ticks_per_second
 
 // How many cells away the mechanic can work a hatch or a fan.
 const reach = 3
@@ -132,16 +126,6 @@ pub fn Game.fan_in_reach(self) -> Size? {
 
 pub fn Game.is_switch_in_reach(self) -> Bool { @current_module() == tank_module }
 
-pub fn Game.is_beside_hull(self) -> Bool {
-  Side.all.any(side => @station.layout.tile(@mechanic.next(side)) is :hull)
-}
-
-pub fn Game.patch_seconds(self) -> Size {
-  claim result == 4 + 4 * @misses
-
-  first_patch_seconds + seconds_per_miss * @misses
-}
-
 // Whether the game is over, or the mechanic is patching or has fainted.
 pub fn Game.ignores_actions(self) -> Bool { @outcome() is not none or @activity is not :free }
 
@@ -154,9 +138,8 @@ spec fn Game.can_stand_at(self, spot: Spot) -> Bool {
 spec fn is_in_reach(a: Spot, b: Spot) -> Bool { (a.x - b.x).abs() + (a.y - b.y).abs() <= 3 }
 
 pub fn Game.act(edit self, action: Action) {
-  // No key takes any time, mends a hole or brings a meteor.
-  claim @ticks == old @ticks and @station.leaks == old @station.leaks
-  claim @station.meteors == old @station.meteors and @ticks_to_strike == old @ticks_to_strike
+  // No key takes any time.
+  claim @ticks == old @ticks
 
   // No air appears or vanishes.
   claim @air.total() == (old @air).total()
@@ -175,18 +158,6 @@ pub fn Game.act(edit self, action: Action) {
   claim (@mechanic.x - old @mechanic.x).abs() + (@mechanic.y - old @mechanic.y).abs() <= 1
   claim identical(@station.layout, old @station.layout)
   claim if not (old self).can_act() { identical(self, old self) }
-
-  // P starts a patch if she's free and beside a wall. It takes four seconds, plus four for each
-  // earlier miss. No key counts as a miss, or starts or ends anything else.
-  claim if action is :patch
-      and (old self).can_act()
-      and any side: Side { @station.layout.tile(@mechanic.next(side)) is :hull } {
-    @activity is :patching(left) and left == (4 + 4 * @misses) * ticks_per_second
-  } else {
-    @activity == old @activity
-  }
-
-  claim @misses == old @misses
 
   // A hatch is only worked by its own key, from three cells away at most.
   claim every id: Size {
@@ -238,6 +209,13 @@ pub fn Game.act(edit self, action: Action) {
   claim before Air.refill(_, to, _) { whiff_may_come_out(old self, to) }
   claim before Air.move(_, from, to, _, _) { whiff_may_spread(old self, from, to) }
 
+  // game/patches.stet
+  claim only_p_starts_a_patch(old self, action, self)
+  claim no_key_mends_or_misses(old self, self)
+
+  // game/meteors.stet
+  claim no_key_changes_the_storm(old self, self)
+
   if @ignores_actions() { return }
   match action {
     :move(side) => @move(side)
@@ -286,33 +264,11 @@ fn Game.work_master_switch(edit self) {
   @report(if @station.stopped_fans.is_empty() { :all_fans_started } else { :all_fans_stopped })
 }
 
-fn Game.start_patch(edit self) {
-  if not @is_beside_hull() { return @report(:no_hull_in_reach) }
-  @activity = :patching(@patch_seconds() * ticks_per_second)
-}
-
 // What a tick would make of the air with nobody aboard.
 spec fn Game.air_left_alone(self) -> Air {
   var left_alone = @air, currents = @currents
   airflow.advance(@station, edit left_alone, edit currents)
   left_alone
-}
-
-// Whether a meteor's time comes in the tick between two moments, with air still in the tanks.
-spec fn is_struck(before: Game, after: Game) -> Bool {
-  before.outcome() is none
-    and after.air.reserve > 0
-    and before.station.meteors.size > 0
-    and before.ticks_to_strike == 1
-}
-
-// The holes that leak at the end of that tick, unless she mends one.
-spec fn holes_to_mend(before: Game, after: Game) -> [Hole] {
-  if is_struck(before, after) {
-    before.station.leaks + [before.station.meteors[0]]
-  } else {
-    before.station.leaks
-  }
 }
 
 pub fn Game.tick(edit self) {
@@ -373,66 +329,6 @@ pub fn Game.tick(edit self) {
   // No crumb gets into a sealed module, or out of one.
   claim none_cross_a_seal(old @station, old @crumbs, @crumbs)
 
-  // The next meteor strikes just when its time comes, whatever she's doing, and that's the news.
-  claim if is_struck(old self, self) {
-    @station.meteors == (old @station.meteors)[1..]
-      and @news is some((:meteor_struck, at))
-      and at == @ticks
-  } else {
-    @station.meteors == old @station.meteors
-  }
-
-  // The wait for a meteor counts down a tick at a time, and starts again at 45 seconds with each
-  // strike. If she mends the only hole, a longer wait drops to 5 seconds.
-  claim if @outcome() is none and @station.meteors.size > 0 {
-    wait = if is_struck(old self, self) { 45 * ticks_per_second } else { old @ticks_to_strike - 1 }
-    is_lull = holes_to_mend(old self, self).size == 1 and @station.leaks.size == 0
-    @ticks_to_strike == if is_lull { min(wait, 5 * ticks_per_second) } else { wait }
-  }
-
-  // No hole opens but that of the meteor which has just struck.
-  claim every hole in @station.leaks { holes_to_mend(old self, self).has(hole) }
-
-  // No hole is ever added to the job or dropped from it.
-  claim @station.meteors.size + @station.leaks.size + @station.patched.size
-    == old @station.meteors.size + old @station.leaks.size + old @station.patched.size
-
-  // A hole leaks until the mechanic patches it from beside it, with air still in the tanks.
-  claim every hole in holes_to_mend(old self, self) {
-    @station.leaks.has(hole)
-      or (old @activity is :patching(_) and hole.panel.spot == @mechanic and @air.reserve > 0)
-  }
-
-  // A patch that's done in time mends a hole beside her, even one that opens at that very moment.
-  // Nothing else but a strike changes the holes.
-  claim if old @activity is :patching(0 | 1)
-      and @air.reserve > 0
-      and holes_to_mend(old self, self).any(hole => hole.panel.spot == @mechanic) {
-    @station.leaks.size == holes_to_mend(old self, self).size - 1
-  } else {
-    @station.leaks == holes_to_mend(old self, self)
-  }
-
-  // While the game lasts, a patch counts down a tick at a time to its end, unless she faints.
-  claim if old @activity is :patching(left) and (old self).outcome() is none and @air.reserve > 0 {
-    match @activity {
-      :patching(now) => now == left - 1 and now > 0
-      :free => left <= 1
-      :fainted(_) => @dizziness == max_dizziness
-    }
-  }
-
-  claim if old @activity is not :patching(_) { @activity is not :patching(_) }
-
-  // A miss is a patch that's finished and mends nothing. Nothing else changes the count.
-  claim if old @activity is :patching(0 | 1)
-      and @outcome() is none
-      and @station.leaks == holes_to_mend(old self, self) {
-    @misses == old @misses + 1
-  } else {
-    @misses == old @misses
-  }
-
   // Hatches and fans stay as she left them, until she faints. Then they all open and start.
   claim if @activity is :fainted(_) and old @activity is not :fainted(_) {
     @station.shut_hatches.size == 0 and @station.stopped_fans.size == 0
@@ -455,6 +351,19 @@ pub fn Game.tick(edit self) {
   // game/whiffs.stet
   claim no_whiff_comes_back(old self, self)
 
+  // game/patches.stet
+  claim patch_counts_down(old self, self)
+  claim no_patch_starts_by_itself(old self, self)
+  claim holes_leak_until_patched(old self, self)
+  claim finished_patch_mends_her_hole(old self, self)
+  claim only_misses_are_counted(old self, self)
+
+  // game/meteors.stet
+  claim meteor_strikes_on_time(old self, self)
+  claim wait_for_meteor_counts_down(old self, self)
+  claim only_a_strike_opens_a_hole(old self, self)
+  claim number_of_holes_is_kept(old self, self)
+
   if @outcome() is not none { return }
   @ticks += 1
   airflow.advance(@station, edit @air, edit @currents)
@@ -469,19 +378,6 @@ pub fn Game.tick(edit self) {
   @carry_on()
   if has_struck { @report(:meteor_struck) }
   @breathe()
-}
-
-// Returns whether a meteor struck.
-fn Game.advance_storm(edit self) -> Bool {
-  if @station.meteors.is_empty() { return false }
-  if @ticks_to_strike > 1 {
-    @ticks_to_strike -= 1
-    return false
-  }
-
-  @station.strike()
-  @ticks_to_strike = ticks_between_meteors
-  true
 }
 
 fn Game.breathe(edit self) {
@@ -512,16 +408,4 @@ fn Game.wake(edit self) {
   @activity = :free
   @dizziness = 0
   @report(:woke)
-}
-
-fn Game.finish_patch(edit self) {
-  @activity = :free
-  found = @station.patch(@mechanic)
-  if found is none {
-    @misses += 1
-  } else if @station.leaks.is_empty() {
-    @ticks_to_strike = min(@ticks_to_strike, lull_ticks)
-  }
-
-  @report(if found is some(hole) { :patched(hole.kind) } else { :patch_missed })
 }

@@ -1,8 +1,6 @@
 import /test/controls { follow, go, routes, tick, wait, wait_until }
-import ./air { full_cell }
 import ./level
 import ./samples { at, panel, small_game, small_storm, two_modules }
-import ./station { Hole }
 
 fn Game.latest(self) -> Event? { @news.map(news => news.0) }
 
@@ -90,40 +88,6 @@ test "a closing hatch crushes only the crumbs in its way" {
   expect not game.crumbs.is_empty() and game.crumbs.all(each => each.spot().x > 9)
 }
 
-test "a patch needs a wall, and a wrong guess only costs time" {
-  var game = small_game()
-  game.act(:patch)
-  expect game.latest() == :no_hull_in_reach
-  go(edit game, :east, 4)
-  game.act(:patch)
-  go(edit game, :west, 1)
-  wait(edit game, 4s)
-  expect game.mechanic == at(8, 4) and game.latest() == :patch_missed and game.outcome() is none
-}
-
-test "patching the last hole wins, and stops the clock" {
-  var game = small_game()
-  game.go_to_crack()
-  game.act(:patch)
-  wait(edit game, 9s)
-  expect game.outcome() == :won and game.latest() == :patched(:crack)
-  expect game.ticks == 4 * ticks_per_second
-}
-
-test "the last patch has to be done before the tanks run out" {
-  var idle = small_game(reserve_cells: 1)
-  wait(edit idle, 9s)
-  expect idle.outcome() == :lost and idle.air.reserve == 0
-
-  ticks_to_spare = each(0, 1)
-  var game = small_game(reserve_cells: 1)
-  game.go_to_crack()
-  wait_until(edit game, tick * (idle.ticks - ticks_to_spare) - 4s)
-  game.act(:patch)
-  wait(edit game, 9s)
-  expect game.outcome() == if ticks_to_spare > 0 { Outcome.won } else { Outcome.lost }
-}
-
 test "the mechanic's head stays clear while the air circulates" {
   var game = small_game()
   wait(edit game, 120s)
@@ -166,74 +130,12 @@ test "a faint spoils a patch that's under way, and she wakes clear-headed 15 sec
   expect game.station.leaks.size == 1 and game.dizziness < 100
 }
 
-// Three holes, in the lab's north wall and in its south one.
-fn game_with_three_holes() -> Game {
-  panels = [panel(11, 1, :north), panel(17, 1, :north), panel(11, 7, :south)]
-  holes = panels.map(each => Hole { panel: each, kind: :pinhole })
-  Game.new(Station.new(two_modules(), holes), 1000 * full_cell, random.new(1))
-}
-
 // Returns how many seconds the patch took, which is 0 if it was refused.
 fn Game.time_patch(edit self) -> F64 {
   started = @ticks
   @act(:patch)
   while @activity is :patching(_) and @outcome() is none { @tick() }
   F64(@ticks - started) / F64(ticks_per_second)
-}
-
-test "a patch takes four seconds, plus four for each earlier miss" (walks: [Side?; 8]) {
-  var game = game_with_three_holes(), misses = 0
-  go(edit game, :east, 7)
-  for walk in walks {
-    if walk is some(side) { go(edit game, side, 6) }
-    (holes, is_refused) = (game.station.leaks.size, not game.is_beside_hull())
-    expect game.time_patch() == if is_refused { 0.0 } else { F64(4 + 4 * misses) }
-    if game.outcome() is not none { break }
-    if not is_refused and game.station.leaks.size == holes { misses += 1 }
-  }
-}
-
-test "three misses at one wall take 4, 8 and 12 seconds" {
-  var game = level.start(1, 3)
-  go(edit game, :east, 5)
-  go(edit game, :north, 1)
-  for seconds in [4.0, 8.0, 12.0] {
-    expect game.time_patch() == seconds and game.latest() == :patch_missed
-  }
-
-  expect game.patch_seconds() == 16
-}
-
-test "a refused patch isn't a miss" {
-  var game = level.start(1, 3)
-  expect game.time_patch() == 0.0 and game.latest() == :no_hull_in_reach
-  go(edit game, :east, 5)
-  go(edit game, :north, 1)
-  expect game.time_patch() == 4.0
-}
-
-test "patching a mended hole again is a miss" {
-  var game = game_with_three_holes()
-  game.go_to_crack()
-  expect game.time_patch() == 4.0 and game.latest() == :patched(:pinhole)
-  expect game.time_patch() == 4.0 and game.latest() == :patch_missed
-  expect game.time_patch() == 8.0
-}
-
-test "a patch that a faint spoils isn't a miss, but one that's done just as she faints is" {
-  var game = small_game()
-  go(edit game, :east, 4)
-  expect game.time_patch() == 4.0 and game.latest() == :patch_missed
-  game.act(:work_hatch)
-  var idle = copy game
-  while idle.activity is :free { idle.tick() }
-
-  (ticks_late, next_seconds) = each((1, 8.0), (0, 12.0))
-  wait_until(edit game, tick * (idle.ticks + ticks_late) - 8s)
-  _ = game.time_patch()
-  expect game.activity is :fainted(_)
-  wait(edit game, 15s)
-  expect game.time_patch() == next_seconds
 }
 
 test "with everything open and running, she stays well in a corner that the fans don't sweep" {
@@ -269,53 +171,6 @@ test "her breath collects as soon as any hatch is shut or any fan is stopped" {
   go(edit game, :east, 3)
   game.tick()
   expect game.air.stale[game.mechanic.cell()] > breathing.breath
-}
-
-fn Game.leaking_spots(self) -> List<Spot> { @station.leaks.map(hole => hole.panel.spot) }
-
-test "each meteor opens its own hole, 45 seconds after the one before" {
-  var game = small_storm()
-  wait_until(edit game, 45s - tick)
-  expect game.leaking_spots() == [at(11, 1)]
-  game.tick()
-  expect game.leaking_spots() == [at(11, 1), at(17, 1)] and game.latest() == :meteor_struck
-  wait_until(edit game, 90s - tick)
-  expect game.station.leaks.size == 2
-  game.tick()
-  expect game.leaking_spots() == [at(11, 1), at(17, 1), at(7, 1)]
-  wait(edit game, 46s)
-  expect game.station.leaks.size == 3 and game.outcome() is none
-}
-
-test "mending the only hole cuts a longer wait to 5 seconds, and doesn't win" {
-  (mended_at, struck_at) = each((4s, 9s), (39s, 44s), (40s, 45s), (43s, 45s))
-  var game = small_storm()
-  game.go_to_crack()
-  wait_until(edit game, mended_at - 4s)
-  game.act(:patch)
-  wait_until(edit game, struck_at - tick)
-  expect game.station.leaks.is_empty() and game.outcome() is none
-  game.tick()
-  expect game.leaking_spots() == [at(17, 1)] and game.ticks_to_strike == 45 * ticks_per_second
-}
-
-test "a hole that's mended just as another opens wasn't the only one, and doesn't hide the bang" {
-  var game = small_storm()
-  game.go_to_crack()
-  wait_until(edit game, 41s)
-  expect game.time_patch() == 4.0 and game.latest() == :meteor_struck
-  expect game.leaking_spots() == [at(17, 1)] and game.ticks_to_strike == 45 * ticks_per_second
-}
-
-test "a meteor that's due just as the tanks run out doesn't strike" {
-  var idle = small_storm()
-  wait(edit idle, 45s)
-  units_to_spare = each(0, 1)
-  var game = small_storm()
-  game.drain_tanks_to(idle.full_tanks - idle.air.reserve + units_to_spare)
-  wait(edit game, 46s)
-  expect game.outcome() == :lost and game.ticks == idle.ticks + units_to_spare
-  expect game.station.leaks.size == 1 + units_to_spare
 }
 
 // Lets air out of the tanks and straight into space, until they hold this much.
