@@ -1,5 +1,5 @@
 // One search of one station: what the mechanic can do, and what happens as time passes.
-part game/whiffs, game/patches, game/meteors
+part game/whiffs, game/patches, game/meteors, game/mechanic, game/switches
 
 import random { Rng }
 import ./air { Air, only_leaks }
@@ -12,14 +12,9 @@ import ./station { Hole, HoleKind, Station }
 
 pub const ticks_per_second = 20
 pub const crackers_in_packet = 16
-const faint_ticks = 15 * ticks_per_second
 const crumbs_in_cracker = 36
 
-// How many cells away the mechanic can work a hatch or a fan.
-const reach = 3
-
 pub type Action = move(Side) | crumble | work_hatch | work_fan | work_master_switch | patch | whiff
-pub type Activity = free | patching(ticks_left: Size) | fainted(ticks_left: Size)
 pub type Outcome = won | lost
 
 // Something to tell the player.
@@ -108,34 +103,10 @@ pub fn Game.outcome(self) -> Outcome? {
 // This is rounded up, so that it's only 0 when they're empty.
 pub fn Game.tanks_percent(self) -> Size { (@air.reserve * 100).ceil_div(@full_tanks) }
 
-// This is none while the mechanic is in a hatchway.
-pub fn Game.current_module(self) -> Size? {
-  if @station.layout.tile(@mechanic) is :floor(id) { id } else { none }
-}
-
-pub fn Game.hatch_in_reach(self) -> Size? {
-  hatches = @station.layout.hatches
-  id = try hatches.find_min_by(hatch => hatch.spot.distance(@mechanic))
-  if hatches[id].spot.distance(@mechanic) <= reach { id } else { none }
-}
-
-pub fn Game.fan_in_reach(self) -> Size? {
-  id = try @current_module()
-  if @station.layout.modules[id].fan.wall().distance(@mechanic) <= reach { id } else { none }
-}
-
-pub fn Game.is_switch_in_reach(self) -> Bool { @current_module() == tank_module }
-
 // Whether the game is over, or the mechanic is patching or has fainted.
 pub fn Game.ignores_actions(self) -> Bool { @outcome() is not none or @activity is not :free }
 
 spec fn Game.can_act(self) -> Bool { @outcome() is none and @activity is :free }
-
-spec fn Game.can_stand_at(self, spot: Spot) -> Bool {
-  @station.layout.has_rail(spot) and @station.is_open(spot)
-}
-
-spec fn is_in_reach(a: Spot, b: Spot) -> Bool { (a.x - b.x).abs() + (a.y - b.y).abs() <= 3 }
 
 pub fn Game.act(edit self, action: Action) {
   // No key takes any time.
@@ -145,49 +116,8 @@ pub fn Game.act(edit self, action: Action) {
   claim @air.total() == (old @air).total()
   claim @full_tanks == old @full_tanks
 
-  // A key takes the mechanic one cell the way that she chose, if she's free to go there, and
-  // otherwise nowhere. So she can't jump a shut hatch.
-  claim if action is :move(side)
-      and (old self).can_act()
-      and (old self).can_stand_at((old @mechanic).next(side)) {
-    @mechanic == (old @mechanic).next(side)
-  } else {
-    @mechanic == old @mechanic
-  }
-
-  claim (@mechanic.x - old @mechanic.x).abs() + (@mechanic.y - old @mechanic.y).abs() <= 1
   claim identical(@station.layout, old @station.layout)
   claim if not (old self).can_act() { identical(self, old self) }
-
-  // A hatch is only worked by its own key, from three cells away at most.
-  claim every id: Size {
-    if @station.shut_hatches.has(id) != (old @station).shut_hatches.has(id) {
-      action is :work_hatch
-        and id < @station.layout.hatches.size
-        and is_in_reach(@station.layout.hatches[id].spot, @mechanic)
-    }
-  }
-
-  // Anywhere in the tanks' module, M starts every fan if any is stopped, and otherwise stops them
-  // all. Apart from that, a fan is only worked by its own key, from three cells away at most.
-  claim if action is :work_master_switch
-      and (old self).can_act()
-      and @station.layout.tile(@mechanic) == :floor(tank_module) {
-    if (old @station).stopped_fans.size > 0 {
-      @station.stopped_fans.size == 0
-    } else {
-      every id in 0..@station.layout.modules.size { @station.stopped_fans.has(id) }
-    }
-  } else {
-    every id: Size {
-      if @station.stopped_fans.has(id) != (old @station).stopped_fans.has(id) {
-        action is :work_fan
-          and @station.layout.tile(@mechanic) == :floor(id)
-          and id < @station.layout.modules.size
-          and is_in_reach(@station.layout.modules[id].fan.wall(), @mechanic)
-      }
-    }
-  }
 
   // No key moves a crumb. New ones cost a cracker and start in the mechanic's hand, and only those
   // in a hatchway can be crushed.
@@ -216,6 +146,13 @@ pub fn Game.act(edit self, action: Action) {
   // game/meteors.stet
   claim no_key_changes_the_storm(old self, self)
 
+  // game/mechanic.stet
+  claim she_steps_just_where_she_chose(old self, action, self)
+
+  // game/switches.stet
+  claim hatches_obey_only_h(old self, action, self)
+  claim fans_obey_only_f_and_m(old self, action, self)
+
   if @ignores_actions() { return }
   match action {
     :move(side) => @move(side)
@@ -230,38 +167,11 @@ pub fn Game.act(edit self, action: Action) {
 
 fn Game.report(edit self, event: Event) { @news = (event, @ticks) }
 
-fn Game.move(edit self, side: Side) {
-  ahead = @mechanic.next(side)
-  if @station.layout.has_rail(ahead) and @station.is_open(ahead) { @mechanic = ahead }
-}
-
 fn Game.crumble(edit self) {
   if @crackers == 0 { return @report(:packet_empty) }
   @crackers -= 1
   for _ in 0..crumbs_in_cracker { @crumbs.push(Crumb.tossed(edit @rng, @mechanic)) }
   @report(:crumbled)
-}
-
-fn Game.work_hatch(edit self) {
-  id = @hatch_in_reach() else return @report(:no_hatch_in_reach)
-  if @station.layout.tile(@mechanic) == :hatchway(id) { return @report(:in_hatchway) }
-
-  // A closing hatch crushes the crumbs that are in its way.
-  @crumbs.retain(each => @station.layout.tile(each.spot()) != :hatchway(id))
-  @station.toggle_hatch(id)
-  @report(if @station.is_shut(id) { :hatch_shut } else { :hatch_opened })
-}
-
-fn Game.work_fan(edit self) {
-  id = @fan_in_reach() else return @report(:no_fan_in_reach)
-  @station.toggle_fan(id)
-  @report(if @station.is_fan_on(id) { :fan_started } else { :fan_stopped })
-}
-
-fn Game.work_master_switch(edit self) {
-  if not @is_switch_in_reach() { return @report(:no_switch_in_reach) }
-  @station.toggle_all_fans()
-  @report(if @station.stopped_fans.is_empty() { :all_fans_started } else { :all_fans_stopped })
 }
 
 // What a tick would make of the air with nobody aboard.
@@ -296,12 +206,6 @@ pub fn Game.tick(edit self) {
     @air == (old self).air_left_alone()
   }
 
-  // She only gets dizzier if the air in her cell is over 3.5% stale, or under 85% of full pressure.
-  claim if @dizziness > old @dizziness {
-    (units, stale) = (@air.units[@mechanic.cell()], @air.stale[@mechanic.cell()])
-    1000 * stale > 35 * units or 100 * units < 85 * air.full_cell
-  }
-
   // No air passes a wall or a shut hatch, whether it's fresh or stale, and whatever else is open.
   claim before Air.move(_, from, to, _, _) {
     is_gap(old @station, from, to) or is_open_duct(old @station, from, to)
@@ -329,16 +233,8 @@ pub fn Game.tick(edit self) {
   // No crumb gets into a sealed module, or out of one.
   claim none_cross_a_seal(old @station, old @crumbs, @crumbs)
 
-  // Hatches and fans stay as she left them, until she faints. Then they all open and start.
-  claim if @activity is :fainted(_) and old @activity is not :fainted(_) {
-    @station.shut_hatches.size == 0 and @station.stopped_fans.size == 0
-  } else {
-    identical(@station.shut_hatches, old @station.shut_hatches)
-      and identical(@station.stopped_fans, old @station.stopped_fans)
-  }
-
-  // Time doesn't move the mechanic or the walls, or change what's in her packet.
-  claim @mechanic == old @mechanic and @crackers == old @crackers
+  // Time doesn't move the walls, or change what's in her packet.
+  claim @crackers == old @crackers
   claim identical(@station.layout, old @station.layout)
 
   // The clock counts each tick of play, and then nothing changes.
@@ -364,6 +260,13 @@ pub fn Game.tick(edit self) {
   claim only_a_strike_opens_a_hole(old self, self)
   claim number_of_holes_is_kept(old self, self)
 
+  // game/mechanic.stet
+  claim she_stays_put(old self, self)
+  claim only_bad_air_makes_her_dizzy(old self, self)
+
+  // game/switches.stet
+  claim switches_stay_until_she_faints(old self, self)
+
   if @outcome() is not none { return }
   @ticks += 1
   airflow.advance(@station, edit @air, edit @currents)
@@ -375,37 +278,7 @@ pub fn Game.tick(edit self) {
   // A strike comes first, so that a patch can mend it at once. It's told last, so that no other
   // news of the same moment hides it.
   has_struck = @advance_storm()
-  @carry_on()
+  @advance_patch_or_faint()
   if has_struck { @report(:meteor_struck) }
   @breathe()
-}
-
-fn Game.breathe(edit self) {
-  // With every hatch open and every fan running, the scrubbers keep up with her breath. Otherwise
-  // it pools around her, most of all in a corner.
-  if not @station.is_ventilated() { @air.spoil(@mechanic.cell(), breathing.breath) }
-  if @activity is :fainted(_) { return }
-  @dizziness = breathing.after_breath(@dizziness, breathing.sample(@air, @mechanic.cell()))
-
-  // Fainting spoils a patch that's under way, and sets off an alarm that airs the whole station.
-  if @dizziness == max_dizziness {
-    @activity = :fainted(faint_ticks)
-    @station.ventilate()
-  }
-}
-
-fn Game.carry_on(edit self) {
-  match @activity {
-    :free => {}
-    :patching(left) if left > 1 => @activity = :patching(left - 1)
-    :patching(_) => @finish_patch()
-    :fainted(left) if left > 1 => @activity = :fainted(left - 1)
-    :fainted(_) => @wake()
-  }
-}
-
-fn Game.wake(edit self) {
-  @activity = :free
-  @dizziness = 0
-  @report(:woke)
 }
