@@ -1,5 +1,15 @@
 // One search of one station: what the mechanic can do, and what happens as time passes.
-part game/whiffs, game/patches, game/meteors, game/mechanic, game/switches
+//
+// Each part in game/ covers one subject. It starts with what's promised about that subject, as spec
+// functions that `act` and `tick` claim, and goes on to the code. What's true of every Game is
+// claimed below the type.
+part game/whiffs
+part game/patches
+part game/meteors
+part game/mechanic
+part game/switches
+part game/crumbs
+part game/atmosphere
 
 import random { Rng }
 import ./air { Air, only_leaks }
@@ -11,8 +21,6 @@ import ./layout { tank_module }
 import ./station { Hole, HoleKind, Station }
 
 pub const ticks_per_second = 20
-pub const crackers_in_packet = 16
-const crumbs_in_cracker = 36
 
 pub type Action = move(Side) | crumble | work_hatch | work_fan | work_master_switch | patch | whiff
 pub type Outcome = won | lost
@@ -100,36 +108,16 @@ pub fn Game.outcome(self) -> Outcome? {
   if @air.reserve == 0 { :lost } else { none }
 }
 
-// This is rounded up, so that it's only 0 when they're empty.
-pub fn Game.tanks_percent(self) -> Size { (@air.reserve * 100).ceil_div(@full_tanks) }
-
 // Whether the game is over, or the mechanic is patching or has fainted.
 pub fn Game.ignores_actions(self) -> Bool { @outcome() is not none or @activity is not :free }
 
 spec fn Game.can_act(self) -> Bool { @outcome() is none and @activity is :free }
 
 pub fn Game.act(edit self, action: Action) {
-  // No key takes any time.
+  // No key takes any time or moves a wall, and none does anything unless she can act.
   claim @ticks == old @ticks
-
-  // No air appears or vanishes.
-  claim @air.total() == (old @air).total()
-  claim @full_tanks == old @full_tanks
-
   claim identical(@station.layout, old @station.layout)
   claim if not (old self).can_act() { identical(self, old self) }
-
-  // No key moves a crumb. New ones cost a cracker and start in the mechanic's hand, and only those
-  // in a hatchway can be crushed.
-  claim if @crackers == old @crackers {
-    @crumbs == (old @crumbs).filter(each => @station.is_open(each.spot()))
-  } else {
-    action is :crumble
-      and @crackers == old @crackers - 1
-      and @crumbs.size == old @crumbs.size + crumbs_in_cracker
-      and (old @crumbs).is_prefix_of(@crumbs)
-      and every at in old @crumbs.size..@crumbs.size { @crumbs[at].spot() == @mechanic }
-  }
 
   // game/whiffs.stet
   claim whiff_comes_just_when_allowed(old self, action, self)
@@ -153,6 +141,13 @@ pub fn Game.act(edit self, action: Action) {
   claim hatches_obey_only_h(old self, action, self)
   claim fans_obey_only_f_and_m(old self, action, self)
 
+  // game/crumbs.stet
+  claim crumbs_come_only_from_crackers(old self, action, self)
+
+  // game/atmosphere.stet
+  claim no_air_appears_or_vanishes(old self, self)
+  claim tanks_keep_their_size(old self, self)
+
   if @ignores_actions() { return }
   match action {
     :move(side) => @move(side)
@@ -167,74 +162,8 @@ pub fn Game.act(edit self, action: Action) {
 
 fn Game.report(edit self, event: Event) { @news = (event, @ticks) }
 
-fn Game.crumble(edit self) {
-  if @crackers == 0 { return @report(:packet_empty) }
-  @crackers -= 1
-  for _ in 0..crumbs_in_cracker { @crumbs.push(Crumb.tossed(edit @rng, @mechanic)) }
-  @report(:crumbled)
-}
-
-// What a tick would make of the air with nobody aboard.
-spec fn Game.air_left_alone(self) -> Air {
-  var left_alone = @air, currents = @currents
-  airflow.advance(@station, edit left_alone, edit currents)
-  left_alone
-}
-
 pub fn Game.tick(edit self) {
-  // No air appears or vanishes.
-  claim @air.total() == (old @air).total()
-
-  // A sealed module with no leak keeps exactly what it had.
-  claim tight_modules_keep_air(old @station, old @air, @air)
-
-  // Any sealed module loses just what its own holes let out. Its air gets no fresher, and only goes
-  // stale from its own fumes and the mechanic's breath.
-  claim every id: Size {
-    plan = old @station.layout
-    breathed = if plan.tile(@mechanic) == :floor(id) { breathing.breath } else { 0 }
-    if (old @station).is_sealed(id) {
-      only_leaks(plan, id, old @air, @air, fumes_in_module(plan, id) + breathed)
-    }
-  }
-
-  // With every hatch open and every fan running, the air is as if she weren't there. So nothing
-  // that she does, and nowhere that she stands, can make it any worse.
-  claim if (old self).outcome() is none
-      and (old @station).shut_hatches.size == 0
-      and (old @station).stopped_fans.size == 0 {
-    @air == (old self).air_left_alone()
-  }
-
-  // No air passes a wall or a shut hatch, whether it's fresh or stale, and whatever else is open.
-  claim before Air.move(_, from, to, _, _) {
-    is_gap(old @station, from, to) or is_open_duct(old @station, from, to)
-  }
-
-  claim before Air.mingle(_, a, b) { is_gap(old @station, a, b) }
-
-  // Air only leaves by a hole that still leaks, and only comes in at the tanks' outlet.
-  claim before Air.leak(_, from, _) {
-    any hole in old @station.leaks { hole.panel.spot == Spot.of_cell(from) }
-  }
-
-  claim before Air.refill(_, to, _) { Spot.of_cell(to) == (old @station).layout.tank_outlet.spot }
-
-  // Crumbs ride the currents that this tick's airflow left.
-  claim before drift_all(_, _, _) { airflow.advance called }
-  claim if (old self).outcome() is none {
-    @currents.use_real_openings(old @station)
-      and @crumbs == drift_all(old @crumbs, old @station, @currents)
-  }
-
-  // No crumb appears, crosses a wall or a shut hatch, or vanishes but at a hole or a working vent.
-  claim if (old self).outcome() is none { are_accounted_for(old @station, old @crumbs, @crumbs) }
-
-  // No crumb gets into a sealed module, or out of one.
-  claim none_cross_a_seal(old @station, old @crumbs, @crumbs)
-
-  // Time doesn't move the walls, or change what's in her packet.
-  claim @crackers == old @crackers
+  // Time doesn't move a wall.
   claim identical(@station.layout, old @station.layout)
 
   // The clock counts each tick of play, and then nothing changes.
@@ -266,6 +195,24 @@ pub fn Game.tick(edit self) {
 
   // game/switches.stet
   claim switches_stay_until_she_faints(old self, self)
+
+  // game/crumbs.stet
+  claim before drift_all(_, _, _) { currents_are_fresh() }
+  claim crumbs_ride_the_currents(old self, self)
+  claim crumbs_are_accounted_for(old self, self)
+  claim no_crumb_crosses_a_seal(old self, self)
+  claim packet_stays_as_it_was(old self, self)
+
+  // game/atmosphere.stet
+  claim no_air_appears_or_vanishes(old self, self)
+  claim tanks_keep_their_size(old self, self)
+  claim sound_sealed_modules_keep_their_air(old self, self)
+  claim sealed_modules_only_leak_and_go_stale(old self, self)
+  claim ventilation_clears_her_breath(old self, self)
+  claim before Air.move(_, from, to, _, _) { air_may_flow(old self, from, to) }
+  claim before Air.mingle(_, a, b) { air_may_mingle(old self, a, b) }
+  claim before Air.leak(_, from, _) { air_may_leave(old self, from) }
+  claim before Air.refill(_, to, _) { air_may_come_in(old self, to) }
 
   if @outcome() is not none { return }
   @ticks += 1

@@ -67,9 +67,9 @@ spec fn whiff_may_spread(game: Game, from: Cell, to: Cell) -> Bool {
   is_gap(game.station, from, to)
 }
 
-// No tick gives a whiff back, even after a faint, or changes their size.
+// No tick gives a whiff back, even after a faint.
 spec fn no_whiff_comes_back(before: Game, after: Game) -> Bool {
-  after.whiffs_taken == before.whiffs_taken and after.full_tanks == before.full_tanks
+  after.whiffs_taken == before.whiffs_taken
 }
 
 pub fn Game.whiffs_left(self) -> Size { whiffs_per_station - @whiffs_taken.size }
