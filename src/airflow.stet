@@ -45,13 +45,6 @@ pub spec fn Currents.blow_toward(self, cell: Cell, side: Side) -> Bool {
   ahead >= 0 and behind >= 0 and ahead + behind > 0
 }
 
-// Whether a part of a pass has added to the currents all the air that it moved, and no more.
-spec fn is_recorded(before: Air, after: Air, earlier: Currents, currents: Currents) -> Bool {
-  every cell: Cell {
-    currents.net_outflow(cell) - earlier.net_outflow(cell) == before.units[cell] - after.units[cell]
-  }
-}
-
 // Between two open cells, what leaves one enters the other. Air crosses no other side of a cell,
 // unless it's leaving by a hole or a working vent, or coming from a running fan or the tanks.
 pub spec fn Currents.use_real_openings(self, station: Station) -> Bool {
@@ -107,6 +100,29 @@ spec fn sealed_modules_only_leak(station: Station, before: Air, after: Air) -> B
   }
 }
 
+// Whether a part of a pass has added to the currents all the air that it moved, and no more.
+spec fn is_recorded(before: Air, after: Air, earlier: Currents, currents: Currents) -> Bool {
+  every cell: Cell {
+    currents.net_outflow(cell) - earlier.net_outflow(cell) == before.units[cell] - after.units[cell]
+  }
+}
+
+// What each part of a pass promises. A sealed module gains no air, and loses only what its own
+// holes let out. All the air that moves is added to the currents, and they still use only real
+// openings.
+spec fn moves_air_faithfully(
+  station: Station,
+  before: Air,
+  after: Air,
+  earlier: Currents,
+  currents: Currents,
+) -> Bool {
+  tight_modules_keep_air(station, before, after)
+    and sealed_modules_only_leak(station, before, after)
+    and is_recorded(before, after, earlier, currents)
+    and if earlier.use_real_openings(station) { currents.use_real_openings(station) }
+}
+
 // How much of a module's air can go stale in a tick, with nobody there.
 pub spec fn fumes_in_module(plan: Layout, module_id: Size) -> Int {
   fumes * plan.tiles.count(tile => tile == :floor(module_id))
@@ -157,10 +173,7 @@ fn flow_through_openings(
   edit air: Air,
   edit currents: Currents,
 ) {
-  claim tight_modules_keep_air(station, old air, air)
-  claim sealed_modules_only_leak(station, old air, air)
-  claim is_recorded(old air, air, old currents, currents)
-  claim if (old currents).use_real_openings(station) { currents.use_real_openings(station) }
+  claim moves_air_faithfully(station, old air, air, old currents, currents)
 
   // Every flow follows from the pressures at the start of the pass. Fresher ones make it unstable.
   pressure = air.units
@@ -176,10 +189,7 @@ fn flow_through_openings(
 }
 
 fn run_fans(station: Station, edit air: Air, edit currents: Currents) {
-  claim tight_modules_keep_air(station, old air, air)
-  claim sealed_modules_only_leak(station, old air, air)
-  claim is_recorded(old air, air, old currents, currents)
-  claim if (old currents).use_real_openings(station) { currents.use_real_openings(station) }
+  claim moves_air_faithfully(station, old air, air, old currents, currents)
 
   for id in 0..station.layout.modules.size {
     pump(station, Duct { from: id, to: id, rate: own_duct_rate }, edit air, edit currents)
@@ -199,10 +209,7 @@ data Duct { from: Size, to: Size, rate: Size }
 
 fn pump(station: Station, duct: Duct, edit air: Air, edit currents: Currents) {
   proved require station.are_joined(duct.from, duct.to)
-  claim tight_modules_keep_air(station, old air, air)
-  claim sealed_modules_only_leak(station, old air, air)
-  claim is_recorded(old air, air, old currents, currents)
-  claim if (old currents).use_real_openings(station) { currents.use_real_openings(station) }
+  claim moves_air_faithfully(station, old air, air, old currents, currents)
 
   if not station.is_fan_on(duct.to) { return }
   vent = station.layout.modules[duct.from].vent
@@ -214,10 +221,7 @@ fn pump(station: Station, duct: Duct, edit air: Air, edit currents: Currents) {
 }
 
 fn leak(station: Station, edit air: Air, edit currents: Currents) {
-  claim tight_modules_keep_air(station, old air, air)
-  claim sealed_modules_only_leak(station, old air, air)
-  claim is_recorded(old air, air, old currents, currents)
-  claim if (old currents).use_real_openings(station) { currents.use_real_openings(station) }
+  claim moves_air_faithfully(station, old air, air, old currents, currents)
 
   for hole in station.leaks {
     cell = hole.panel.spot.cell()
@@ -228,10 +232,7 @@ fn leak(station: Station, edit air: Air, edit currents: Currents) {
 // The tanks make up a part of any shortfall at their outlet. Their valve shuts if its module is
 // sealed.
 fn top_up(station: Station, edit air: Air, edit currents: Currents) {
-  claim tight_modules_keep_air(station, old air, air)
-  claim sealed_modules_only_leak(station, old air, air)
-  claim is_recorded(old air, air, old currents, currents)
-  claim if (old currents).use_real_openings(station) { currents.use_real_openings(station) }
+  claim moves_air_faithfully(station, old air, air, old currents, currents)
 
   outlet = station.layout.tank_outlet
   cell = outlet.spot.cell()
