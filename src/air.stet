@@ -6,6 +6,11 @@ import ./layout { Layout, Tile }
 // many.
 pub const full_cell = 10_000_000
 
+// Two cells that mingle trade a sixth of the difference in their stale air. That's small enough for
+// a cell to trade with all four of its neighbors in a tick, and still keep some of its excess. It
+// also sets how long her breath hangs around her, so with a smaller part she'd faint sooner.
+const mingle_divisor = 6
+
 pub type Air {
   pub readonly units: List<Size>,
   // How many of each cell's units are stale.
@@ -183,7 +188,7 @@ pub fn Air.mingle(edit self, a: Cell, b: Cell) {
   }
 
   (from, to) = if @stale[a] >= @stale[b] { (a, b) } else { (b, a) }
-  traded = min((@stale[from] - @stale[to]) / 6, @fresh(to))
+  traded = min((@stale[from] - @stale[to]) / mingle_divisor, @fresh(to))
   @stale[from] -= traded
   @stale[to] += traded
 }

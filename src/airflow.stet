@@ -17,6 +17,10 @@ const own_duct_rate = 6_000
 const upwind_duct_rate = 11_000
 const downwind_duct_rate = 5_000
 
+// In a pass, the tanks make up half of any shortfall at their outlet, which holds it close to
+// normal pressure. They never take air back, so a larger part would spend more on each passing dip.
+const top_up_divisor = 2
+
 // The units in each cell that go stale in a tick, even with nobody there.
 const fumes = 300
 
@@ -238,7 +242,7 @@ fn top_up(station: Station, edit air: Air, edit currents: Currents) {
   cell = outlet.spot.cell()
   shortfall = full_cell - air.units[cell]
   if shortfall <= 0 or station.is_sealed(tank_module) { return }
-  currents.record(cell, outlet.side, -air.refill(cell, shortfall / 2))
+  currents.record(cell, outlet.side, -air.refill(cell, shortfall / top_up_divisor))
 }
 
 fn go_stale(station: Station, edit air: Air) {

@@ -13,6 +13,10 @@ const max_speed = scale - 1
 const toss_speed = 1000
 const max_wind_speed = 800
 
+// A faint draft's wind is about this many times the square root of its flow. With any less, a flow
+// of one unit would give a wind of under 6, and `dragged` could round that down to nothing.
+const wind_gain = 7
+
 pub type Speed = Int where -max_speed <= it <= max_speed
 pub data Crumb { x: Size, y: Size, dx: Speed = 0, dy: Speed = 0 }
 
@@ -216,7 +220,7 @@ fn Crumb.wind(self, currents: Currents) -> (Int, Int) {
 fn wind_speed(flow: Size) -> Size {
   claim if flow > 0 { result >= 6 }
 
-  root = (49 * flow).isqrt()
+  root = (wind_gain * wind_gain * flow).isqrt()
   root * max_wind_speed / (root + max_wind_speed)
 }
 

@@ -43,6 +43,13 @@ pub table Tint | color: u8 {
   very_stale   | 52
 }
 
+// The floor turns gray this many thousandths below the safe staleness. Still air takes about 13
+// seconds to get that much staler by itself, which gives her some warning.
+const warning_margin = 8
+
+// It turns red over this many thousandths above, where a clear head faints in under 25 seconds.
+const very_stale_excess = 20
+
 pub const mechanic_style = Style { color: :numbered(16), background: :numbered(213), bold: true }
 
 const fan_blades = ["//", "--", `\\`, "||"]
@@ -95,11 +102,11 @@ fn sky(spot: Spot) -> Str {
 // Stale air tints the floor, starting a little before it does harm.
 fn haze(game: Game, spot: Spot) -> Color {
   excess = breathing.sample(game.air, spot.cell()).staleness - breathing.safe_staleness
-  tint: Tint = if excess > 20 {
+  tint: Tint = if excess > very_stale_excess {
     :very_stale
   } else if excess > 0 {
     :stale
-  } else if excess > -8 {
+  } else if excess > -warning_margin {
     :stuffy
   } else {
     :fresh
