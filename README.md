@@ -1,13 +1,30 @@
 # Follow the Crumbs
 
-A space station is losing air through holes too small to see. Crumble crackers, watch them drift, and
-patch every hole before the reserve tanks run out.
+Follow the Crumbs is a game for the terminal. You're the mechanic of a space station that's losing air
+through holes too small to see, and you have a patch kit and one packet of crackers. Crumble a cracker, watch
+where the crumbs drift, and patch every hole before the reserve tanks run out.
+
+## Your first hole
+You need a UTF-8 terminal of at least 80 columns and 24 rows. Build the game, and start it on a known station:
 
     stet build
-    tmp/main                      # a new station
-    tmp/main --level 4 --seed 3   # the same station each time; levels go from 1 to 8
+    tmp/main --level 1 --seed 3
 
-It needs a UTF-8 terminal of at least 80 by 24.
+1. Press Enter to leave the help. You're the `@` in the module called TANKS, and the top row says
+   `Holes left 2`. The clock is now running. To read on in peace, pause with `?`, and go on with Enter.
+2. Press M to stop every fan, so that only the leaks move the air. It will slowly go stale, so take less than
+   a minute over the rest.
+3. Press D nine times. That takes you along the handrail, through the hatch `[]` and into CUPOLA.
+4. Press Space to crumble a cracker, and watch the dots for about five seconds. Some of them drift to the
+   module's top left corner, and vanish there.
+5. Press W twice to reach that corner, and P to patch it. Four seconds later the game says
+   `The patch sucks tight over a puncture!`, and the top row says `Holes left 1`.
+
+The other crumbs show the way to the second hole.
+
+## How to play
+Run `tmp/main` by itself for a new station at level 1. `--level` starts at any level from 1 to 8, and the same
+level and `--seed` always give the same station.
 
 | Key | What it does |
 |-|-|
@@ -22,27 +39,33 @@ It needs a UTF-8 terminal of at least 80 by 24.
 | N | On the closing page, start a fresh run |
 | Q | Quit. While a game is under way, even in the help or on too small a terminal, press it twice |
 
-Fans sweep crumbs into the vents. Stop a module's fan and shut its hatches, and only a leak can move
-them: patch the spot where they vanish. Or stop every fan with M and leave the hatches open, and the crumbs
-will lead you from the tanks to a hole. Either way the air goes stale, and if you linger you'll faint.
-With every hatch open and every fan running, the air stays good. The kit never runs out, but guessing
-soon makes patches too slow to beat the tanks.
+A key's name is lit on the screen while it would work.
 
-Beware of sealing TANKS. The Tanks gauge stands still, but the station goes on leaking. When the hatch
-opens, even by the alarm that a faint sets off, the tanks make up all that has leaked, and may run out.
+**Finding a hole.** Fans sweep crumbs into the vents, which hides the leaks. A module is *sealed* when all its
+hatches are shut. Seal one and stop its fan, and only a leak can move the crumbs, so patch the spot where they
+vanish. Or stop every fan with M and leave the hatches open, and the crumbs will lead you from the tanks to a
+hole. The kit never runs out, but guessing soon makes patches too slow to beat the tanks.
 
-A whiff costs a hundredth of what the full tanks held, and freshens the air where you are. It may stir the
-crumbs. It works anywhere but in a sealed module, as long as the tanks read over 2%. The count is beside
-the Dizzy gauge, and is lit when O would work. O does nothing for two seconds of play after a whiff, but
-holding it for longer takes another.
+**Stale air.** Either way of searching makes the air go stale, and if you linger you'll get dizzy and faint.
+That sets off an alarm, which opens every hatch and starts every fan. With every hatch open and every fan
+running, the air stays good.
 
-Levels 6 to 8 are in a meteor storm. Every 45 seconds, or within 5 of your mending the only leak, a meteor
-opens a hidden hole, even in a module that you've searched. The top row counts down to the next. You win
-once they've all struck and every hole is patched, and a win at level 8 ends the run.
+**Sealing TANKS.** Beware of this. The Tanks gauge stands still, but the station goes on leaking. When the
+hatch opens, even by the alarm, the tanks make up all that has leaked, and may run out.
+
+**Whiffs.** A whiff costs a hundredth of what the full tanks held, and freshens the air where you are. It may
+stir the crumbs. It works anywhere but in a sealed module, as long as the tanks read over 2%. The count is
+beside the Dizzy gauge. O does nothing for two seconds of play after a whiff, but holding it for longer takes
+another.
+
+**Meteors.** Levels 6 to 8 are in a meteor storm. Every 45 seconds, or within 5 of your mending the only leak,
+a meteor opens a hidden hole, even in a module that you've searched. The top row counts down to the next. You
+win once they've all struck and every hole is patched, and a win at level 8 ends the run.
 
 ## What's proved
-A module is *sealed* when all its hatches are shut. The mechanic is *free* when she isn't patching and
-hasn't fainted. Time passes in *ticks*, 20 to a second, and the air moves in several *passes* each tick.
+`stet prove` shows that these rules hold on every station, whatever keys are pressed. The mechanic is *free*
+when she isn't patching and hasn't fainted. Time passes in *ticks*, 20 to a second, and the air moves in
+several *passes* each tick.
 
 **Air**
 - No air appears or vanishes: the station's air, the tanks' and what has leaked always add up the same,
@@ -119,40 +142,69 @@ each opening joins two neighboring cells, each fan, vent and tank outlet is in i
 each hole, open or due, is in the hull, and the mechanic starts on a handrail.
 
 ## What's only tested
-- That air flows at all, and how fast: from fans to vents, and from the tanks to the holes.
-- That the currents hold no made-up whirl, which would take as much out of each cell as it brings in.
-- That the currents which a tick leaves for the crumbs are those of its last pass.
-- Which way a crumb turns once it's moving, and where crumbs end up. On drawn stations that were just
-  sealed and stilled, crumbs tossed from every cell hang still within three seconds in a sound module,
-  and all reach a hole within two minutes in one that has one or more.
-- How fast stale air collects and clears, that good air clears her head, and when she faints and wakes.
-- That a station that's left open and running never gets stale enough to make her dizzy. It's tried on
-  drawn stations for two minutes, and on the worst aired ones that are known for ten.
-- That Space, F and H do their jobs at all. The proofs only limit what they may do.
-- That for five seconds after a whiff, the tanks are at most 1.2 whiffs below those of the same game without
-  it. It's tried on every handrail of one station at each level, and on drawn stations with some hatches
-  shut and fans stopped.
-- How much fresher a whiff makes the air where she is.
-- Which reason a refused O gives, that O is lit just when it would work, and that crumbs still settle or
-  find the hole in a module that's sealed just after a whiff.
-- The keys, the options and the screen, including that the picture gives no hole away, that names are
-  whole and clear of symbols, and that crumbs and handrails show with 16 colors.
-- That pausing stops the storm, that the screen shows its countdown and each bang, and that the picture
-  gives no strike away.
-- What each level holds, how long its tanks last, the way from one to the next, and the closing page.
-- That a station can be made from any seed, that handrails reach every hole, and that holes face space
-  and keep clear of the fittings.
-- That stations can be won. A simulated player who finds holes only by watching crumbs wins a sample
-  of them at every level. In a storm she follows drafts from the tanks, and wins seeds 1 to 100 at each
-  of levels 6, 7 and 8. Those 300 storms are slow, so they're run by hand:
+`stet test --scripts` tries what follows on some stations, and nothing proves it for the rest.
+
+**Air**
+- Air really flows, at the intended speeds, from the fans to the vents and from the tanks to the holes.
+- The currents hold no made-up whirl, which would take as much out of each cell as it brings in. Those that a
+  tick leaves for the crumbs are the currents of its last pass.
+- Stale air collects and clears at the intended pace. Good air clears the mechanic's head, and she faints and
+  wakes when she should.
+- A station that's left open and running never gets stale enough to make her dizzy. This is tried on random
+  stations for two minutes, and on the worst aired ones that are known for ten.
+
+**Whiffs**
+- For five seconds after a whiff, the tanks are at most 1.2 whiffs below those of the same game without it.
+  This is tried on every handrail of one station at each level, and on random stations with some hatches shut
+  and fans stopped.
+- Her air is left as fresh as if the whole whiff had been mixed into her cell.
+- A refused O gives the right reason.
+- Crumbs still settle or find the hole in a module that's sealed just after a whiff.
+
+**Crumbs**
+- A crumb that's moving turns with the air, and ends up where it should. In the tests, crumbs are tossed from
+  every cell of random stations that were just sealed and stilled. They hang still within three seconds in a
+  module with no hole, and all reach a hole within two minutes in any other.
+
+**The keys and the screen**
+- Each key and option does its job. For Space, F and H, the proofs only limit what they may do.
+- The screen shows the right gauges, news, help and closing page, and a key is lit just when it would work.
+- The picture gives no hole or strike away. Names are whole and clear of symbols, and crumbs and handrails
+  show with 16 colors.
+- Pausing stops the storm, and the screen shows its countdown and each bang.
+
+**Stations and levels**
+- A station can be made from any seed. Its handrails reach every hole, and its holes face space and keep clear
+  of the fittings.
+- Each level has the right number of modules, holes and meteors, its tanks last as long as they should, and a
+  win or a loss leads to the right level.
+- Stations can be won. A simulated player who finds holes only by watching crumbs wins a sample of them at
+  every level. In a storm she follows drafts from the tanks, and wins seeds 1 to 100 at each of levels 6, 7
+  and 8. Those 300 storms are slow, so they're run by hand, with
   `stet build slow/storms.stet -o tmp/storms && tmp/storms`.
-- That guessing is a poor plan. A player who patches the nearest untried wall wins at most 10 of the
-  first 100 stations at level 1.
+- Guessing is a poor plan. A player who patches the nearest untried wall wins at most 10 of the first 100
+  stations at level 1.
 
 ## The code
-In src/, `layout`, `generate` and `station` make the station. `air` counts the air, `airflow` and
-`whiff` move it, and `crumb` rides on it. `game`, `breathing` and `level` have the rules of play, and `app`,
-`view`, `scene`, `nameplate` and `messages` put them on the screen.
+NOTES.md has the rules that must always hold, and the finer points of the others.
+
+| In src/ | What's there |
+|-|-|
+| `grid`, `layout`, `station`, `generate` | These describe a station, and make a random one. |
+| `air`, `airflow`, `crumb`, `breathing` | These count the air, move it, carry a crumb on it and say how dizzy it makes her. |
+| `game` | This plays one station. `act` takes a key's action, and `tick` lets time pass. |
+| game/ | Each part of `game` has the promises and the code for one subject: `atmosphere`, `crumbs`, `mechanic`, `meteors`, `patches`, `switches` or `whiffs`. |
+| `level`, `app` | These lead from one station to the next. `app` also says which page is up, and when Q asks. |
+| `keys` | This says what each key does. |
+| `messages` | This has what the game says to the player. |
+| `view`, view/ | These run the clock, and draw the three pages, the gauges, the keys' lights and the legend. |
+| `scene`, `nameplate` | These draw the map. |
+| `main` | This reads the options and takes over the terminal. |
+
+A file's tests are beside it, in the .tests file of the same name, and Q and O have theirs in quit_key.tests and
+whiff_key.tests. The tests share a small station in samples.tests, a station's air alone in rig.tests, and a
+way to type keys and read the screen in driver.tests. In test/, `controls` waits and walks in a game, `player`
+is the simulated player, and the rest are scripts.
 
 That no air passes a wall or a shut hatch is claimed of each of a tick's calls to Air's `move`, `mingle`,
 `leak` and `refill`, and of a key's calls to `move` and `refill`. So a new way to move air needs a claim of

@@ -1,6 +1,8 @@
 // Q has its tests in quit_key.tests, and O in whiff_key.tests.
 import /test/controls { tick }
+import /test/player { watch }
 import ./driver { Driver }
+import ./grid { Spot }
 import ./level { Level }
 import ./samples { at, small_game }
 
@@ -60,6 +62,34 @@ test "N, Tab and Enter do nothing in the middle of a game" {
   after = driver.app.game
   expect after.mechanic == before.mechanic and after.news is none
   expect after.station == before.station and driver.app.mode is :playing
+}
+
+test "README's example leads to a first mended hole, whether she's quick or slow" {
+  pause = each(0s, 1s, 5s, 12s)
+  var driver = Driver.playing(1, 3)
+  expect driver.wait(pause).contains("Holes left 2")
+  _ = driver.press("m")
+  _ = driver.wait(pause)
+  expect driver.press("d".repeat(9)).contains("CUPOLA: open, fan off")
+  _ = driver.wait(pause)
+  _ = driver.press(" ")
+
+  var watched = copy driver.app.game, last_seen = List<Spot?>()
+  cupola = watched.current_module() else panic("she's through the hatch")
+  _ = driver.wait(5s)
+  loop {
+    spot = watch(edit watched, cupola)
+    if watched.ticks > driver.app.game.ticks { break }
+    last_seen.push(spot)
+  }
+
+  _ = driver.wait(pause)
+  _ = driver.press("ww")
+  expect last_seen.has(driver.app.game.mechanic)
+  _ = driver.wait(pause)
+  _ = driver.press("p")
+  expect driver.wait(4s).contains("The patch sucks tight over a puncture!")
+  expect driver.top_row().contains("Holes left 1")
 }
 
 test "any keys leave the mechanic in sight and the air accounted for" (
