@@ -5,8 +5,8 @@ import ./level { Level }
 
 const asks_to_quit = "Paused. Press Q again to quit, or any other key to go on."
 
-// Expects the usual quit prompt, and tries both answers.
-fn Driver.expect_quit_prompt(edit self) {
+// Expects the usual quit question, and tries both answers.
+fn Driver.expect_quit_question(edit self) {
   ticks = @app.game.ticks
   screen = @wait(tick * 5)
   expect not @session.has_quit() and @app.game.ticks == ticks
@@ -52,7 +52,7 @@ test "Q asks first on either page of the help, and so does Alt-Q" {
   var driver = Driver.playing(1, 3)
   _ = driver.press("dd")
   _ = driver.press(each("?q", "?\tQ", "\x1bq"))
-  driver.expect_quit_prompt()
+  driver.expect_quit_question()
 }
 
 test "Q asks first in the help that opens on reaching level 6" {
@@ -60,7 +60,7 @@ test "Q asks first in the help that opens on reaching level 6" {
   driver.win()
   expect driver.press("\r").contains("meteor storm")
   _ = driver.press("q")
-  driver.expect_quit_prompt()
+  driver.expect_quit_question()
 }
 
 test "Esc pauses, and a second Q quits even on a small screen" {
@@ -98,7 +98,7 @@ test "a question that's asked on a small screen still stands when it grows" {
   _ = driver.resize(79, 24)
   _ = driver.press("q")
   _ = driver.resize(80, 24)
-  driver.expect_quit_prompt()
+  driver.expect_quit_question()
 }
 
 test "whatever came before, a key quits just if it's a Q that was asked for or can lose no game" (

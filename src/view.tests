@@ -15,7 +15,7 @@ fn take_step(edit game: Game, step: Step) {
   }
 }
 
-test "time stands still in the help, at the quit prompt and on a small screen" {
+test "time stands still in the help, at the quit question and on a small screen" {
   var driver = Driver.new()
   _ = driver.wait(tick * 5)
   expect driver.press("\rq").contains("Press Q again") and not driver.session.has_quit()

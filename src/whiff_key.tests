@@ -126,7 +126,7 @@ test "O is unlit and does nothing during a patch or a faint" {
   expect not driver.is_lit("O whiff 3")
 }
 
-test "at the quit prompt O is unlit, and only goes back to the game" {
+test "at the quit question O is unlit, and only goes back to the game" {
   var driver = Driver.playing(1, 3)
   _ = driver.press("m")
   _ = driver.wait_until(55s)

@@ -66,7 +66,7 @@ test "H isn't lit in a hatchway, nor Space during a patch" {
   expect not driver.is_lit("Space")
 }
 
-test "at the quit prompt only Q is lit, and H only goes back to the game" {
+test "at the quit question only Q is lit, and H only goes back to the game" {
   var driver = Driver.playing(1, 3)
   _ = driver.press("dddddq")
   expect Light.all.filter(light => driver.is_lit(light.label)) == [Light.quit]
@@ -75,7 +75,7 @@ test "at the quit prompt only Q is lit, and H only goes back to the game" {
     == [Light.move, :crumble, :all_fans, :hatch, :help, :quit]
 }
 
-test "in play or at the quit prompt, a key is lit just when pressing it does its job" (
+test "in play or at the quit question, a key is lit just when pressing it does its job" (
   start: Start,
   steps: [Step; 24],
 ) {
