@@ -1,8 +1,7 @@
 // One search of one station: what the mechanic can do, and what happens as time passes.
 //
 // Each part in game/ covers one subject. It starts with what's promised about that subject, as spec
-// functions that `act` and `tick` claim, and goes on to the code. What's true of every Game is
-// claimed below the type.
+// functions that Game, `act` and `tick` claim, and goes on to the code.
 part game/whiffs
 part game/patches
 part game/meteors
@@ -68,17 +67,10 @@ pub type Game {
   currents: Currents,
   rng: Rng,
 }
-  // The mechanic is on a handrail, and not in a shut hatch.
-  claim @station.layout.has_rail(@mechanic) and @station.is_open(@mechanic)
-  // No crumb is ever in a wall or a shut hatch.
-  claim every each in @crumbs { @station.is_open(each.spot()) }
-  // No meteor is overdue, or more than 45 seconds away.
-  claim 0 < @ticks_to_strike <= 45 * ticks_per_second
-  // She never gets more than three whiffs, or two that are under two seconds of play apart.
-  claim @whiffs_taken.size <= 3
-  claim every later in 1..@whiffs_taken.size {
-    @whiffs_taken[later] - @whiffs_taken[later - 1] >= 2 * ticks_per_second
-  }
+  claim she_may_be_at(@station, @mechanic)
+  claim crumbs_are_in_the_open(@station, @crumbs)
+  claim meteor_is_on_schedule(@ticks_to_strike)
+  claim whiffs_are_rationed(@whiffs_taken)
 
 pub fn Game.new(take station: Station, reserve: Size, take rng: Rng) -> Game {
   claim result.misses == 0 and result.activity is :free

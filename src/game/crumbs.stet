@@ -4,6 +4,11 @@ part of game
 pub const crackers_in_packet = 16
 const crumbs_in_cracker = 36
 
+// No crumb is ever in a wall or a shut hatch.
+spec fn crumbs_are_in_the_open(station: Station, crumbs: [Crumb]) -> Bool {
+  every each in crumbs { station.is_open(each.spot()) }
+}
+
 // No key moves a crumb. New ones cost a cracker and start in the mechanic's hand, and only those in
 // a hatchway can be crushed.
 spec fn crumbs_come_only_from_crackers(before: Game, action: Action, after: Game) -> Bool {

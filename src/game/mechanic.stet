@@ -5,8 +5,9 @@ const faint_ticks = 15 * ticks_per_second
 
 pub type Activity = free | patching(ticks_left: Size) | fainted(ticks_left: Size)
 
-spec fn Game.can_stand_at(self, spot: Spot) -> Bool {
-  @station.layout.has_rail(spot) and @station.is_open(spot)
+// The mechanic is always on a handrail, and never in a shut hatch.
+spec fn she_may_be_at(station: Station, spot: Spot) -> Bool {
+  station.layout.has_rail(spot) and station.is_open(spot)
 }
 
 // A key takes the mechanic one cell the way that she chose, if she's free to go there, and
@@ -14,7 +15,7 @@ spec fn Game.can_stand_at(self, spot: Spot) -> Bool {
 spec fn she_steps_just_where_she_chose(before: Game, action: Action, after: Game) -> Bool {
   if action is :move(side)
       and before.can_act()
-      and before.can_stand_at(before.mechanic.next(side)) {
+      and she_may_be_at(before.station, before.mechanic.next(side)) {
     after.mechanic == before.mechanic.next(side)
   } else {
     she_stays_put(before, after)

@@ -23,6 +23,11 @@ spec fn holes_to_mend(before: Game, after: Game) -> [Hole] {
   }
 }
 
+// No meteor is ever overdue, or more than 45 seconds away.
+spec fn meteor_is_on_schedule(ticks_to_strike: Int) -> Bool {
+  0 < ticks_to_strike <= 45 * ticks_per_second
+}
+
 // The next meteor strikes just when its time comes, whatever she's doing, and that's the news.
 spec fn meteor_strikes_on_time(before: Game, after: Game) -> Bool {
   if is_struck(before, after) {

@@ -6,6 +6,13 @@ const ticks_between_whiffs = 2 * ticks_per_second
 
 pub type WhiffRefusal = none_left | not_dizzy | tanks_too_low | sealed_in
 
+// She never gets more than three whiffs, or two that are under two seconds of play apart.
+spec fn whiffs_are_rationed(taken_at: [Size]) -> Bool {
+  taken_at.size <= 3 and every later in 1..taken_at.size {
+    taken_at[later] - taken_at[later - 1] >= 2 * ticks_per_second
+  }
+}
+
 spec fn Game.is_too_soon_to_whiff(self) -> Bool {
   @whiffs_taken.last() is some(at) and @ticks < at + 2 * ticks_per_second
 }
